@@ -1,0 +1,29 @@
+// The stored data, and the rules that every change to it has to follow.
+part access, customers
+
+import error
+import server/saved_state { Tx }
+import server/store
+
+pub type State {
+  customers: store.Table<Text, Customer, store.InMemory, CustomerIndexes> = store.Table(),
+}
+
+pub State is store.Tables
+
+pub const database = saved_state.Database<State>.new()
+
+pub State is saved_state.Stored {
+  // A token may be replaced while a request that used it is still running.
+  fn check_caller(self, user: saved_state.AppUser, _now: Moment) {
+    hash = user.key_hash else return
+    if @customer_with_token(hash) != some(user.id) { fail error.new(401, code: "token_replaced") }
+  }
+
+  fn rules(before: State, after: State, edit tx: Tx) {
+    State { customers } = after  // A new table won't compile until it's listed here.
+
+    by_operator = customers.all_changes(before.customers, (_, _, _) => is_operator(tx.role))
+    tx.guard_rule("only an operator adds or changes a customer", by_operator)
+  }
+}
