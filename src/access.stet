@@ -5,3 +5,29 @@ pub const customer_role = 0
 pub const operator_role = 1
 
 fn is_operator(role: Int) -> Bool { role >= operator_role }
+
+// Who is asking. Only this module can make one, so a handler can't read as someone else.
+pub check Viewer { pub readonly id: Text, pub readonly is_operator: Bool }
+
+pub fn viewer_for(caller: http.SignedIn<Text>) -> Viewer {
+  claim result.id == caller.id and result.is_operator == (caller.role >= operator_role)
+
+  Viewer { id: caller.id, is_operator: is_operator(caller.role) }
+}
+
+// Which page of a list is wanted. `from` is the `next` of the page before.
+pub data Paging is http.Query { from: Text = "", limit: PageSize = 100 }
+pub type PageSize = Int where 1 <= it <= 1000
+
+// Returns none if the viewer is an operator.
+pub fn State.own_account(self, viewer: Viewer) -> Customer? {
+  if viewer.is_operator { none } else { @customers.get(viewer.id) }
+}
+
+pub fn State.list_customers(
+  self,
+  _operator: http.Staff<Text>,
+  paging: Paging,
+) -> store.Page<(Text, Customer)> {
+  @customers.all().page(paging.from, paging.limit, (id, customer) => (id, customer))
+}

@@ -27,3 +27,10 @@ pub fn State.customer_with_token(self, token_hash: Str) -> Text? {
   (id, _) = try @customers.find(it => it.token_hash, token_hash)
   id
 }
+
+// The customer's old token stops working.
+pub fn State.replace_token(edit self, id: Str, token_hash: Str) -> Customer {
+  customer = Customer { ..error.found(@customers.get(id)), token_hash }
+  @customers.put(id, customer)
+  customer
+}

@@ -2,6 +2,7 @@
 part access, customers
 
 import error
+import server/http
 import server/saved_state { Tx }
 import server/store
 

@@ -2,19 +2,51 @@
 import codec
 import json { Json }
 import server/auth
-import server/http { Created, Reply, Response, Staff }
+import server/http { Created, Reply, Response, SignedIn, Staff }
 import server/verbs { Verbs }
-import ../state { Customer, CustomerName, database }
+import ../state { Customer, CustomerName, Paging, database, viewer_for }
+import ./pages { Listing, listing }
 
-pub fn add_routes(edit router: http.Router<Text>) { router.write("POST /customers", add) }
+pub fn add_routes(edit router: http.Router<Text>) {
+  router.write("POST /customers", add)
+  router.read("GET /customers", list)
+  router.write("POST /customers/:id/token", replace_token)
+  router.read("GET /me", show_caller)
+}
+
+data CustomerView is Json { id: Text, name: Text }
+
+fn view(id: Str, customer: Customer) -> CustomerView { CustomerView { id, name: customer.name } }
 
 data NewCustomer is Json { name: CustomerName }
-data CustomerView is Json { id: Text, name: Text }
 
 fn add(operator: Staff<Text>, request: http.Request, new: NewCustomer) -> Response {
   token = auth.new_token()
   database.write(request, operator, (state, tx) => {
-    id = state.add_customer(edit tx, Customer { name: new.name, token_hash: codec.hex(token.hash) })
-    Created(CustomerView { id, name: new.name }).respond().with_token("token", token)
+    customer = Customer { name: new.name, token_hash: codec.hex(token.hash) }
+    id = state.add_customer(edit tx, customer)
+    Created(view(id, customer)).respond().with_token("token", token)
   })
+}
+
+fn list(operator: Staff<Text>, request: http.Request, paging: Paging) -> Listing<CustomerView> {
+  database.read(request, state => listing(state.list_customers(operator, paging), view))
+}
+
+fn replace_token(operator: Staff<Text>, request: http.Request, id: Str) -> Response {
+  token = auth.new_token()
+  database.write(request, operator, (state, _) => {
+    customer = state.replace_token(id, codec.hex(token.hash))
+    http.json_of(200, view(id, customer)).with_token("token", token)
+  })
+}
+
+type Role = customer | operator
+data CallerView is Json { id: Text, name: Text, role: Role }
+
+fn show_caller(caller: SignedIn<Text>) -> CallerView {
+  match database.state().own_account(viewer_for(caller)) {
+    some(customer) => CallerView { id: caller.id, name: customer.name, role: :customer }
+    none => CallerView { id: caller.id, name: caller.id, role: :operator }
+  }
 }

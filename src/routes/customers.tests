@@ -1,4 +1,4 @@
-import server/scenarios { anonymous, count_writes_containing }
+import server/scenarios { anonymous, as_user, count_writes_containing }
 import ../scenes { add_customer, operator, with_server }
 
 with scenarios
@@ -27,5 +27,38 @@ test "a token is never written to the disk" {
     token = keyed.post("/customers", `{"name":"Acme Networks"}`).text_at("token")
     expect count_writes_containing("Acme Networks") > 0
     expect count_writes_containing(token) == 0
+  })
+}
+
+test "callers can see who they are" {
+  with_server(() => {
+    ann = add_customer("ann")
+    expect ann.client.get("/me").body
+      == "\{\"id\":\"{ann.id}\",\"name\":\"ann\",\"role\":\"customer\"}"
+    expect operator().get("/me").body == `{"id":"olga","name":"olga","role":"operator"}`
+  })
+}
+
+test "only an operator lists the customers, a page at a time" {
+  with_server(() => {
+    (ann, bo) = (add_customer("ann"), add_customer("bo"))
+    expect ann.client.get("/customers").status() == 403
+
+    first = operator().get("/customers?limit=1")
+    expect first.int_at("items.size") == 1 and first.text_at("items.0.id") == ann.id
+    second = operator().get("/customers?limit=1&from={first.text_at("next")}")
+    expect second.text_at("items.0.id") == bo.id and second.json_at("next") == "null"
+  })
+}
+
+test "a replaced token stops working" {
+  with_server(() => {
+    ann = add_customer("ann")
+    expect ann.client.post("/customers/{ann.id}/token", "").status() == 403
+    expect operator().post("/customers/nobody/token", "").status() == 404
+
+    renewed = as_user("ann").with_login(operator().post("/customers/{ann.id}/token", ""))
+    expect renewed.get("/me").text_at("id") == ann.id
+    expect ann.client.get("/me").status() == 401
   })
 }
