@@ -31,3 +31,26 @@ pub fn State.list_customers(
 ) -> store.Page<(Text, Customer)> {
   @customers.all().page(paging.from, paging.limit, (id, customer) => (id, customer))
 }
+
+fn Viewer.may_see_delegation(self, delegation: Delegation) -> Bool {
+  @is_operator or delegation.holder == @id
+}
+
+// Someone else's delegation gets 404, as if it didn't exist.
+pub fn State.delegation(self, viewer: Viewer, id: Str) -> Delegation {
+  if @delegations.get(id) is some(found) and viewer.may_see_delegation(found) { return found }
+  fail error.not_found()
+}
+
+pub fn State.list_delegations(
+  self,
+  viewer: Viewer,
+  paging: Paging,
+) -> store.Page<(Text, Delegation)> {
+  if viewer.is_operator {
+    return @delegations.all().page(paging.from, paging.limit, (id, row) => (id, row))
+  }
+
+  own = @delegations.all_with_key(it => it.holder, viewer.id)
+  own.page(paging.from, paging.limit, (id, row) => (id, row))
+}

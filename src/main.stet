@@ -10,10 +10,12 @@ import server/config
 import server/http
 import server/saved_state
 import ./routes/customers
+import ./routes/delegations
 import ./state { customer_role, database, operator_role }
 
 fn add_routes(edit router: http.Router<Text>) {
   customers.add_routes(edit router)
+  delegations.add_routes(edit router)
   router.health("/healthz", () => true)
 }
 

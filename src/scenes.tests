@@ -1,6 +1,6 @@
 // Steps that the scenario tests share. They run the real server on a simulated network and disk.
 import json
-import server/scenarios { TestClient, as_user }
+import server/scenarios { Reply, TestClient, as_user }
 import ./main
 
 const operator_token = "olga-0123456789abcdef"
@@ -20,3 +20,24 @@ pub fn add_customer(name: Str) -> Account {
   expect reply.status() == 201
   Account { id: reply.text_at("id"), client: as_user(name).with_login(reply) }
 }
+
+pub fn terms(holder: Account, prefix: Str, max_length: Int) -> Text {
+  json.object()
+    .put("holder", holder.id)
+    .put("prefix", prefix)
+    .put("max_length", max_length)
+    .finish()
+}
+
+pub fn grant(holder: Account, prefix: Str, max_length: Int) -> Reply {
+  operator().post("/delegations", terms(holder, prefix, max_length))
+}
+
+// The id of what a call has just created.
+pub fn created(reply: Reply) -> Text {
+  expect reply.status() == 201
+  reply.text_at("id")
+}
+
+// A refusal's status and code, as in "409 already_lent".
+pub fn refusal(reply: Reply) -> Text { "{reply.status()} {reply.text_at("error")}" }

@@ -1,13 +1,17 @@
 // The stored data, and the rules that every change to it has to follow.
-part access, customers
+part access, customers, delegations
 
 import error
+import json { Json }
 import server/http
 import server/saved_state { Tx }
 import server/store
+import ./prefix { Length, Position, Prefix }
+import ./refusal { Refusal }
 
 pub type State {
   customers: store.Table<Text, Customer, store.InMemory, CustomerIndexes> = store.Table(),
+  delegations: store.Table<Text, Delegation, store.InMemory, DelegationIndexes> = store.Table(),
 }
 
 pub State is store.Tables
@@ -22,9 +26,12 @@ pub State is saved_state.Stored {
   }
 
   fn rules(before: State, after: State, edit tx: Tx) {
-    State { customers } = after  // A new table won't compile until it's listed here.
+    State { customers, delegations } = after  // A new table won't compile until it's listed here.
 
     by_operator = customers.all_changes(before.customers, (_, _, _) => is_operator(tx.role))
     tx.guard_rule("only an operator adds or changes a customer", by_operator)
+
+    by_lender = delegations.all_changes(before.delegations, (_, _, _) => is_operator(tx.role))
+    tx.guard_rule("only an operator lends the provider's addresses", by_lender)
   }
 }

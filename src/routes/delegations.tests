@@ -1,0 +1,49 @@
+import server/scenarios
+import ../scenes { Account, add_customer, created, grant, operator, refusal, terms, with_server }
+
+with scenarios
+
+test "an operator lends a block, which only they and its holder see" {
+  with_server(() => {
+    (ann, bo) = (add_customer("ann"), add_customer("bo"))
+    expect ann.client.post("/delegations", terms(ann, "10.0.0.0/8", 24)).status() == 403
+    id = created(grant(ann, "10.0.0.0/8", 24))
+
+    for client in [ann.client, operator()] {
+      shown = client.get("/delegations/{id}")
+      expect shown.text_at("prefix") == "10.0.0.0/8" and shown.int_at("max_length") == 24
+      expect shown.text_at("holder") == ann.id and shown.text_at("granted_by") == "olga"
+      expect client.get("/delegations").json_at("items.0") == shown.body
+    }
+
+    expect bo.client.get("/delegations/{id}").status() == 404
+    expect bo.client.get("/delegations").int_at("items.size") == 0
+  })
+}
+
+test "a loan's terms have to make sense" {
+  with_server(() => {
+    ann = add_customer("ann")
+    expect grant(ann, "10.0.0.1/8", 24).text_at("field") == "prefix"
+    expect grant(ann, "10.0.0.0/8", 129).text_at("field") == "max_length"
+    expect refusal(grant(ann, "10.0.0.0/8", 7)) == "422 bad_max_length"
+    expect refusal(grant(ann, "10.0.0.0/8", 33)) == "422 bad_max_length"
+    expect refusal(grant(Account { ..ann, id: "olga" }, "10.0.0.0/8", 8)) == "422 unknown_customer"
+    expect grant(ann, "10.0.0.0/8", 8).status() == 201
+    expect grant(ann, "::/0", 128).status() == 201
+  })
+}
+
+test "the provider doesn't lend an address twice" {
+  with_server(() => {
+    (ann, bo) = (add_customer("ann"), add_customer("bo"))
+    _ = created(grant(ann, "10.1.0.0/16", 24))
+    for prefix in ["10.1.0.0/16", "10.1.0.0/17", "10.1.255.255/32", "10.0.0.0/15", "0.0.0.0/0"] {
+      expect refusal(grant(bo, prefix, 32)) == "409 already_lent"
+    }
+
+    for prefix in ["10.0.255.255/32", "10.2.0.0/16"] {
+      expect grant(bo, prefix, 32).status() == 201
+    }
+  })
+}
