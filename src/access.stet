@@ -33,7 +33,7 @@ pub fn State.list_customers(
 }
 
 fn Viewer.may_see_delegation(self, delegation: Delegation) -> Bool {
-  @is_operator or delegation.holder == @id
+  @is_operator or delegation.holder == @id or delegation.lender() == @id
 }
 
 // Someone else's delegation gets 404, as if it didn't exist.
@@ -51,6 +51,6 @@ pub fn State.list_delegations(
     return @delegations.all().page(paging.from, paging.limit, (id, row) => (id, row))
   }
 
-  own = @delegations.all_with_key(it => it.holder, viewer.id)
+  own = @delegations.all_with_key(it => it.party, viewer.id)
   own.page(paging.from, paging.limit, (id, row) => (id, row))
 }

@@ -1,48 +1,107 @@
-// Loans of address blocks.
+// Loans of address blocks. The provider grants one, and its holder may lend smaller pieces onward.
 part of state
 
 // Who did something, and when.
-pub data Stamp { by: Text, at: Moment }
+pub data Stamp is Json { by: Text, at: Moment }
 
 // What a lender offers, and to whom.
 pub data Terms is Json { holder: Text, prefix: Prefix, max_length: Length }
 
-pub data Delegation { holder: Text, prefix: Prefix, max_length: Length, granted: Stamp }
+pub data Delegation {
+  holder: Text,
+  prefix: Prefix,
+  max_length: Length,
+  // The least max_length of this delegation and all those above it. Terms never change, so this
+  // can't go stale.
+  longest_allowed: Length,
+  parent: Text?,  // The delegation that it's a piece of, or none if the provider granted it.
+  granted: Stamp,
+}
 
-pub data DelegationIndexes { holder: store.Index<Text>, start: store.Index<Position> }
+// The customer who lent it, or none if the provider did.
+pub fn Delegation.lender(self) -> Text? {
+  if @parent is none { none } else { @granted.by }
+}
+
+pub data DelegationIndexes {
+  party: store.Index<Text>,              // its holder, and its lender
+  place: store.Index<(Text, Position)>,  // its parent, and where it starts
+}
+
+// In an index, this stands for the parent of the provider's own grants. No id is empty.
+const provider = ""
 
 pub DelegationIndexes is store.Indexes<Text, Delegation> {
   fn add_keys(edit self, _id: Text, delegation: Delegation) {
-    @holder.add(delegation.holder)
-    @start.add(delegation.prefix.start())
+    @party.add(delegation.holder)
+    if delegation.lender() is some(lender) and lender != delegation.holder { @party.add(lender) }
+    @place.add((delegation.parent else provider, delegation.prefix.start()))
   }
+}
+
+// Why the customer may not announce or lend the prefix under this delegation, or none if they may.
+fn Delegation.refusal(self, customer: Str, prefix: Prefix) -> Refusal? {
+  if @holder != customer { return :not_held }
+  if not @prefix.contains(prefix) { return :outside_delegation }
+  if prefix.length() > @longest_allowed { return :too_long }
+  none
+}
+
+// Returns the delegation, or fails unless the customer may use the prefix under it.
+fn State.authority(self, id: Str, customer: Str, prefix: Prefix) -> Delegation {
+  delegation = @delegations.get(id) else fail Refusal.not_held.error()
+  if delegation.refusal(customer, prefix) is some(refusal) { fail refusal.error() }
+  delegation
 }
 
 // Lends a block of the provider's, and returns the new delegation with its id.
 pub fn State.grant(edit self, edit tx: Tx, terms: Terms) -> (Text, Delegation) {
-  @check_terms(terms)
-  Terms { holder, prefix, max_length } = terms
-  id = tx.new_id()
-  delegation = Delegation { holder, prefix, max_length, granted: stamp(tx) }
-  @delegations.insert(id, delegation)
-  (id, delegation)
+  @add_delegation(edit tx, terms, parent: none, longest_allowed: terms.max_length)
 }
 
-fn stamp(tx: Tx) -> Stamp { Stamp { by: tx.user_id, at: tx.now } }
+// Lends a piece of a delegation that the caller holds. The terms may have a longer max_length than
+// a delegation above allows, but that gives the borrower nothing.
+pub fn State.lend(edit self, edit tx: Tx, parent_id: Str, terms: Terms) -> (Text, Delegation) {
+  parent = @authority(parent_id, tx.user_id, terms.prefix)
+  if terms.prefix.length() == parent.prefix.length() { fail Refusal.not_smaller.error() }
+  longest_allowed = min(terms.max_length, parent.longest_allowed)
+  @add_delegation(edit tx, terms, parent: parent_id, longest_allowed)
+}
 
-fn State.check_terms(self, terms: Terms) {
+fn State.add_delegation(
+  edit self,
+  edit tx: Tx,
+  terms: Terms,
+  parent: Text?,
+  longest_allowed: Length,
+) -> (Text, Delegation) {
   Terms { holder, prefix, max_length } = terms
   if not (prefix.length() <= max_length <= prefix.address_length()) {
     fail Refusal.bad_max_length.error()
   }
 
   if not @customers.has(holder) { fail Refusal.unknown_customer.error() }
-  if @has_lent_any_of(prefix) { fail Refusal.already_lent.error() }
+  if @has_lent_any_of(parent else provider, prefix) { fail Refusal.already_lent.error() }
+
+  id = tx.new_id()
+  delegation = Delegation {
+    holder,
+    prefix,
+    max_length,
+    longest_allowed,
+    parent,
+    granted: stamp(tx),
+  }
+
+  @delegations.insert(id, delegation)
+  (id, delegation)
 }
 
-// Loans don't overlap each other, so if any of them reaches into the prefix, the last one to start
-// before its end does.
-fn State.has_lent_any_of(self, prefix: Prefix) -> Bool {
-  nearest = @delegations.all_by(it => it.start).through(prefix.end()).reversed().limit(1)
-  nearest.values().any(loan => loan.prefix.overlaps(prefix))
+fn stamp(tx: Tx) -> Stamp { Stamp { by: tx.user_id, at: tx.now } }
+
+// One parent's loans don't overlap each other, so if any of them reaches into the prefix, the last
+// one to start before its end does.
+fn State.has_lent_any_of(self, parent: Str, prefix: Prefix) -> Bool {
+  earlier = @delegations.all_by(it => it.place).under(parent).through((parent, prefix.end()))
+  earlier.reversed().limit(1).values().any(loan => loan.prefix.overlaps(prefix))
 }

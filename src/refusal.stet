@@ -1,10 +1,14 @@
 // Why a change is refused, and what the caller is told. A case's name is the error's code.
 import error { Sentence }
 
-pub table Refusal  | status: u16 | message: Sentence {
-  unknown_customer | 422         | "No customer has that id."
-  bad_max_length   | 422         | "max_length must be from the prefix's length to 32 (IPv6: 128)."
-  already_lent     | 409         | "Some of those addresses are already lent."
+pub table Refusal    | status: u16 | message: Sentence {
+  not_held           | 404         | "You hold no delegation with that id."
+  outside_delegation | 422         | "The prefix isn't wholly inside the delegation."
+  too_long           | 422         | "The prefix is longer than the delegation, or one above it, allows."
+  not_smaller        | 422         | "A loan has to be smaller than the delegation that it comes from."
+  unknown_customer   | 422         | "No customer has that id."
+  bad_max_length     | 422         | "max_length must be from the prefix's length to 32 (IPv6: 128)."
+  already_lent       | 409         | "Some of those addresses are already lent."
 }
 
 pub fn Refusal.error(self) -> error.Error { error.new(@status, @message, code: "{self}") }

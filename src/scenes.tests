@@ -33,6 +33,10 @@ pub fn grant(holder: Account, prefix: Str, max_length: Int) -> Reply {
   operator().post("/delegations", terms(holder, prefix, max_length))
 }
 
+pub fn Account.lend(self, parent: Str, holder: Account, prefix: Str, max_length: Int) -> Reply {
+  @client.post("/delegations/{parent}/loans", terms(holder, prefix, max_length))
+}
+
 // The id of what a call has just created.
 pub fn created(reply: Reply) -> Text {
   expect reply.status() == 201

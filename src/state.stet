@@ -31,7 +31,18 @@ pub State is saved_state.Stored {
     by_operator = customers.all_changes(before.customers, (_, _, _) => is_operator(tx.role))
     tx.guard_rule("only an operator adds or changes a customer", by_operator)
 
-    by_lender = delegations.all_changes(before.delegations, (_, _, _) => is_operator(tx.role))
-    tx.guard_rule("only an operator lends the provider's addresses", by_lender)
+    by_lender = delegations.all_changes(before.delegations, (_, was, now) => {
+      if was is none and now is some(loan) { before.may_lend(tx, loan) } else { true }
+    })
+
+    tx.guard_rule("nobody lends what they don't hold", by_lender)
   }
+}
+
+fn State.may_lend(self, tx: Tx, loan: Delegation) -> Bool {
+  parent_id = loan.parent else return is_operator(tx.role)
+  @delegations.get(parent_id) is some(parent)
+    and parent.holder == tx.user_id
+    and loan.granted.by == tx.user_id
+    and parent.prefix.contains(loan.prefix)
 }

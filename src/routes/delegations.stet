@@ -3,33 +3,44 @@ import json { Json }
 import server/http { Created, Reply, Response, SignedIn, Staff }
 import server/verbs { Verbs }
 import ../prefix { Length, Prefix }
-import ../state { Delegation, Paging, Terms, database, viewer_for }
+import ../state { Delegation, Paging, Stamp, Terms, database, viewer_for }
 import ./pages { Listing, listing }
 
 pub fn add_routes(edit router: http.Router<Text>) {
   router.write("POST /delegations", add_grant)
+  router.write("POST /delegations/:id/loans", add_loan)
   router.read("GET /delegations", list)
   router.read("GET /delegations/:id", show)
 }
 
-data DelegationView is Json {
+data DelegationView {
   id: Text,
   holder: Text,
   prefix: Prefix,
   max_length: Length,
-  granted_by: Text,
-  granted_at: Moment,
+  longest_allowed: Length,
+  parent: Text?,
+  granted: Stamp,
 }
 
+DelegationView is Json { writes_null = true }
+
 fn view(id: Str, delegation: Delegation) -> DelegationView {
-  Delegation { holder, prefix, max_length, granted } = delegation
-  DelegationView { id, holder, prefix, max_length, granted_by: granted.by, granted_at: granted.at }
+  Delegation { holder, prefix, max_length, longest_allowed, parent, granted } = delegation
+  DelegationView { id, holder, prefix, max_length, longest_allowed, parent, granted }
 }
 
 fn add_grant(operator: Staff<Text>, request: http.Request, terms: Terms) -> Response {
   database.write(request, operator, (state, tx) => {
     (id, delegation) = state.grant(edit tx, terms)
     Created(view(id, delegation)).respond()
+  })
+}
+
+fn add_loan(caller: SignedIn<Text>, request: http.Request, id: Str, terms: Terms) -> Response {
+  database.write(request, caller, (state, tx) => {
+    (loan_id, loan) = state.lend(edit tx, id, terms)
+    Created(view(loan_id, loan)).respond()
   })
 }
 

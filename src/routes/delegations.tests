@@ -12,7 +12,7 @@ test "an operator lends a block, which only they and its holder see" {
     for client in [ann.client, operator()] {
       shown = client.get("/delegations/{id}")
       expect shown.text_at("prefix") == "10.0.0.0/8" and shown.int_at("max_length") == 24
-      expect shown.text_at("holder") == ann.id and shown.text_at("granted_by") == "olga"
+      expect shown.text_at("holder") == ann.id and shown.text_at("granted.by") == "olga"
       expect client.get("/delegations").json_at("items.0") == shown.body
     }
 
@@ -45,5 +45,41 @@ test "the provider doesn't lend an address twice" {
     for prefix in ["10.0.255.255/32", "10.2.0.0/16"] {
       expect grant(bo, prefix, 32).status() == 201
     }
+  })
+}
+
+test "a holder lends a piece onward, which its lender and its borrower see" {
+  with_server(() => {
+    (ann, bo, cy) = (add_customer("ann"), add_customer("bo"), add_customer("cy"))
+    top = created(grant(ann, "10.0.0.0/8", 24))
+    middle = created(ann.lend(top, bo, "10.1.0.0/16", 28))
+    bottom = created(bo.lend(middle, cy, "10.1.0.0/20", 22))
+
+    shown = bo.client.get("/delegations/{middle}")
+    expect shown.text_at("parent") == top and shown.text_at("granted.by") == ann.id
+    expect shown.int_at("max_length") == 28 and shown.int_at("longest_allowed") == 24
+    expect cy.client.get("/delegations/{bottom}").int_at("longest_allowed") == 22
+
+    expect ann.client.get("/delegations/{middle}").status() == 200
+    expect ann.client.get("/delegations/{bottom}").status() == 404
+    expect bo.client.get("/delegations/{top}").status() == 404
+    counts = [ann, bo, cy].map(each => each.client.get("/delegations").int_at("items.size"))
+    expect counts == [2, 2, 1]
+  })
+}
+
+test "a loan is a smaller, unlent piece of what the lender holds" {
+  with_server(() => {
+    (ann, bo) = (add_customer("ann"), add_customer("bo"))
+    top = created(grant(ann, "10.0.0.0/8", 24))
+    middle = created(ann.lend(top, bo, "10.1.0.0/16", 32))
+
+    expect refusal(bo.lend(top, bo, "10.2.0.0/16", 24)) == "404 not_held"
+    expect refusal(ann.lend(middle, ann, "10.1.0.0/20", 24)) == "404 not_held"
+    expect refusal(ann.lend("nothing", bo, "10.2.0.0/16", 24)) == "404 not_held"
+    expect refusal(ann.lend(top, bo, "10.0.0.0/7", 24)) == "422 outside_delegation"
+    expect refusal(ann.lend(top, bo, "10.0.0.0/8", 24)) == "422 not_smaller"
+    expect refusal(ann.lend(top, bo, "10.1.1.0/24", 24)) == "409 already_lent"
+    expect refusal(bo.lend(middle, ann, "10.1.1.0/25", 32)) == "422 too_long"
   })
 }
