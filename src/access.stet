@@ -54,3 +54,31 @@ pub fn State.list_delegations(
   own = @delegations.all_with_key(it => it.party, viewer.id)
   own.page(paging.from, paging.limit, (id, row) => (id, row))
 }
+
+// Not even a lender sees the requests that are made under its loan.
+fn Viewer.may_see_request(self, request: RouteRequest) -> Bool {
+  @is_operator or request.customer == @id
+}
+
+// Someone else's request gets 404, as if it didn't exist.
+pub fn State.request(self, viewer: Viewer, id: Str) -> RouteRequest {
+  claim if succeeds { viewer.is_operator or result.customer == viewer.id }
+
+  if @requests.get(id) is some(found) and viewer.may_see_request(found) { return found }
+  fail error.not_found()
+}
+
+pub fn State.list_requests(
+  self,
+  viewer: Viewer,
+  paging: Paging,
+) -> store.Page<(Text, RouteRequest)> {
+  claim every item in result.items { viewer.is_operator or item.1.customer == viewer.id }
+
+  if viewer.is_operator {
+    return @requests.all().page(paging.from, paging.limit, (id, row) => (id, row))
+  }
+
+  own = @requests.all_with_key(it => it.customer, viewer.id)
+  own.page(paging.from, paging.limit, (id, row) => (id, row))
+}

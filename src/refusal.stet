@@ -9,6 +9,7 @@ pub table Refusal    | status: u16 | message: Sentence {
   unknown_customer   | 422         | "No customer has that id."
   bad_max_length     | 422         | "max_length must be from the prefix's length to 32 (IPv6: 128)."
   already_lent       | 409         | "Some of those addresses are already lent."
+  already_requested  | 409         | "You already have that prefix pending or announced."
 }
 
 pub fn Refusal.error(self) -> error.Error { error.new(@status, @message, code: "{self}") }

@@ -37,6 +37,10 @@ pub fn Account.lend(self, parent: Str, holder: Account, prefix: Str, max_length:
   @client.post("/delegations/{parent}/loans", terms(holder, prefix, max_length))
 }
 
+pub fn Account.ask(self, delegation: Str, prefix: Str) -> Reply {
+  @client.post("/delegations/{delegation}/requests", json.object().put("prefix", prefix).finish())
+}
+
 // The id of what a call has just created.
 pub fn created(reply: Reply) -> Text {
   expect reply.status() == 201

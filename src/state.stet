@@ -1,5 +1,5 @@
 // The stored data, and the rules that every change to it has to follow.
-part access, customers, delegations
+part access, customers, delegations, requests
 
 import error
 import json { Json }
@@ -12,6 +12,7 @@ import ./refusal { Refusal }
 pub type State {
   customers: store.Table<Text, Customer, store.InMemory, CustomerIndexes> = store.Table(),
   delegations: store.Table<Text, Delegation, store.InMemory, DelegationIndexes> = store.Table(),
+  requests: store.Table<Text, RouteRequest, store.InMemory, RequestIndexes> = store.Table(),
 }
 
 pub State is store.Tables
@@ -26,7 +27,8 @@ pub State is saved_state.Stored {
   }
 
   fn rules(before: State, after: State, edit tx: Tx) {
-    State { customers, delegations } = after  // A new table won't compile until it's listed here.
+    // A new table won't compile until it's listed here.
+    State { customers, delegations, requests } = after
 
     by_operator = customers.all_changes(before.customers, (_, _, _) => is_operator(tx.role))
     tx.guard_rule("only an operator adds or changes a customer", by_operator)
@@ -36,6 +38,10 @@ pub State is saved_state.Stored {
     })
 
     tx.guard_rule("nobody lends what they don't hold", by_lender)
+
+    by_customer =
+      requests.all_new_values(before.requests, it => it.customer, id => id == tx.user_id)
+    tx.guard_rule("a request is made by its own customer", by_customer)
   }
 }
 

@@ -1,0 +1,63 @@
+import server/scenarios
+import ../scenes { add_customer, created, grant, operator, refusal, with_server }
+
+with scenarios
+
+test "a request lies wholly inside a delegation that the customer holds" {
+  with_server(() => {
+    (ann, bo) = (add_customer("ann"), add_customer("bo"))
+    block = created(grant(ann, "10.1.0.0/16", 24))
+    for prefix in ["10.1.0.0/16", "10.1.0.0/24", "10.1.255.0/24"] {
+      expect ann.ask(block, prefix).text_at("prefix") == prefix
+    }
+
+    for prefix in ["10.0.0.0/15", "10.0.255.0/24", "10.2.0.0/24", "::ffff:10.1.0.0/112"] {
+      expect refusal(ann.ask(block, prefix)) == "422 outside_delegation"
+    }
+
+    expect ann.ask(block, "10.1.0.1/24").status() == 400
+    expect refusal(bo.ask(block, "10.1.2.0/24")) == "404 not_held"
+    by_operator = operator().post("/delegations/{block}/requests", `{"prefix":"10.1.2.0/24"}`)
+    expect refusal(by_operator) == "404 not_held"
+  })
+}
+
+test "a request respects the maximum length of every delegation above it" {
+  with_server(() => {
+    (ann, bo, cy) = (add_customer("ann"), add_customer("bo"), add_customer("cy"))
+    (a, b, c) = each((48, 64, 64), (64, 48, 64), (64, 64, 48))
+    top = created(grant(ann, "2001:db8::/32", a))
+    middle = created(ann.lend(top, bo, "2001:db8::/36", b))
+    bottom = created(bo.lend(middle, cy, "2001:db8::/40", c))
+    expect refusal(cy.ask(bottom, "2001:db8::/49")) == "422 too_long"
+    expect cy.ask(bottom, "2001:db8::/48").status() == 201
+  })
+}
+
+test "a customer can't ask twice for a prefix, however it's spelled" {
+  with_server(() => {
+    ann = add_customer("ann")
+    block = created(grant(ann, "2001:db8::/32", 48))
+    _ = created(ann.ask(block, "2001:db8::/48"))
+    expect refusal(ann.ask(block, "2001:DB8:0::/48")) == "409 already_requested"
+  })
+}
+
+test "a lender and its borrower don't see each other's requests, even for one prefix" {
+  with_server(() => {
+    (ann, bo) = (add_customer("ann"), add_customer("bo"))
+    top = created(grant(ann, "10.0.0.0/8", 24))
+    piece = created(ann.lend(top, bo, "10.1.0.0/16", 24))
+    bos = created(bo.ask(piece, "10.1.0.0/16"))
+    anns = created(ann.ask(top, "10.1.0.0/16"))
+
+    for (client, own, other) in [(ann.client, anns, bos), (bo.client, bos, anns)] {
+      expect client.get("/requests/{own}").status() == 200
+      expect client.get("/requests/{other}").body == client.get("/requests/nothing").body
+      listed = client.get("/requests")
+      expect listed.int_at("items.size") == 1 and listed.text_at("items.0.id") == own
+    }
+
+    expect operator().get("/requests").int_at("items.size") == 2
+  })
+}
