@@ -68,17 +68,33 @@ pub fn State.request(self, viewer: Viewer, id: Str) -> RouteRequest {
   fail error.not_found()
 }
 
+// Oldest first. With a status, it lists only the requests that have it.
 pub fn State.list_requests(
   self,
   viewer: Viewer,
+  status: Status?,
   paging: Paging,
 ) -> store.Page<(Text, RouteRequest)> {
   claim every item in result.items { viewer.is_operator or item.1.customer == viewer.id }
 
-  if viewer.is_operator {
+  if viewer.is_operator and status is none {
     return @requests.all().page(paging.from, paging.limit, (id, row) => (id, row))
   }
 
-  own = @requests.all_with_key(it => it.customer, viewer.id)
-  own.page(paging.from, paging.limit, (id, row) => (id, row))
+  rows = match status {
+    none => @requests.all_with_key(it => it.customer, viewer.id)
+    some(wanted) if viewer.is_operator => @requests.all_with_key(it => it.status, wanted.name)
+    some(wanted) => @requests.all_with_key(it => it.customer_status, (viewer.id, wanted.name))
+  }
+
+  rows.page(paging.from, paging.limit, (id, row) => (id, row))
+}
+
+// Every customer's live announcements, in the order of their addresses.
+pub fn State.list_announcements(
+  self,
+  _operator: http.Staff<Text>,
+  paging: Paging,
+) -> store.Page<(Text, RouteRequest)> {
+  @requests.all_by(it => it.announced).page(paging.from, paging.limit, (id, row) => (id, row))
 }

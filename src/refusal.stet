@@ -10,6 +10,7 @@ pub table Refusal    | status: u16 | message: Sentence {
   bad_max_length     | 422         | "max_length must be from the prefix's length to 32 (IPv6: 128)."
   already_lent       | 409         | "Some of those addresses are already lent."
   already_requested  | 409         | "You already have that prefix pending or announced."
+  not_pending        | 409         | "The request is no longer pending."
 }
 
 pub fn Refusal.error(self) -> error.Error { error.new(@status, @message, code: "{self}") }

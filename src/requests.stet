@@ -1,25 +1,51 @@
-// Customers' requests to announce a prefix.
+// Customers' requests to announce a prefix. One that's approved is a live announcement.
 part of state
+
+pub type Verdict = approved | rejected
+pub data Decision is Json { verdict: Verdict, by: Text, at: Moment }
 
 pub data RouteRequest {
   customer: Text,
   delegation: Text,  // The one that it was made under.
   prefix: Prefix,
   requested_at: Moment,
+  decision: Decision? = none,
 }
+
+pub type Status = pending | approved | rejected
+
+pub fn RouteRequest.status(self) -> Status {
+  match @decision?.verdict {
+    none => :pending
+    some(:approved) => :approved
+    some(:rejected) => :rejected
+  }
+}
+
+// Whether it's announced, or may yet be.
+fn RouteRequest.is_open(self) -> Bool { @status() is :pending | :approved }
 
 pub data RequestIndexes {
   customer: store.Index<Text>,
+  status: store.Index<Text>,
+  customer_status: store.Index<(Text, Text)>,
   open_prefix: store.Index<(Text, Position, Int)>,
+  announced: store.Index<(Position, Int)>,
 }
 
 pub RequestIndexes is store.Indexes<Text, RouteRequest> {
   fn add_keys(edit self, _id: Text, request: RouteRequest) {
     RouteRequest { customer, prefix, .. } = request
+    status = request.status()
     @customer.add(customer)
+    @status.add(status.name)
+    @customer_status.add((customer, status.name))
+    if status is :approved { @announced.add((prefix.start(), prefix.length())) }
 
     // It's only unique for each customer, or a refusal would tell one of another's request.
-    @open_prefix.add_unique((customer, prefix.start(), prefix.length()))
+    if request.is_open() {
+      @open_prefix.add_unique((customer, prefix.start(), prefix.length()))
+    }
   }
 }
 
@@ -31,4 +57,17 @@ pub fn State.ask(edit self, edit tx: Tx, delegation: Str, prefix: Prefix) -> (Te
   if @requests.has_conflict(id, request) { fail Refusal.already_requested.error() }
   @requests.insert(id, request)
   (id, request)
+}
+
+// Approves or rejects a pending request. An approval checks it again, just as when it was made.
+pub fn State.decide(edit self, tx: Tx, id: Str, verdict: Verdict) -> RouteRequest {
+  request = error.found(@requests.get(id))
+  if request.status() is not :pending { fail Refusal.not_pending.error() }
+  if verdict is :approved {
+    _ = @authority(request.delegation, request.customer, request.prefix)
+  }
+
+  decided = RouteRequest { ..request, decision: Decision { verdict, by: tx.user_id, at: tx.now } }
+  @requests.put(id, decided)
+  decided
 }

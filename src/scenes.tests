@@ -41,6 +41,16 @@ pub fn Account.ask(self, delegation: Str, prefix: Str) -> Reply {
   @client.post("/delegations/{delegation}/requests", json.object().put("prefix", prefix).finish())
 }
 
+// `verb` is "approve" or "reject".
+pub fn decide(id: Str, verb: Str) -> Reply { operator().post("/requests/{id}/{verb}", "") }
+
+// One field of each item on a list's page.
+pub fn column(page: Reply, field: Str) -> List<Text> {
+  List.filled_by(page.int_at("items.size"), i => page.text_at("items.{i}.{field}"))
+}
+
+pub fn announced() -> List<Text> { column(operator().get("/announcements"), "prefix") }
+
 // The id of what a call has just created.
 pub fn created(reply: Reply) -> Text {
   expect reply.status() == 201

@@ -39,9 +39,8 @@ pub State is saved_state.Stored {
 
     tx.guard_rule("nobody lends what they don't hold", by_lender)
 
-    by_customer =
-      requests.all_new_values(before.requests, it => it.customer, id => id == tx.user_id)
-    tx.guard_rule("a request is made by its own customer", by_customer)
+    in_order = requests.all_changes(before.requests, (_, was, now) => may_follow(tx, was, now))
+    tx.guard_rule("a customer makes a request, and an operator decides it once", in_order)
   }
 }
 
@@ -51,4 +50,13 @@ fn State.may_lend(self, tx: Tx, loan: Delegation) -> Bool {
     and parent.holder == tx.user_id
     and loan.granted.by == tx.user_id
     and parent.prefix.contains(loan.prefix)
+}
+
+fn may_follow(tx: Tx, was: RouteRequest?, now: RouteRequest?) -> Bool {
+  request = now else return false
+  earlier = was else return request.customer == tx.user_id and request.status() is :pending
+  request == earlier
+    or (is_operator(tx.role)
+      and earlier.status() is :pending
+      and request == RouteRequest { ..earlier, decision: request.decision })
 }

@@ -1,15 +1,18 @@
 // The routes for requests to announce a prefix.
 import json { Json }
-import server/http { Created, Reply, Response, SignedIn }
+import server/http { Created, Reply, Response, SignedIn, Staff }
 import server/verbs { Verbs }
 import ../prefix { Prefix }
-import ../state { Paging, RouteRequest, database, viewer_for }
+import ../state { Decision, Paging, RouteRequest, Status, database, viewer_for }
 import ./pages { Listing, listing }
 
 pub fn add_routes(edit router: http.Router<Text>) {
   router.write("POST /delegations/:id/requests", add)
   router.read("GET /requests", list)
   router.read("GET /requests/:id", show)
+  router.write("POST /requests/:id/approve", approve)
+  router.write("POST /requests/:id/reject", reject)
+  router.read("GET /announcements", list_announcements)
 }
 
 data RequestView {
@@ -17,14 +20,16 @@ data RequestView {
   customer: Text,
   delegation: Text,
   prefix: Prefix,
+  status: Status,
   requested_at: Moment,
+  decision: Decision?,
 }
 
 RequestView is Json { writes_null = true }
 
 fn view(id: Str, request: RouteRequest) -> RequestView {
-  RouteRequest { customer, delegation, prefix, requested_at } = request
-  RequestView { id, customer, delegation, prefix, requested_at }
+  RouteRequest { customer, delegation, prefix, requested_at, decision } = request
+  RequestView { id, customer, delegation, prefix, status: request.status(), requested_at, decision }
 }
 
 data NewRequest is Json { prefix: Prefix }
@@ -36,10 +41,39 @@ fn add(caller: SignedIn<Text>, request: http.Request, id: Str, new: NewRequest) 
   })
 }
 
-fn list(caller: SignedIn<Text>, request: http.Request, paging: Paging) -> Listing<RequestView> {
-  database.read(request, state => listing(state.list_requests(viewer_for(caller), paging), view))
+data Filter is http.Query { status: Status? }
+
+fn list(
+  caller: SignedIn<Text>,
+  request: http.Request,
+  filter: Filter,
+  paging: Paging,
+) -> Listing<RequestView> {
+  database.read(request, state => {
+    listing(state.list_requests(viewer_for(caller), filter.status, paging), view)
+  })
 }
 
 fn show(caller: SignedIn<Text>, id: Str) -> RequestView {
   view(id, database.state().request(viewer_for(caller), id))
+}
+
+fn approve(operator: Staff<Text>, request: http.Request, id: Str) -> Response {
+  database.write(request, operator, (state, tx) => {
+    http.json_of(200, view(id, state.decide(tx, id, :approved)))
+  })
+}
+
+fn reject(operator: Staff<Text>, request: http.Request, id: Str) -> Response {
+  database.write(request, operator, (state, tx) => {
+    http.json_of(200, view(id, state.decide(tx, id, :rejected)))
+  })
+}
+
+fn list_announcements(
+  operator: Staff<Text>,
+  request: http.Request,
+  paging: Paging,
+) -> Listing<RequestView> {
+  database.read(request, state => listing(state.list_announcements(operator, paging), view))
 }

@@ -1,5 +1,7 @@
 import server/scenarios
-import ../scenes { add_customer, created, grant, operator, refusal, with_server }
+import ../scenes {
+  add_customer, announced, column, created, decide, grant, operator, refusal, with_server,
+}
 
 with scenarios
 
@@ -59,5 +61,66 @@ test "a lender and its borrower don't see each other's requests, even for one pr
     }
 
     expect operator().get("/requests").int_at("items.size") == 2
+  })
+}
+
+test "only an operator decides a request, and only once" {
+  with_server(() => {
+    (verb, verdict) = each(("approve", "approved"), ("reject", "rejected"))
+    ann = add_customer("ann")
+    id = created(ann.ask(created(grant(ann, "10.0.0.0/8", 24)), "10.1.0.0/16"))
+    expect ann.client.post("/requests/{id}/{verb}", "").status() == 403
+    expect decide("nothing", verb).status() == 404
+    expect ann.client.get("/requests/{id}").text_at("status") == "pending"
+
+    decided = decide(id, verb)
+    expect decided.text_at("status") == verdict and decided.text_at("decision.by") == "olga"
+    for again in ["approve", "reject"] { expect refusal(decide(id, again)) == "409 not_pending" }
+    expect ann.client.get("/requests/{id}").body == decided.body
+  })
+}
+
+test "a rejected prefix can be asked for again, and an announced one can't" {
+  with_server(() => {
+    ann = add_customer("ann")
+    block = created(grant(ann, "10.0.0.0/8", 24))
+    _ = decide(created(ann.ask(block, "10.1.0.0/16")), "reject")
+    _ = decide(created(ann.ask(block, "10.1.0.0/16")), "approve")
+    expect refusal(ann.ask(block, "10.1.0.0/16")) == "409 already_requested"
+  })
+}
+
+test "operators read the approved prefixes in the order of their addresses" {
+  with_server(() => {
+    ann = add_customer("ann")
+    (v4, v6) = (created(grant(ann, "10.0.0.0/8", 24)), created(grant(ann, "::/0", 48)))
+    _ = decide(created(ann.ask(v6, "::/8")), "approve")
+    for prefix in ["10.10.0.0/24", "10.10.0.0/16", "10.9.0.0/16"] {
+      _ = decide(created(ann.ask(v4, prefix)), "approve")
+    }
+
+    _ = decide(created(ann.ask(v4, "10.1.0.0/16")), "reject")
+    _ = created(ann.ask(v4, "10.2.0.0/16"))
+    expect announced() == ["10.9.0.0/16", "10.10.0.0/16", "10.10.0.0/24", "::/8"]
+    expect ann.client.get("/announcements").status() == 403
+
+    cursor = operator().get("/announcements?limit=3").text_at("next")
+    expect column(operator().get("/announcements?from={cursor}"), "prefix") == ["::/8"]
+  })
+}
+
+test "requests are listed by status" {
+  with_server(() => {
+    (ann, bo) = (add_customer("ann"), add_customer("bo"))
+    block = created(grant(ann, "10.0.0.0/8", 24))
+    bos = created(bo.ask(created(grant(bo, "11.0.0.0/8", 24)), "11.0.0.0/8"))
+    (first, second) =
+      (created(ann.ask(block, "10.1.0.0/16")), created(ann.ask(block, "10.2.0.0/16")))
+    _ = decide(first, "reject")
+
+    expect column(operator().get("/requests?status=pending"), "id") == [bos, second]
+    expect column(ann.client.get("/requests?status=pending"), "id") == [second]
+    expect column(ann.client.get("/requests?status=rejected"), "id") == [first]
+    expect ann.client.get("/requests?status=lost").status() == 400
   })
 }
