@@ -16,7 +16,10 @@ pub data Delegation {
   longest_allowed: Length,
   parent: Text?,  // The delegation that it's a piece of, or none if the provider granted it.
   granted: Stamp,
+  revocation: Revocation? = none,
 }
+
+pub fn Delegation.is_live(self) -> Bool { @revocation is none }
 
 // The customer who lent it, or none if the provider did.
 pub fn Delegation.lender(self) -> Text? {
@@ -25,7 +28,8 @@ pub fn Delegation.lender(self) -> Text? {
 
 pub data DelegationIndexes {
   party: store.Index<Text>,              // its holder, and its lender
-  place: store.Index<(Text, Position)>,  // its parent, and where it starts
+  live_under: store.Index<Text>,         // its parent, while it's live
+  place: store.Index<(Text, Position)>,  // the same, and where it starts
 }
 
 // In an index, this stands for the parent of the provider's own grants. No id is empty.
@@ -35,13 +39,18 @@ pub DelegationIndexes is store.Indexes<Text, Delegation> {
   fn add_keys(edit self, _id: Text, delegation: Delegation) {
     @party.add(delegation.holder)
     if delegation.lender() is some(lender) and lender != delegation.holder { @party.add(lender) }
-    @place.add((delegation.parent else provider, delegation.prefix.start()))
+    if delegation.is_live() {
+      parent = delegation.parent else provider
+      @live_under.add(parent)
+      @place.add((parent, delegation.prefix.start()))
+    }
   }
 }
 
 // Why the customer may not announce or lend the prefix under this delegation, or none if they may.
 fn Delegation.refusal(self, customer: Str, prefix: Prefix) -> Refusal? {
   if @holder != customer { return :not_held }
+  if not @is_live() { return :revoked }
   if not @prefix.contains(prefix) { return :outside_delegation }
   if prefix.length() > @longest_allowed { return :too_long }
   none
@@ -99,8 +108,8 @@ fn State.add_delegation(
 
 fn stamp(tx: Tx) -> Stamp { Stamp { by: tx.user_id, at: tx.now } }
 
-// One parent's loans don't overlap each other, so if any of them reaches into the prefix, the last
-// one to start before its end does.
+// One parent's live loans don't overlap each other, so if any of them reaches into the prefix, the
+// last one to start before its end does.
 fn State.has_lent_any_of(self, parent: Str, prefix: Prefix) -> Bool {
   earlier = @delegations.all_by(it => it.place).under(parent).through((parent, prefix.end()))
   earlier.reversed().limit(1).values().any(loan => loan.prefix.overlaps(prefix))

@@ -3,6 +3,7 @@ import error { Sentence }
 
 pub table Refusal    | status: u16 | message: Sentence {
   not_held           | 404         | "You hold no delegation with that id."
+  revoked            | 409         | "The delegation has been revoked."
   outside_delegation | 422         | "The prefix isn't wholly inside the delegation."
   too_long           | 422         | "The prefix is longer than the delegation, or one above it, allows."
   not_smaller        | 422         | "A loan has to be smaller than the delegation that it comes from."

@@ -10,11 +10,13 @@ pub data RouteRequest {
   prefix: Prefix,
   requested_at: Moment,
   decision: Decision? = none,
+  withdrawal: Revocation? = none,
 }
 
-pub type Status = pending | approved | rejected
+pub type Status = pending | approved | rejected | withdrawn
 
 pub fn RouteRequest.status(self) -> Status {
+  if @withdrawal is not none { return :withdrawn }
   match @decision?.verdict {
     none => :pending
     some(:approved) => :approved
@@ -29,6 +31,7 @@ pub data RequestIndexes {
   customer: store.Index<Text>,
   status: store.Index<Text>,
   customer_status: store.Index<(Text, Text)>,
+  open_under: store.Index<Text>,
   open_prefix: store.Index<(Text, Position, Int)>,
   announced: store.Index<(Position, Int)>,
 }
@@ -42,8 +45,10 @@ pub RequestIndexes is store.Indexes<Text, RouteRequest> {
     @customer_status.add((customer, status.name))
     if status is :approved { @announced.add((prefix.start(), prefix.length())) }
 
-    // It's only unique for each customer, or a refusal would tell one of another's request.
     if request.is_open() {
+      @open_under.add(request.delegation)
+
+      // It's only unique for each customer, or a refusal would tell one of another's request.
       @open_prefix.add_unique((customer, prefix.start(), prefix.length()))
     }
   }

@@ -44,6 +44,8 @@ pub fn Account.ask(self, delegation: Str, prefix: Str) -> Reply {
 // `verb` is "approve" or "reject".
 pub fn decide(id: Str, verb: Str) -> Reply { operator().post("/requests/{id}/{verb}", "") }
 
+pub fn revoke_delegation(id: Str) -> Reply { operator().post("/delegations/{id}/revoke", "") }
+
 // One field of each item on a list's page.
 pub fn column(page: Reply, field: Str) -> List<Text> {
   List.filled_by(page.int_at("items.size"), i => page.text_at("items.{i}.{field}"))

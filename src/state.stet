@@ -1,5 +1,5 @@
 // The stored data, and the rules that every change to it has to follow.
-part access, customers, delegations, requests
+part access, customers, delegations, requests, revocation
 
 import error
 import json { Json }
@@ -55,8 +55,9 @@ fn State.may_lend(self, tx: Tx, loan: Delegation) -> Bool {
 fn may_follow(tx: Tx, was: RouteRequest?, now: RouteRequest?) -> Bool {
   request = now else return false
   earlier = was else return request.customer == tx.user_id and request.status() is :pending
-  request == earlier
-    or (is_operator(tx.role)
-      and earlier.status() is :pending
-      and request == RouteRequest { ..earlier, decision: request.decision })
+  is_decided = earlier.status() is :pending
+    and request == RouteRequest { ..earlier, decision: request.decision }
+  is_withdrawn = earlier.is_open()
+    and request == RouteRequest { ..earlier, withdrawal: request.withdrawal }
+  request == earlier or (is_operator(tx.role) and (is_decided or is_withdrawn))
 }

@@ -3,15 +3,18 @@ import json { Json }
 import server/http { Created, Reply, Response, SignedIn, Staff }
 import server/verbs { Verbs }
 import ../prefix { Length, Prefix }
-import ../state { Delegation, Paging, Stamp, Terms, database, viewer_for }
+import ../state { Delegation, Paging, Revocation, Stamp, Terms, database, viewer_for }
 import ./pages { Listing, listing }
 
 pub fn add_routes(edit router: http.Router<Text>) {
   router.write("POST /delegations", add_grant)
   router.write("POST /delegations/:id/loans", add_loan)
+  router.write("POST /delegations/:id/revoke", revoke)
   router.read("GET /delegations", list)
   router.read("GET /delegations/:id", show)
 }
+
+type Status = live | revoked
 
 data DelegationView {
   id: Text,
@@ -20,14 +23,25 @@ data DelegationView {
   max_length: Length,
   longest_allowed: Length,
   parent: Text?,
+  status: Status,
   granted: Stamp,
+  revocation: Revocation?,
 }
 
 DelegationView is Json { writes_null = true }
 
 fn view(id: Str, delegation: Delegation) -> DelegationView {
-  Delegation { holder, prefix, max_length, longest_allowed, parent, granted } = delegation
-  DelegationView { id, holder, prefix, max_length, longest_allowed, parent, granted }
+  DelegationView {
+    id,
+    holder: delegation.holder,
+    prefix: delegation.prefix,
+    max_length: delegation.max_length,
+    longest_allowed: delegation.longest_allowed,
+    parent: delegation.parent,
+    status: if delegation.is_live() { :live } else { :revoked },
+    granted: delegation.granted,
+    revocation: delegation.revocation,
+  }
 }
 
 fn add_grant(operator: Staff<Text>, request: http.Request, terms: Terms) -> Response {
@@ -41,6 +55,13 @@ fn add_loan(caller: SignedIn<Text>, request: http.Request, id: Str, terms: Terms
   database.write(request, caller, (state, tx) => {
     (loan_id, loan) = state.lend(edit tx, id, terms)
     Created(view(loan_id, loan)).respond()
+  })
+}
+
+fn revoke(operator: Staff<Text>, request: http.Request, id: Str) -> Response {
+  database.write(request, operator, (state, tx) => {
+    tx.allow_when_full()  // Customers who fill the server's memory mustn't become irrevocable.
+    http.json_of(200, view(id, state.revoke(tx, id)))
   })
 }
 

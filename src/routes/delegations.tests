@@ -1,5 +1,8 @@
 import server/scenarios
-import ../scenes { Account, add_customer, created, grant, operator, refusal, terms, with_server }
+import ../scenes {
+  Account, add_customer, announced, column, created, decide, revoke_delegation, grant, operator,
+  refusal, terms, with_server,
+}
 
 with scenarios
 
@@ -81,5 +84,67 @@ test "a loan is a smaller, unlent piece of what the lender holds" {
     expect refusal(ann.lend(top, bo, "10.0.0.0/8", 24)) == "422 not_smaller"
     expect refusal(ann.lend(top, bo, "10.1.1.0/24", 24)) == "409 already_lent"
     expect refusal(bo.lend(middle, ann, "10.1.1.0/25", 32)) == "422 too_long"
+  })
+}
+
+test "revoking withdraws all that's beneath a delegation, and nothing else" {
+  with_server(() => {
+    (ann, bo, cy) = (add_customer("ann"), add_customer("bo"), add_customer("cy"))
+    top = created(grant(ann, "10.0.0.0/8", 24))
+    middle = created(ann.lend(top, bo, "10.1.0.0/16", 24))
+    bottom = created(bo.lend(middle, cy, "10.1.0.0/20", 24))
+    beside = created(ann.lend(top, bo, "10.2.0.0/16", 24))
+
+    _ = decide(created(bo.ask(middle, "10.1.0.0/16")), "approve")
+    live = created(cy.ask(bottom, "10.1.0.0/24"))
+    _ = decide(live, "approve")
+    _ = created(cy.ask(bottom, "10.1.1.0/24"))
+    _ = decide(created(cy.ask(bottom, "10.1.2.0/24")), "reject")
+
+    // These don't depend on `middle`, though the first lies within its addresses.
+    _ = decide(created(ann.ask(top, "10.1.9.0/24")), "approve")
+    _ = decide(created(bo.ask(beside, "10.2.0.0/16")), "approve")
+    _ = created(bo.ask(beside, "10.2.1.0/24"))
+
+    expect revoke_delegation(middle).text_at("status") == "revoked"
+    expect announced() == ["10.1.9.0/24", "10.2.0.0/16"]
+    expect column(operator().get("/delegations"), "status").join(" ") == "live revoked revoked live"
+    expect column(operator().get("/requests"), "status").join(" ")
+      == "withdrawn withdrawn withdrawn rejected approved approved pending"
+
+    // The approval is still on record, beside what ended it.
+    history = cy.client.get("/requests/{live}")
+    expect history.text_at("decision.verdict") == "approved"
+    expect history.text_at("withdrawal.delegation") == middle
+  })
+}
+
+test "only an operator revokes, and a revoked delegation is of no more use" {
+  with_server(() => {
+    (ann, bo) = (add_customer("ann"), add_customer("bo"))
+    top = created(grant(ann, "10.0.0.0/8", 24))
+    piece = created(ann.lend(top, bo, "10.1.0.0/16", 24))
+    pending = created(bo.ask(piece, "10.1.0.0/16"))
+    expect ann.client.post("/delegations/{piece}/revoke", "").status() == 403
+    expect revoke_delegation("nothing").status() == 404
+    expect revoke_delegation(top).status() == 200
+
+    expect refusal(decide(pending, "approve")) == "409 not_pending"
+    expect refusal(bo.ask(piece, "10.1.0.0/24")) == "409 revoked"
+    expect refusal(bo.lend(piece, ann, "10.1.0.0/24", 24)) == "409 revoked"
+    expect refusal(revoke_delegation(piece)) == "409 revoked"
+  })
+}
+
+test "revoked addresses can be lent again, which revives nothing" {
+  with_server(() => {
+    ann = add_customer("ann")
+    first = created(grant(ann, "10.0.0.0/8", 24))
+    _ = decide(created(ann.ask(first, "10.1.0.0/16")), "approve")
+    _ = revoke_delegation(first)
+
+    second = created(grant(ann, "10.0.0.0/8", 24))
+    expect announced().is_empty()
+    expect ann.ask(second, "10.1.0.0/16").text_at("status") == "pending"
   })
 }

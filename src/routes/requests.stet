@@ -3,7 +3,7 @@ import json { Json }
 import server/http { Created, Reply, Response, SignedIn, Staff }
 import server/verbs { Verbs }
 import ../prefix { Prefix }
-import ../state { Decision, Paging, RouteRequest, Status, database, viewer_for }
+import ../state { Decision, Paging, Revocation, RouteRequest, Status, database, viewer_for }
 import ./pages { Listing, listing }
 
 pub fn add_routes(edit router: http.Router<Text>) {
@@ -23,13 +23,15 @@ data RequestView {
   status: Status,
   requested_at: Moment,
   decision: Decision?,
+  withdrawal: Revocation?,
 }
 
 RequestView is Json { writes_null = true }
 
 fn view(id: Str, request: RouteRequest) -> RequestView {
-  RouteRequest { customer, delegation, prefix, requested_at, decision } = request
-  RequestView { id, customer, delegation, prefix, status: request.status(), requested_at, decision }
+  RouteRequest { customer, delegation, prefix, requested_at, decision, withdrawal } = request
+  status = request.status()
+  RequestView { id, customer, delegation, prefix, status, requested_at, decision, withdrawal }
 }
 
 data NewRequest is Json { prefix: Prefix }
