@@ -15,6 +15,7 @@ pub data Delegation {
   // can't go stale.
   longest_allowed: Length,
   parent: Text?,  // The delegation that it's a piece of, or none if the provider granted it.
+  root: Text,     // The provider's grant that it comes from, which may be itself.
   granted: Stamp,
   revocation: Revocation? = none,
 }
@@ -30,6 +31,8 @@ pub data DelegationIndexes {
   party: store.Index<Text>,              // its holder, and its lender
   live_under: store.Index<Text>,         // its parent, while it's live
   place: store.Index<(Text, Position)>,  // the same, and where it starts
+  live_lender: store.Index<Text>,
+  live_root: store.Index<Text>,
 }
 
 // In an index, this stands for the parent of the provider's own grants. No id is empty.
@@ -43,6 +46,8 @@ pub DelegationIndexes is store.Indexes<Text, Delegation> {
       parent = delegation.parent else provider
       @live_under.add(parent)
       @place.add((parent, delegation.prefix.start()))
+      @live_root.add(delegation.root)
+      if delegation.lender() is some(lender) { @live_lender.add(lender) }
     }
   }
 }
@@ -63,47 +68,52 @@ fn State.authority(self, id: Str, customer: Str, prefix: Prefix) -> Delegation {
   delegation
 }
 
-// Lends a block of the provider's, and returns the new delegation with its id.
-pub fn State.grant(edit self, edit tx: Tx, terms: Terms) -> (Text, Delegation) {
-  @add_delegation(edit tx, terms, parent: none, longest_allowed: terms.max_length)
+// Lends a block of the provider's, as a delegation with a new id.
+pub fn State.grant(edit self, tx: Tx, id: Str, terms: Terms) -> Delegation {
+  @check_terms(provider, terms)
+  delegation = Delegation {
+    holder: terms.holder,
+    prefix: terms.prefix,
+    max_length: terms.max_length,
+    longest_allowed: terms.max_length,
+    parent: none,
+    root: id,
+    granted: stamp(tx),
+  }
+
+  @delegations.insert(id, delegation)
+  delegation
 }
 
 // Lends a piece of a delegation that the caller holds. The terms may have a longer max_length than
 // a delegation above allows, but that gives the borrower nothing.
-pub fn State.lend(edit self, edit tx: Tx, parent_id: Str, terms: Terms) -> (Text, Delegation) {
+pub fn State.lend(edit self, tx: Tx, id: Str, parent_id: Str, terms: Terms) -> Delegation {
   parent = @authority(parent_id, tx.user_id, terms.prefix)
   if terms.prefix.length() == parent.prefix.length() { fail Refusal.not_smaller.error() }
-  longest_allowed = min(terms.max_length, parent.longest_allowed)
-  @add_delegation(edit tx, terms, parent: parent_id, longest_allowed)
+  @check_terms(parent_id, terms)
+
+  loan = Delegation {
+    holder: terms.holder,
+    prefix: terms.prefix,
+    max_length: terms.max_length,
+    longest_allowed: min(terms.max_length, parent.longest_allowed),
+    parent: parent_id,
+    root: parent.root,
+    granted: stamp(tx),
+  }
+
+  @delegations.insert(id, loan)
+  loan
 }
 
-fn State.add_delegation(
-  edit self,
-  edit tx: Tx,
-  terms: Terms,
-  parent: Text?,
-  longest_allowed: Length,
-) -> (Text, Delegation) {
+fn State.check_terms(self, parent: Str, terms: Terms) {
   Terms { holder, prefix, max_length } = terms
   if not (prefix.length() <= max_length <= prefix.address_length()) {
     fail Refusal.bad_max_length.error()
   }
 
   if not @customers.has(holder) { fail Refusal.unknown_customer.error() }
-  if @has_lent_any_of(parent else provider, prefix) { fail Refusal.already_lent.error() }
-
-  id = tx.new_id()
-  delegation = Delegation {
-    holder,
-    prefix,
-    max_length,
-    longest_allowed,
-    parent,
-    granted: stamp(tx),
-  }
-
-  @delegations.insert(id, delegation)
-  (id, delegation)
+  if @has_lent_any_of(parent, prefix) { fail Refusal.already_lent.error() }
 }
 
 fn stamp(tx: Tx) -> Stamp { Stamp { by: tx.user_id, at: tx.now } }

@@ -7,6 +7,7 @@ pub data Decision is Json { verdict: Verdict, by: Text, at: Moment }
 pub data RouteRequest {
   customer: Text,
   delegation: Text,  // The one that it was made under.
+  root: Text,        // The provider's grant that that comes from.
   prefix: Prefix,
   requested_at: Moment,
   decision: Decision? = none,
@@ -32,6 +33,7 @@ pub data RequestIndexes {
   status: store.Index<Text>,
   customer_status: store.Index<(Text, Text)>,
   open_under: store.Index<Text>,
+  open_root: store.Index<Text>,
   open_prefix: store.Index<(Text, Position, Int)>,
   announced: store.Index<(Position, Int)>,
 }
@@ -47,6 +49,7 @@ pub RequestIndexes is store.Indexes<Text, RouteRequest> {
 
     if request.is_open() {
       @open_under.add(request.delegation)
+      @open_root.add(request.root)
 
       // It's only unique for each customer, or a refusal would tell one of another's request.
       @open_prefix.add_unique((customer, prefix.start(), prefix.length()))
@@ -54,14 +57,13 @@ pub RequestIndexes is store.Indexes<Text, RouteRequest> {
   }
 }
 
-// Makes the caller's request, and returns it with its id.
-pub fn State.ask(edit self, edit tx: Tx, delegation: Str, prefix: Prefix) -> (Text, RouteRequest) {
-  _ = @authority(delegation, tx.user_id, prefix)
-  id = tx.new_id()
-  request = RouteRequest { customer: tx.user_id, delegation, prefix, requested_at: tx.now }
+// Makes the caller's request, under a new id.
+pub fn State.ask(edit self, tx: Tx, id: Str, delegation: Str, prefix: Prefix) -> RouteRequest {
+  root = @authority(delegation, tx.user_id, prefix).root
+  request = RouteRequest { customer: tx.user_id, delegation, root, prefix, requested_at: tx.now }
   if @requests.has_conflict(id, request) { fail Refusal.already_requested.error() }
   @requests.insert(id, request)
-  (id, request)
+  request
 }
 
 // Approves or rejects a pending request. An approval checks it again, just as when it was made.

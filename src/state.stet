@@ -1,5 +1,5 @@
 // The stored data, and the rules that every change to it has to follow.
-part access, customers, delegations, requests, revocation
+part access, customers, delegations, quotas, requests, revocation
 
 import error
 import json { Json }
@@ -41,6 +41,8 @@ pub State is saved_state.Stored {
 
     in_order = requests.all_changes(before.requests, (_, was, now) => may_follow(tx, was, now))
     tx.guard_rule("a customer makes a request, and an operator decides it once", in_order)
+
+    guard_quotas(before, after, edit tx)
   }
 }
 

@@ -9,9 +9,14 @@ import ./pages { Listing, listing }
 pub fn add_routes(edit router: http.Router<Text>) {
   router.write("POST /delegations", add_grant)
   router.write("POST /delegations/:id/loans", add_loan)
-  router.write("POST /delegations/:id/revoke", revoke)
   router.read("GET /delegations", list)
   router.read("GET /delegations/:id", show)
+
+  // The largest revocation that the quotas allow has to finish even on a slow, busy machine.
+  router.with(
+    http.Options { cpu: 20s },
+    group => group.write("POST /delegations/:id/revoke", revoke),
+  )
 }
 
 type Status = live | revoked
@@ -46,15 +51,15 @@ fn view(id: Str, delegation: Delegation) -> DelegationView {
 
 fn add_grant(operator: Staff<Text>, request: http.Request, terms: Terms) -> Response {
   database.write(request, operator, (state, tx) => {
-    (id, delegation) = state.grant(edit tx, terms)
-    Created(view(id, delegation)).respond()
+    id = tx.new_id()
+    Created(view(id, state.grant(tx, id, terms))).respond()
   })
 }
 
 fn add_loan(caller: SignedIn<Text>, request: http.Request, id: Str, terms: Terms) -> Response {
   database.write(request, caller, (state, tx) => {
-    (loan_id, loan) = state.lend(edit tx, id, terms)
-    Created(view(loan_id, loan)).respond()
+    loan_id = tx.new_id()
+    Created(view(loan_id, state.lend(tx, loan_id, parent_id: id, terms))).respond()
   })
 }
 

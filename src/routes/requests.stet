@@ -29,7 +29,7 @@ data RequestView {
 RequestView is Json { writes_null = true }
 
 fn view(id: Str, request: RouteRequest) -> RequestView {
-  RouteRequest { customer, delegation, prefix, requested_at, decision, withdrawal } = request
+  RouteRequest { customer, delegation, prefix, requested_at, decision, withdrawal, .. } = request
   status = request.status()
   RequestView { id, customer, delegation, prefix, status, requested_at, decision, withdrawal }
 }
@@ -38,8 +38,8 @@ data NewRequest is Json { prefix: Prefix }
 
 fn add(caller: SignedIn<Text>, request: http.Request, id: Str, new: NewRequest) -> Response {
   database.write(request, caller, (state, tx) => {
-    (request_id, made) = state.ask(edit tx, id, new.prefix)
-    Created(view(request_id, made)).respond()
+    request_id = tx.new_id()
+    Created(view(request_id, state.ask(tx, request_id, delegation: id, new.prefix))).respond()
   })
 }
 
