@@ -37,6 +37,124 @@ fn offer(holder: Str, prefix: Str) -> Terms {
   Terms { holder, prefix: cidr(prefix), max_length: 32 }
 }
 
+// ## Rules
+// The routes never break a rule, so these do it on purpose.
+
+// The sample, with Bo's pending request "asked" under "piece".
+fn sample_with_request() -> State {
+  var state = sample()
+  _ = state.ask(tx_for("bo"), "asked", "piece", cidr("10.1.1.0/24"))
+  state
+}
+
+fn revocation_of(id: Str) -> Revocation {
+  Revocation { delegation: id, by: "olga", at: Moment.epoch() }
+}
+
+test "a customer can't do an operator's work" {
+  state = sample_with_request()
+  expect state.broken_by("bo", (after, _) => { _ = after.replace_token("ann", "mine") })
+    == "only an operator adds or changes a customer"
+  expect state.broken_by("bo", (after, tx) => { _ = after.decide(tx, "asked", :approved) })
+    == "a customer asks, and only an operator decides, once"
+
+  lending = "a holder lends, and only an operator revokes"
+  expect state.broken_by("ann", (after, tx) => { _ = after.revoke(tx, "piece") }) == lending
+  expect state.broken_by("bo", (after, tx) => {
+    _ = after.grant(tx, "new", offer("bo", "11.0.0.0/8"))
+  }) == lending
+}
+
+test "a customer can't act as another" {
+  ann = tx_for("ann")
+  expect sample().broken_by("bo", (after, _) => {
+    _ = after.lend(ann, "new", "top", offer("bo", "10.2.0.0/16"))
+  }) == "a holder lends, and only an operator revokes"
+
+  expect sample()
+      .broken_by("bo", (after, _) => { _ = after.ask(ann, "new", "top", cidr("10.2.0.0/16")) })
+    == "a customer asks, and only an operator decides, once"
+}
+
+test "the record isn't rewritten" {
+  var state = sample_with_request()
+  _ = state.decide(tx_for("olga"), "asked", :rejected)
+  for_requests = "a customer asks, and only an operator decides, once"
+  expect state.broken_by("olga", (after, _) => after.requests.remove("asked")) == for_requests
+  expect state.broken_by("olga", (after, _) => {
+    _ = after.requests.update("asked", it => { it.decision = none })
+  }) == for_requests
+
+  _ = state.revoke(tx_for("olga"), "piece")
+  for_loans = "a holder lends, and only an operator revokes"
+  expect state.broken_by("olga", (after, _) => {
+    _ = after.delegations.update("piece", it => { it.revocation = none })
+  }) == for_loans
+
+  expect state.broken_by("olga", (after, _) => {
+    _ = after.delegations.update("top", it => { it.max_length = 8 })
+  }) == for_loans
+}
+
+test "a loan can't exceed its parent" {
+  (prefix, max_length) = each(("11.0.0.0/16", 32), ("10.0.0.0/8", 32), ("10.2.0.0/16", 24))
+  broken = sample().broken_by("ann", (after, tx) => {
+    loan = after.lend(tx, "new", "top", offer("bo", "10.2.0.0/16"))
+    after.delegations.put("new", Delegation { ..loan, prefix: cidr(prefix), max_length })
+  })
+
+  expect broken == "a live loan is a piece of a live delegation"
+}
+
+test "a request can't exceed its delegation" {
+  (delegation, prefix) =
+    each(("piece", "10.2.0.0/16"), ("top", "10.1.0.0/16"), ("short", "11.0.0.0/9"))
+  var state = sample()
+  _ = state.grant(tx_for("olga"), "short", Terms { ..offer("bo", "11.0.0.0/8"), max_length: 8 })
+  broken = state.broken_by("bo", (after, tx) => {
+    request = after.ask(tx, "new", "piece", cidr("10.1.0.0/16"))
+    after.requests.put("new", RouteRequest { ..request, delegation, prefix: cidr(prefix) })
+  })
+
+  expect broken == "an open request is within its customer's live delegation"
+}
+
+test "a revocation can't do too little" {
+  id = each("top", "piece")
+  broken = sample_with_request().broken_by("olga", (after, _) => {
+    _ = after.delegations.update(id, it => { it.revocation = revocation_of(id) })
+  })
+
+  expect broken == "nothing outlasts the delegation that it depends on"
+}
+
+test "a revocation can't do too much" {
+  rule = "a revocation leaves unrelated things alone"
+  other = revocation_of("other")
+  expect sample().broken_by("olga", (after, _) => {
+    _ = after.delegations.update("piece", it => { it.revocation = other })
+  }) == rule
+
+  expect sample_with_request().broken_by("olga", (after, _) => {
+    _ = after.requests.update("asked", it => { it.withdrawal = other })
+  }) == rule
+}
+
+// No route can leave a pending request like this, since revoking withdraws it.
+test "an approval checks the request again" {
+  var state = sample_with_request()
+  _ = state.delegations.update("piece", it => match each(0..3) {
+    0 => it.revocation = revocation_of("piece")
+    1 => it.longest_allowed = 23
+    else => it.prefix = cidr("10.1.128.0/17")
+  })
+
+  expect state.decide(tx_for("olga"), "asked", :approved) fails error.Error { .. }
+  expect state.decide(tx_for("olga"), "asked", :rejected).status() == :rejected
+}
+
+// ## Quotas
+
 // The nth single address in 10.1.0.0/16.
 fn host(n: Int) -> Text { "10.1.{n / 256}.{n % 256}/32" }
 

@@ -1,0 +1,98 @@
+// The rules that every change has to follow, whichever route makes it. One that breaks a rule saves
+// nothing. They're written apart from the code that makes the changes, and look only at the rows
+// that changed.
+part of state
+
+fn guard_rules(before: State, after: State, edit tx: Tx) {
+  State { customers, delegations, requests } = after  // A new table has to be listed here.
+
+  by_operator = customers.all_changes(before.customers, (_, _, _) => is_operator(tx.role))
+  tx.guard_rule("only an operator adds or changes a customer", by_operator)
+
+  loans_in_order = delegations.all_changes(before.delegations, (_, was, now) => {
+    delegation_may_follow(before, tx, was, now)
+  })
+
+  tx.guard_rule("a holder lends, and only an operator revokes", loans_in_order)
+
+  requests_in_order =
+    requests.all_changes(before.requests, (_, was, now) => request_may_follow(tx, was, now))
+  tx.guard_rule("a customer asks, and only an operator decides, once", requests_in_order)
+
+  loans_covered = delegations.all_changes(before.delegations, (_, _, now) => {
+    now is some(loan) and (not loan.is_live() or after.covers_loan(loan))
+  })
+
+  tx.guard_rule("a live loan is a piece of a live delegation", loans_covered)
+
+  requests_covered = requests.all_changes(before.requests, (_, _, now) => {
+    now is some(request) and (not request.is_open() or after.covers_request(request))
+  })
+
+  tx.guard_rule("an open request is within its customer's live delegation", requests_covered)
+
+  nothing_left = delegations.all_changes(before.delegations, (id, _, _) => {
+    after.is_live(id)
+      or (delegations.count_by(it => it.live_under, id) == 0
+        and requests.count_by(it => it.open_under, id) == 0)
+  })
+
+  tx.guard_rule("nothing outlasts the delegation that it depends on", nothing_left)
+
+  loans_spared = delegations.all_changes(before.delegations, (id, _, now) => {
+    now is some(loan)
+      and (loan.is_live()
+        or loan.revocation?.delegation == id
+        or (loan.parent is some(parent) and not after.is_live(parent)))
+  })
+
+  requests_spared = requests.all_changes(before.requests, (_, _, now) => {
+    now is some(request) and (request.withdrawal is none or not after.is_live(request.delegation))
+  })
+
+  tx.guard_rule("a revocation leaves unrelated things alone", loans_spared and requests_spared)
+}
+
+fn State.is_live(self, id: Str) -> Bool { @delegations.get(id) is some(found) and found.is_live() }
+
+// A delegation is added by whoever has the addresses to lend, and after that can only be revoked.
+fn delegation_may_follow(before: State, tx: Tx, was: Delegation?, now: Delegation?) -> Bool {
+  delegation = now else return false
+  if was is some(earlier) {
+    is_revoked = earlier.is_live()
+      and delegation == Delegation { ..earlier, revocation: delegation.revocation }
+    return delegation == earlier or (is_revoked and is_operator(tx.role))
+  }
+
+  parent = delegation.parent else return is_operator(tx.role)
+  before.delegations.get(parent)?.holder == tx.user_id
+}
+
+// A request starts out pending, may be decided once, and may be withdrawn while it's open.
+fn request_may_follow(tx: Tx, was: RouteRequest?, now: RouteRequest?) -> Bool {
+  request = now else return false
+  earlier = was else return request.customer == tx.user_id and request.status() is :pending
+  is_decided = earlier.status() is :pending
+    and request == RouteRequest { ..earlier, decision: request.decision }
+  is_withdrawn = earlier.is_open()
+    and request == RouteRequest { ..earlier, withdrawal: request.withdrawal }
+  request == earlier or ((is_decided or is_withdrawn) and is_operator(tx.role))
+}
+
+fn State.covers_loan(self, loan: Delegation) -> Bool {
+  if loan.longest_allowed > loan.max_length { return false }
+  parent_id = loan.parent else return true
+  @delegations.get(parent_id) is some(parent)
+    and parent.is_live()
+    and parent.prefix.contains(loan.prefix)
+    and parent.prefix.length() < loan.prefix.length()
+    and loan.longest_allowed <= parent.longest_allowed
+}
+
+fn State.covers_request(self, request: RouteRequest) -> Bool {
+  @delegations.get(request.delegation) is some(delegation)
+    and delegation.is_live()
+    and delegation.holder == request.customer
+    and delegation.prefix.contains(request.prefix)
+    and request.prefix.length() <= delegation.longest_allowed
+}
