@@ -1,0 +1,187 @@
+// Tests of the whole server: races, crashes, and keeping customers apart.
+import tasks
+import server/access_test { Customer }
+import server/request_search
+import server/scenarios { Reply, anonymous, as_user, set_disk_fault, wait }
+import server/two_worlds
+import ./scenes {
+  Account, add_customer, announced, column, created, decide, grant, operator, refusal,
+  revoke_delegation, with_server,
+}
+
+with scenarios
+
+// Ann holds `top`, and has lent `piece` of it to Bo, who has one announcement and one request
+// that's `pending`.
+data Network { ann: Account, bo: Account, top: Text, piece: Text, pending: Text }
+
+fn set_up_network() -> Network {
+  (ann, bo) = (add_customer("ann"), add_customer("bo"))
+  top = created(grant(ann, "10.0.0.0/8", 24))
+  piece = created(ann.lend(top, bo, "10.1.0.0/16", 24))
+  _ = decide(created(bo.ask(piece, "10.1.0.0/24")), "approve")
+  Network { ann, bo, top, piece, pending: created(bo.ask(piece, "10.1.1.0/24")) }
+}
+
+// The statuses of every delegation and then every request, oldest first.
+fn statuses() -> List<Text> {
+  column(operator().get("/delegations"), "status") + column(operator().get("/requests"), "status")
+}
+
+// ## Races
+
+test "nothing that races a revocation outlasts it" {
+  with_server(() => {
+    Network { ann, bo, top, piece, pending } = set_up_network()
+    (revoked, approved, asked, lent) = simulate(
+      only: [],
+      () => tasks.all(
+        () => revoke_delegation(top).status(),
+        () => decide(pending, "approve").status(),
+        () => bo.ask(piece, "10.1.2.0/24").status(),
+        () => bo.lend(piece, ann, "10.1.3.0/24", 24).status(),
+      ),
+    )
+
+    expect revoked == 200 and approved is 200 | 409 and asked is 201 | 409 and lent is 201 | 409
+    expect announced().is_empty() and statuses().all(status => status is "revoked" | "withdrawn")
+    expect statuses().size == 4 + [asked, lent].count(status => status == 201)
+  })
+}
+
+test "of two decisions at once, one stands" {
+  with_server(() => {
+    pending = set_up_network().pending
+    replies =
+      simulate(only: [], () => tasks.map(["approve", "reject"], verb => decide(pending, verb)))
+    expect replies.map(reply => reply.status()).sorted() == [200, 409]
+    expect replies.any(reply => reply.body == operator().get("/requests/{pending}").body)
+  })
+}
+
+test "of two overlapping loans at once, one is made" {
+  with_server(() => {
+    Network { ann, bo, top, .. } = set_up_network()
+    results = simulate(only: [], () => {
+      tasks.map(["10.2.0.0/16", "10.2.128.0/17"], prefix => ann.lend(top, bo, prefix, 24).status())
+    })
+
+    expect results.sorted() == [201, 409]
+  })
+}
+
+test "a token that's replaced while its request is arriving saves nothing" {
+  with_server(() => {
+    Network { bo, piece, .. } = set_up_network()
+    slow = Account { ..bo, client: bo.client.with_slow_body(4s) }
+    (reply, _) = tasks.all(
+      () => slow.ask(piece, "10.1.2.0/24"),
+      () => {
+        wait(2s)
+        operator().post("/customers/{bo.id}/token", "")
+      },
+    )
+
+    // The server library notices, and tells the client to try again.
+    expect reply.status() == 503 and bo.ask(piece, "10.1.2.0/24").status() == 401
+    expect operator().get("/requests").int_at("items.size") == 2
+  })
+}
+
+test "a token whose replacement is still being saved signs in, but saves nothing" {
+  with_server(() => {
+    Network { bo, piece, .. } = set_up_network()
+    set_disk_fault(:slow(2s))
+    (_, reply) = tasks.all(
+      () => operator().post("/customers/{bo.id}/token", ""),
+      () => {
+        wait(1s)
+        bo.ask(piece, "10.1.2.0/24")
+      },
+    )
+
+    expect refusal(reply) == "401 token_replaced"
+    expect operator().get("/requests").int_at("items.size") == 2
+  })
+}
+
+// ## Crashes and disk faults
+
+test "whatever fails, a revocation is whole or absent, and is kept once acknowledged" {
+  with_server(() => {
+    top = set_up_network().top
+    reply = simulate(() => revoke_delegation(top))
+
+    after = statuses().join(" ")
+    if after == "live live approved pending" {
+      expect reply.end is not :status(200) and announced() == ["10.1.0.0/24"]
+    } else {
+      expect after == "revoked revoked withdrawn withdrawn" and announced().is_empty()
+    }
+  })
+}
+
+test "whatever fails, an acknowledged approval is kept, and a retry is safe" {
+  with_server(() => {
+    pending = set_up_network().pending
+    keyed = operator().with_header("idempotency-key", "k")
+    reply = simulate(() => keyed.post("/requests/{pending}/approve", ""))
+    if reply.end is :status(200) {
+      expect operator().get("/requests/{pending}").body == reply.body
+    }
+
+    expect keyed.post("/requests/{pending}/approve", "").status() == 200
+    expect announced() == ["10.1.0.0/24", "10.1.1.0/24"]
+  })
+}
+
+// ## Every route, with requests that the library makes up
+
+fn set_up_customer(name: Str) -> Customer {
+  (account, borrower) = (add_customer(name), add_customer("{name}'s borrower"))
+  net = "10.{access_test.names.find(name) else panic("it's one of the test's names")}"
+  block = created(grant(account, "{net}.0.0/16", 24))
+  _ = decide(created(account.ask(block, "{net}.0.0/24")), "approve")
+  _ = decide(created(account.ask(block, "{net}.1.0/24")), "reject")
+  _ = created(account.ask(block, "{net}.2.0/24"))
+  _ = revoke_delegation(created(account.lend(block, borrower, "{net}.3.0/24", 24)))
+
+  Customer {
+    people: [account.client],
+    staff: [operator()],
+    staff_only: [
+      "/customers/*",
+      "POST /delegations",
+      "/delegations/:id/revoke",
+      "/requests/:id/approve",
+      "/requests/:id/reject",
+      "/announcements",
+    ],
+  }
+}
+
+test "each route keeps customers apart" {
+  set_time_limit(5m)
+
+  // A customer may lend to any other, given its id.
+  access_test.run(with_server, set_up_customer, [
+    :shared_input("POST /delegations/:id/loans", "holder"),
+  ])
+}
+
+test "no sequence of requests breaks a rule" (seed: request_search.Seed) {
+  request_search.run(with_server, seed, set_up_customer)
+}
+
+test "not even its lender can tell that a customer has made a request" {
+  two_worlds.run(with_server, worlds => {
+    Network { ann, bo, top, piece, .. } = set_up_network()
+    _ = worlds.secretly(
+      owner: bo.client,
+      outsiders: [ann.client, anonymous()],
+      () => bo.ask(piece, "10.1.2.0/24"),
+    )
+
+    _ = ann.ask(top, "10.1.2.0/24")
+  })
+}
