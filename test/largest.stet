@@ -1,0 +1,94 @@
+// Runs the built server at its largest: a grant with the deepest chain of loans and as many
+// announcements as its quota allows. Revoking it has to work in one call, and outlast a kill.
+import exec
+import json { Json }
+import settings
+import tasks
+import web
+
+const operator_token: Literal = "olga-0123456789abcdef"
+const chain_size = 129  // ::/0, ::/1 and so on to ::/128
+const announcement_count = 50_000 - chain_size
+
+data Made is Json { id: Text }
+data Account is Json { id: Text, token: Text }
+data Page is Json { items: List<Made>, next: Text? }
+
+// Starts the server, and waits until it says that it's ready.
+fn start() -> exec.Child {
+  program = settings.program("PROGRAM") else panic("PROGRAM isn't set")
+  options = exec.Start {
+    output: :pipe,
+    overrides: exec.any_environment(),
+    settings: [exec.EnvVar { name: "OPERATOR_TOKENS", value: "olga:{operator_token}" }],
+  }
+
+  :started(server) = exec.start(program, options) else panic("the server didn't start")
+  if Exec.stream(server, :output)?.next() is none { panic("the server didn't start") }
+  server
+}
+
+fn client(token: Str) -> web.Client {
+  url = settings.url("URL") else panic("URL isn't set")
+  web.Client { site: web.site(url), auth: web.bearer_from_secret(copy token, url) }
+}
+
+fn terms(holder: Account, prefix: Str, max_length: Int) -> Text {
+  json.object()
+    .put("holder", holder.id)
+    .put("prefix", prefix)
+    .put("max_length", max_length)
+    .finish()
+}
+
+fn announce(customer: web.Client, operator: web.Client, delegation: Str, prefix: Str) {
+  body = json.object().put("prefix", prefix).finish()
+  request = customer.post_json<Made>("/delegations/{delegation}/requests", body)
+  _ = operator.post_json<Made>("/requests/{request.id}/approve", json.object().finish())
+}
+
+fn count_announcements(operator: web.Client) -> Int {
+  var count = 0, cursor = ""
+  loop {
+    page = operator.get_json<Page>("/announcements?limit=1000&from={cursor}")
+    count += page.items.size
+    cursor = page.next else return count
+  }
+}
+
+fn main() {
+  var server = start()
+  operator = client(operator_token)
+  account = operator.post_json<Account>("/customers", `{"name":"Ann"}`)
+  ann = client(account.token)
+
+  unrelated = operator.post_json<Made>("/delegations", terms(account, "10.0.0.0/8", 24)).id
+  announce(ann, operator, unrelated, "10.0.0.0/8")
+
+  var chain: List<Text> = [operator.post_json<Made>("/delegations", terms(account, "::/0", 128)).id]
+  for length in 1..chain_size {
+    loan = terms(account, "::/{length}", 128)
+    chain.push(ann.post_json<Made>("/delegations/{chain[length - 1]}/loans", loan).id)
+  }
+
+  _ = tasks.map_index(announcement_count, max_tasks: 64, n => {
+    announce(ann, operator, chain[n % 3], "2001:db8:ffff:ffff:ffff:ffff:ffff:{n.hex(4)}/128")
+  })
+
+  if count_announcements(operator) != announcement_count + 1 { panic("an announcement is missing") }
+  one_more = web.Request { method: "POST", body: :json(`{"prefix":"::/0"}`) }
+  if ann.send("/delegations/{chain[0]}/requests", one_more).status() != 409 {
+    panic("the grant went over its quota")
+  }
+
+  began = Clock.monotonic()
+  _ = operator.post_json<Made>("/delegations/{chain[0]}/revoke", json.object().finish())
+  Console.print("revoked in {Clock.monotonic() - began}")
+
+  _ = exec.stop(server, :kill, 0s)
+  server = start()
+  if count_announcements(operator) != 1 { panic("the revocation is lost") }
+  deepest = operator.get_json<json.Tree>("/delegations/{chain[chain_size - 1]}")
+  if deepest.at("status").text() != "revoked" { panic("the deepest loan is still live") }
+  if exec.stop(server, :term, 10s) is not :exited(0) { panic("the server didn't stop cleanly") }
+}
