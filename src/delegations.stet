@@ -43,9 +43,8 @@ pub DelegationIndexes is store.Indexes<Text, Delegation> {
     @party.add(delegation.holder)
     if delegation.lender() is some(lender) and lender != delegation.holder { @party.add(lender) }
     if delegation.is_live() {
-      parent = delegation.parent else provider
-      @live_under.add(parent)
-      @place.add((parent, delegation.prefix.start()))
+      if delegation.parent is some(parent) { @live_under.add(parent) }
+      @place.add((delegation.parent else provider, delegation.prefix.start()))
       @live_root.add(delegation.root)
       if delegation.lender() is some(lender) { @live_lender.add(lender) }
     }

@@ -26,7 +26,11 @@ pub fn RouteRequest.status(self) -> Status {
 }
 
 // Whether it's announced, or may yet be.
-fn RouteRequest.is_open(self) -> Bool { @status() is :pending | :approved }
+fn RouteRequest.is_open(self) -> Bool {
+  claim result == (@withdrawal is none and @decision?.verdict != :rejected)
+
+  @status() is :pending | :approved
+}
 
 pub data RequestIndexes {
   customer: store.Index<Text>,
