@@ -62,6 +62,14 @@ fn Delegation.refusal(self, customer: Str, prefix: Prefix) -> Refusal? {
 
 // Returns the delegation, or fails unless the customer may use the prefix under it.
 fn State.authority(self, id: Str, customer: Str, prefix: Prefix) -> Delegation {
+  // The rules would all hold if everything were refused, so this says exactly when it isn't.
+  claim succeeds
+    == (@delegations.row(id) is some(held)
+      and held.holder == customer
+      and held.revocation is none
+      and held.prefix.contains(prefix)
+      and prefix.length() <= held.longest_allowed)
+
   delegation = @delegations.get(id) else fail Refusal.not_held.error()
   if delegation.refusal(customer, prefix) is some(refusal) { fail refusal.error() }
   delegation

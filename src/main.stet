@@ -1,5 +1,5 @@
-// The route announcement approver. routes/ has the API, and state.stet has the data and the rules
-// that every change follows. NOTES.md lists what must always hold.
+// The route announcement approver. routes/ has the API, state.stet has the data, and rules.stet has
+// the rules that every change follows. NOTES.md lists what must always hold.
 
 import codec
 import cores

@@ -3,54 +3,77 @@
 // that changed.
 part of state
 
-fn guard_rules(before: State, after: State, edit tx: Tx) {
-  State { customers, delegations, requests } = after  // A new table has to be listed here.
+pub State is saved_state.Stored {
+  // A token may be replaced while a request that used it is still running.
+  fn check_caller(self, user: saved_state.AppUser, _now: Moment) {
+    hash = user.key_hash else return
+    if @customer_with_token(hash) != some(user.id) { fail error.new(401, code: "token_replaced") }
+  }
 
-  by_operator = customers.all_changes(before.customers, (_, _, _) => is_operator(tx.role))
-  tx.guard_rule("only an operator adds or changes a customer", by_operator)
+  fn rules(before: State, after: State, edit tx: Tx) {
+    // A new table won't compile until it's listed here.
+    State { customers, delegations, requests } = after
 
-  loans_in_order = delegations.all_changes(before.delegations, (_, was, now) => {
-    delegation_may_follow(before, tx, was, now)
-  })
+    by_operator = customers.all_changes(before.customers, (_, _, _) => is_operator(tx.role))
+    kept_customers = tx.keeps_rule("only an operator adds or changes a customer", by_operator)
+    proved require kept_customers
 
-  tx.guard_rule("a holder lends, and only an operator revokes", loans_in_order)
+    loans_in_order = delegations.all_changes(before.delegations, (_, was, now) => {
+      delegation_may_follow(before, tx, was, now)
+    })
 
-  requests_in_order =
-    requests.all_changes(before.requests, (_, was, now) => request_may_follow(tx, was, now))
-  tx.guard_rule("a customer asks, and only an operator decides, once", requests_in_order)
+    kept_loans = tx.keeps_rule("a holder lends, and only an operator revokes", loans_in_order)
+    proved require kept_loans
 
-  loans_covered = delegations.all_changes(before.delegations, (_, _, now) => {
-    now is some(loan) and (not loan.is_live() or after.covers_loan(loan))
-  })
+    requests_in_order =
+      requests.all_changes(before.requests, (_, was, now) => request_may_follow(tx, was, now))
+    kept_requests =
+      tx.keeps_rule("a customer asks, and only an operator decides, once", requests_in_order)
+    proved require kept_requests
 
-  tx.guard_rule("a live loan is a piece of a live delegation", loans_covered)
+    loans_covered = delegations.all_changes(before.delegations, (_, _, now) => {
+      now is some(loan) and (not loan.is_live() or after.covers_loan(loan))
+    })
 
-  requests_covered = requests.all_changes(before.requests, (_, _, now) => {
-    now is some(request) and (not request.is_open() or after.covers_request(request))
-  })
+    tx.guard_rule("a live loan is a piece of a live delegation", loans_covered)
 
-  tx.guard_rule("an open request is within its customer's live delegation", requests_covered)
+    requests_covered = requests.all_changes(before.requests, (_, _, now) => {
+      now is some(request) and (not request.is_open() or after.covers_request(request))
+    })
 
-  nothing_left = delegations.all_changes(before.delegations, (id, _, _) => {
-    after.is_live(id)
-      or (delegations.count_by(it => it.live_under, id) == 0
-        and requests.count_by(it => it.open_under, id) == 0)
-  })
+    tx.guard_rule("an open request is within its customer's live delegation", requests_covered)
 
-  tx.guard_rule("nothing outlasts the delegation that it depends on", nothing_left)
+    nothing_left = delegations.all_changes(before.delegations, (id, _, _) => {
+      after.is_live(id)
+        or (delegations.count_by(it => it.live_under, id) == 0
+          and requests.count_by(it => it.open_under, id) == 0)
+    })
 
-  loans_spared = delegations.all_changes(before.delegations, (id, _, now) => {
-    now is some(loan)
-      and (loan.is_live()
-        or loan.revocation?.delegation == id
-        or (loan.parent is some(parent) and not after.is_live(parent)))
-  })
+    tx.guard_rule("nothing outlasts the delegation that it depends on", nothing_left)
 
-  requests_spared = requests.all_changes(before.requests, (_, _, now) => {
-    now is some(request) and (request.withdrawal is none or not after.is_live(request.delegation))
-  })
+    loans_spared = delegations.all_changes(before.delegations, (id, _, now) => {
+      now is some(loan)
+        and (loan.is_live()
+          or loan.revocation?.delegation == id
+          or (loan.parent is some(parent) and not after.is_live(parent)))
+    })
 
-  tx.guard_rule("a revocation leaves unrelated things alone", loans_spared and requests_spared)
+    requests_spared = requests.all_changes(before.requests, (_, _, now) => {
+      now is some(request) and (request.withdrawal is none or not after.is_live(request.delegation))
+    })
+
+    tx.guard_rule("a revocation leaves unrelated things alone", loans_spared and requests_spared)
+
+    guard_quotas(before, after, edit tx)
+
+    // Tests that break a rule on purpose skip the proof. package.stet lets no route do that.
+    if not tx.skips_proof {
+      proved require if before.is_valid() { after.is_valid() }
+      proved require if before.is_valid() { loans_covered and requests_covered }
+      proved require if before.is_valid() { loans_spared and requests_spared }
+      proved require if before.is_valid() { nothing_left }
+    }
+  }
 }
 
 fn State.is_live(self, id: Str) -> Bool { @delegations.get(id) is some(found) and found.is_live() }
