@@ -26,6 +26,7 @@ test "a prefix needs a length, and no bits past it" {
 }
 
 expect "{cidr("2001:DB8:0::/32")}" == "2001:db8::/32"
+expect Prefix.read("{cidr("::ffff:10.0.0.0/104")}") == cidr("::ffff:a00:0/104")
 expect cidr("0.0.0.0/0").contains(cidr("255.255.255.255/32"))
 expect cidr("10.0.0.0/8").contains(cidr("10.0.0.0/8"))
 expect not cidr("10.0.0.0/8").contains(cidr("10.0.0.0/7"))
