@@ -12,3 +12,14 @@
 4. Nobody lends addresses that they don't hold, or that they've already lent.
 5. Only an operator approves, rejects or revokes, and a decision is never rewritten or lost.
 6. A customer never sees another customer's requests.
+
+## Other rules
+- A request names the delegation that it's made under, and depends on that one, even if the customer holds another that covers the prefix.
+- A prefix needs its length, and may have no bits set past it. IPv4 and IPv6 are separate, so `::ffff:10.0.0.0/104` isn't `10.0.0.0/8`. Private and reserved ranges can be lent like any other.
+- A delegation's `max_length` is at least its own length, and at most 32, or 128 in IPv6. A loan may state a longer one than a delegation above it, but the shorter still binds.
+- A loan's own prefix has to respect the maximum lengths above it. It needs no approval, and may be to any customer, including the lender.
+- A delegation's terms can't be changed. Revoke it and lend the addresses again, which revives nothing.
+- A customer has a prefix pending or announced at most once. It may ask again after a rejection or a withdrawal.
+- Deciding a request that isn't pending, or revoking a delegation that's already revoked, gets 409.
+- A customer may have 10,000 pending requests and 10,000 live loans to others or itself. Past that, it gets 409.
+- One grant of the provider's may have 50,000 live delegations, announcements and pending requests in all, so that it can always be revoked in one step. Past that, a loan or a request gets 409. Everyone under the grant shares this limit, so reaching it tells them that the grant is full, though not of whose requests.
