@@ -77,6 +77,8 @@ fn State.authority(self, id: Str, customer: Str, prefix: Prefix) -> Delegation {
 
 // Lends a block of the provider's, as a delegation with a new id.
 pub fn State.grant(edit self, tx: Tx, id: Str, terms: Terms) -> Delegation {
+  require not @delegations.has(id)
+
   @check_terms(provider, terms)
   delegation = Delegation {
     holder: terms.holder,
@@ -95,6 +97,8 @@ pub fn State.grant(edit self, tx: Tx, id: Str, terms: Terms) -> Delegation {
 // Lends a piece of a delegation that the caller holds. The terms may have a longer max_length than
 // a delegation above allows, but that gives the borrower nothing.
 pub fn State.lend(edit self, tx: Tx, id: Str, parent_id: Str, terms: Terms) -> Delegation {
+  require not @delegations.has(id)
+
   parent = @authority(parent_id, tx.user_id, terms.prefix)
   if terms.prefix.length() == parent.prefix.length() { fail Refusal.not_smaller.error() }
   @check_terms(parent_id, terms)

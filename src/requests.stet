@@ -63,6 +63,8 @@ pub RequestIndexes is store.Indexes<Text, RouteRequest> {
 
 // Makes the caller's request, under a new id.
 pub fn State.ask(edit self, tx: Tx, id: Str, delegation: Str, prefix: Prefix) -> RouteRequest {
+  require not @requests.has(id)
+
   root = @authority(delegation, tx.user_id, prefix).root
   request = RouteRequest { customer: tx.user_id, delegation, root, prefix, requested_at: tx.now }
   if @requests.has_conflict(id, request) { fail Refusal.already_requested.error() }
