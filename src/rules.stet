@@ -31,6 +31,16 @@ pub State is saved_state.Stored {
       tx.keeps_rule("a customer asks, and only an operator decides, once", requests_in_order)
     proved require kept_requests
 
+    is_signed = delegations.all_changes(before.delegations, (_, was, now) => {
+      now is some(delegation) and delegation_is_signed(tx, was, delegation)
+    })
+      and requests.all_changes(before.requests, (_, was, now) => {
+        now is some(request) and request_is_signed(tx, was, request)
+      })
+
+    kept_signed = tx.keeps_rule("the record says who acted, and when", is_signed)
+    proved require kept_signed
+
     loans_covered = delegations.all_changes(before.delegations, (_, _, now) => {
       now is some(loan) and (not loan.is_live() or after.covers_loan(loan))
     })
@@ -78,7 +88,8 @@ pub State is saved_state.Stored {
 
 fn State.is_live(self, id: Str) -> Bool { @delegations.get(id) is some(found) and found.is_live() }
 
-// A delegation is added by whoever has the addresses to lend, and after that can only be revoked.
+// A delegation is added, live, by whoever has the addresses to lend. After that it can only be
+// revoked.
 fn delegation_may_follow(before: State, tx: Tx, was: Delegation?, now: Delegation?) -> Bool {
   delegation = now else return false
   if was is some(earlier) {
@@ -87,6 +98,7 @@ fn delegation_may_follow(before: State, tx: Tx, was: Delegation?, now: Delegatio
     return delegation == earlier or (is_revoked and is_operator(tx.role))
   }
 
+  if not delegation.is_live() { return false }
   parent = delegation.parent else return is_operator(tx.role)
   before.delegations.get(parent)?.holder == tx.user_id
 }
@@ -101,6 +113,24 @@ fn request_may_follow(tx: Tx, was: RouteRequest?, now: RouteRequest?) -> Bool {
     and request == RouteRequest { ..earlier, withdrawal: request.withdrawal }
   request == earlier or ((is_decided or is_withdrawn) and is_operator(tx.role))
 }
+
+// Whatever a change adds to the record has the caller's id and the change's time. A loan's
+// `granted.by` also decides who may see it.
+fn delegation_is_signed(tx: Tx, was: Delegation?, now: Delegation) -> Bool {
+  (was is not none or is_signature(tx, now.granted.by, now.granted.at))
+    and (now.revocation == was?.revocation
+      or (now.revocation is some(ended) and is_signature(tx, ended.by, ended.at)))
+}
+
+fn request_is_signed(tx: Tx, was: RouteRequest?, now: RouteRequest) -> Bool {
+  (was is not none or is_signature(tx, now.customer, now.requested_at))
+    and (now.decision == was?.decision
+      or (now.decision is some(decision) and is_signature(tx, decision.by, decision.at)))
+    and (now.withdrawal == was?.withdrawal
+      or (now.withdrawal is some(ended) and is_signature(tx, ended.by, ended.at)))
+}
+
+fn is_signature(tx: Tx, who: Str, when: Moment) -> Bool { who == tx.user_id and when == tx.now }
 
 fn State.covers_loan(self, loan: Delegation) -> Bool {
   if loan.longest_allowed > loan.max_length { return false }

@@ -3,14 +3,16 @@ import json
 import server/scenarios { Reply, TestClient, as_user }
 import ./main
 
-const operator_token = "olga-0123456789abcdef"
+fn token_of(name: Str) -> Text { "{name}-0123456789abcdef" }
 
 pub fn with_server(scene: fn()) {
-  scenarios.run(main.main, settings: ["OPERATOR_TOKENS=olga:{operator_token}"], scene)
+  operators = "OPERATOR_TOKENS=olga:{token_of("olga")},otto:{token_of("otto")}"
+  scenarios.run(main.main, settings: [operators], scene)
 }
 
-pub fn operator() -> TestClient {
-  as_user("olga").with_header("authorization", "Bearer {operator_token}")
+// The operators are Olga and Otto.
+pub fn operator(name: Str = "olga") -> TestClient {
+  as_user(name).with_header("authorization", "Bearer {token_of(name)}")
 }
 
 pub data Account { id: Text, client: TestClient }

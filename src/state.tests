@@ -96,6 +96,46 @@ test "the record isn't rewritten" {
   }) == for_loans
 }
 
+test "a loan can't start out revoked" {
+  expect sample().broken_by("ann", (after, tx) => {
+    _ = after.lend(tx, "new", "top", offer("bo", "10.2.0.0/16"))
+    _ = after.revoke(tx, "new")
+  }) == "a holder lends, and only an operator revokes"
+}
+
+test "the record can't name someone else, or another time" {
+  rule = "the record says who acted, and when"
+  state = sample_with_request()
+  (by, at) = each(("bo", Moment.epoch()), ("olga", Moment.epoch() + 1s))
+  forged = saved_state.fake_tx(by, at, operator_role)
+  expect state.broken_by("olga", (after, _) => {
+    _ = after.grant(forged, "new", offer("bo", "11.0.0.0/8"))
+  }) == rule
+
+  expect state.broken_by("olga", (after, _) => { _ = after.decide(forged, "asked", :approved) })
+    == rule
+  expect sample().broken_by("olga", (after, _) => { _ = after.revoke(forged, "piece") }) == rule
+  expect state.broken_by("olga", (after, tx) => {
+    _ = after.revoke(tx, "piece")
+    _ = after.requests.update("asked", it => {
+      it.withdrawal = Revocation { delegation: "piece", by, at }
+    })
+  }) == rule
+}
+
+test "a customer can't show a loan to a stranger, or backdate a request" {
+  rule = "the record says who acted, and when"
+  expect sample().broken_by("ann", (after, tx) => {
+    _ = after.lend(tx, "new", "top", offer("ann", "10.2.0.0/16"))
+    _ = after.delegations.update("new", it => { it.granted.by = "bo" })
+  }) == rule
+
+  expect sample().broken_by("ann", (after, tx) => {
+    _ = after.ask(tx, "new", "top", cidr("10.2.0.0/16"))
+    _ = after.requests.update("new", it => { it.requested_at = tx.now - 1s })
+  }) == rule
+}
+
 test "a loan can't exceed its parent" {
   (prefix, max_length) = each(("11.0.0.0/16", 32), ("10.0.0.0/8", 32), ("10.2.0.0/16", 24))
   broken = sample().broken_by("ann", (after, tx) => {

@@ -1,6 +1,6 @@
-import server/scenarios
+import server/scenarios { wait }
 import ../scenes {
-  add_customer, announced, column, created, decide, grant, operator, refusal, with_server,
+  add_customer, announced, column, created, decide, grant, operator, refusal, terms, with_server,
 }
 
 with scenarios
@@ -77,6 +77,33 @@ test "only an operator decides a request, and only once" {
     expect decided.text_at("status") == verdict and decided.text_at("decision.by") == "olga"
     for again in ["approve", "reject"] { expect refusal(decide(id, again)) == "409 not_pending" }
     expect ann.client.get("/requests/{id}").body == decided.body
+  })
+}
+
+test "the record names each operator who acted, and when" {
+  with_server(() => {
+    (first, second) = each(("olga", "otto"), ("otto", "olga"))
+    ann = add_customer("ann")
+    block = created(operator(first).post("/delegations", terms(ann, "10.0.0.0/8", 24)))
+    wait(1h)
+    id = created(ann.ask(block, "10.1.0.0/16"))
+    wait(1h)
+    _ = operator(second).post("/requests/{id}/approve", "")
+    wait(1h)
+    _ = operator(first).post("/delegations/{block}/revoke", "")
+
+    (delegation, request) =
+      (ann.client.get("/delegations/{block}"), ann.client.get("/requests/{id}"))
+    expect request.text_at("requested_at").starts_with("2027-03-01T10:00")
+    for (reply, field, who, hour) in [
+      (delegation, "granted", first, "09"),
+      (request, "decision", second, "11"),
+      (request, "withdrawal", first, "12"),
+      (delegation, "revocation", first, "12"),
+    ] {
+      expect reply.text_at("{field}.by") == who
+      expect reply.text_at("{field}.at").starts_with("2027-03-01T{hour}:00")
+    }
   })
 }
 
