@@ -133,13 +133,12 @@ fn request_is_signed(tx: Tx, was: RouteRequest?, now: RouteRequest) -> Bool {
 fn is_signature(tx: Tx, who: Str, when: Moment) -> Bool { who == tx.user_id and when == tx.now }
 
 fn State.covers_loan(self, loan: Delegation) -> Bool {
-  if loan.longest_allowed > loan.max_length { return false }
-  parent_id = loan.parent else return true
+  parent_id = loan.parent else return loan.longest_allowed == loan.max_length
   @delegations.get(parent_id) is some(parent)
     and parent.is_live()
     and parent.prefix.contains(loan.prefix)
     and parent.prefix.length() < loan.prefix.length()
-    and loan.longest_allowed <= parent.longest_allowed
+    and loan.longest_allowed == min(loan.max_length, parent.longest_allowed)
 }
 
 fn State.covers_request(self, request: RouteRequest) -> Bool {

@@ -146,6 +146,22 @@ test "a loan can't exceed its parent" {
   expect broken == "a live loan is a piece of a live delegation"
 }
 
+test "longest_allowed can't be too long or too short" {
+  var state = sample()
+  _ = state.grant(tx_for("olga"), "short", Terms { ..offer("ann", "11.0.0.0/8"), max_length: 24 })
+  length = each(23, 24, 25)
+  expected = if length == 24 { "" } else { "a live loan is a piece of a live delegation" }
+  expect state.broken_by("ann", (after, tx) => {
+    _ = after.lend(tx, "new", "short", offer("bo", "11.1.0.0/16"))
+    _ = after.delegations.update("new", it => { it.longest_allowed = length })
+  }) == expected
+
+  expect state.broken_by("olga", (after, tx) => {
+    _ = after.grant(tx, "new", Terms { ..offer("bo", "12.0.0.0/8"), max_length: 24 })
+    _ = after.delegations.update("new", it => { it.longest_allowed = length })
+  }) == expected
+}
+
 test "a request can't exceed its delegation" {
   (delegation, prefix) =
     each(("piece", "10.2.0.0/16"), ("top", "10.1.0.0/16"), ("short", "11.0.0.0/9"))

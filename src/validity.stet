@@ -48,3 +48,41 @@ proof fn climb(state: State, start: Delegation, steps: Int) {
 
   if steps > 0 { climb(state, start, steps - 1) }
 }
+
+// Whether this delegation and every one above it allow a prefix of this length.
+spec fn State.chain_allows(self, start: Delegation, length: Int) -> Bool {
+  every steps: Int {
+    if @above(start, steps) is some(above) { length <= above.max_length }
+  }
+}
+
+// `longest_allowed` isn't too small either, so it refuses no prefix that the spec allows.
+pub proof fn longest_allowed_is_exact(state: State, id: Text, length: Int) {
+  require state.is_valid()
+  claim if state.delegations.row(id) is some(own) and own.revocation is none {
+    (length <= own.longest_allowed) == state.chain_allows(own, length)
+  }
+
+  own = state.delegations.row(id) else return
+  if not own.is_live() { return }
+  prove every steps: Int {
+    if state.above(own, steps) is some(above) { own.longest_allowed <= above.max_length }
+  } by {
+    climb(state, own, steps)
+  }
+
+  find_strictest(state, own, own, 0)
+}
+
+// Goes on up from `at` to a delegation whose own max_length is the one that binds `start`.
+proof fn find_strictest(state: State, start: Delegation, at: Delegation, steps: Int) {
+  require state.is_valid(), at.is_live(), state.covers_loan(at)
+  require 0 <= steps, steps + at.prefix.length() <= 128, state.above(start, steps) == at
+  claim not state.chain_allows(start, at.longest_allowed + 1)
+  decreases at.prefix.length()
+
+  if at.longest_allowed == at.max_length { return }
+  parent_id = at.parent else return
+  parent = state.delegations.row(parent_id) else return
+  find_strictest(state, start, parent, steps + 1)
+}
