@@ -53,6 +53,19 @@ pub State is saved_state.Stored {
 
     tx.guard_rule("an open request is within its customer's live delegation", requests_covered)
 
+    loans_rooted = delegations.all_changes(before.delegations, (id, _, now) => {
+      now is some(loan) and (not loan.is_live() or after.roots_loan(id, loan))
+    })
+
+    requests_rooted = requests.all_changes(before.requests, (_, _, now) => {
+      now is some(request) and (not request.is_open() or after.roots_request(request))
+    })
+
+    tx.guard_rule(
+      "a row counts toward the grant that it comes from",
+      loans_rooted and requests_rooted,
+    )
+
     nothing_left = delegations.all_changes(before.delegations, (id, _, _) => {
       after.is_live(id)
         or (delegations.count_by(it => it.live_under, id) == 0
@@ -80,6 +93,7 @@ pub State is saved_state.Stored {
     if not tx.skips_proof {
       proved require if before.is_valid() { after.is_valid() }
       proved require if before.is_valid() { loans_covered and requests_covered }
+      proved require if before.is_valid() { loans_rooted and requests_rooted }
       proved require if before.is_valid() { loans_spared and requests_spared }
       proved require if before.is_valid() { nothing_left }
     }
@@ -147,4 +161,13 @@ fn State.covers_request(self, request: RouteRequest) -> Bool {
     and delegation.holder == request.customer
     and delegation.prefix.contains(request.prefix)
     and request.prefix.length() <= delegation.longest_allowed
+}
+
+fn State.roots_loan(self, id: Str, loan: Delegation) -> Bool {
+  parent_id = loan.parent else return loan.root == id
+  @delegations.get(parent_id) is some(parent) and loan.root == parent.root
+}
+
+fn State.roots_request(self, request: RouteRequest) -> Bool {
+  @delegations.get(request.delegation) is some(delegation) and request.root == delegation.root
 }

@@ -1,5 +1,5 @@
 // The stored data. The parts hold its rows and its changes, and rules.stet has what they follow.
-part access, customers, delegations, quotas, requests, revocation, rules, validity
+part access, customers, delegations, lineage, quotas, requests, revocation, rules, validity
 
 import error
 import json { Json }

@@ -175,6 +175,27 @@ test "a request can't exceed its delegation" {
   expect broken == "an open request is within its customer's live delegation"
 }
 
+test "a row can't be counted toward another grant's quota" {
+  rule = "a row counts toward the grant that it comes from"
+  var state = sample()
+  _ = state.grant(tx_for("olga"), "other", offer("bo", "11.0.0.0/8"))
+  root = each("other", "piece")
+  expect state.broken_by("olga", (after, tx) => {
+    _ = after.grant(tx, "new", offer("bo", "12.0.0.0/8"))
+    _ = after.delegations.update("new", it => { it.root = root })
+  }) == rule
+
+  expect state.broken_by("bo", (after, tx) => {
+    _ = after.lend(tx, "new", "piece", offer("ann", "10.1.0.0/24"))
+    _ = after.delegations.update("new", it => { it.root = root })
+  }) == rule
+
+  expect state.broken_by("bo", (after, tx) => {
+    _ = after.ask(tx, "new", "piece", cidr("10.1.0.0/24"))
+    _ = after.requests.update("new", it => { it.root = root })
+  }) == rule
+}
+
 test "a revocation can't do too little" {
   id = each("top", "piece")
   broken = sample_with_request().broken_by("olga", (after, _) => {

@@ -4,8 +4,12 @@ part of state
 
 spec fn State.is_valid(self) -> Bool {
   every id: Text {
-    (if @delegations.row(id) is some(loan) and loan.is_live() { @covers_loan(loan) })
-      and (if @requests.row(id) is some(request) and request.is_open() { @covers_request(request) })
+    (if @delegations.row(id) is some(loan) and loan.is_live() {
+      @covers_loan(loan) and @roots_loan(id, loan)
+    })
+      and (if @requests.row(id) is some(request) and request.is_open() {
+        @covers_request(request) and @roots_request(request)
+      })
   }
 }
 

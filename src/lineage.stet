@@ -1,0 +1,86 @@
+// What a valid state's rules, which each link a row to its parent, say about whole chains of loans.
+// Nothing here runs.
+part of state
+
+// Whether `id` is `ancestor`, or was lent from it through any number of loans.
+spec fn State.comes_from(self, id: Str, ancestor: Str) -> Bool {
+  decreases @length_of(id)
+
+  if id == ancestor { return true }
+  loan = @delegations.row(id) else return false
+  parent = loan.parent else return false
+  @length_of(parent) < @length_of(id) and @comes_from(parent, ancestor)
+}
+
+spec fn State.length_of(self, id: Str) -> Int { @delegations.row(id)?.prefix.length() else 0 }
+
+// ## What a grant's quota counts
+
+// A live delegation's `root` is the live grant of the provider's that it comes from.
+pub proof fn root_is_the_grant(state: State, id: Text) {
+  require state.is_valid()
+  claim if state.delegations.row(id) is some(loan) and loan.revocation is none {
+    state.comes_from(id, loan.root)
+      and state.delegations.row(loan.root) is some(grant)
+      and grant.parent is none
+      and grant.revocation is none
+  }
+
+  decreases state.length_of(id)
+
+  loan = state.delegations.row(id) else return
+  parent = loan.parent else return
+  if loan.is_live() { root_is_the_grant(state, parent) }
+}
+
+// A revocation changes only rows that come from the delegation that it names, and that one grant's
+// quota was counting. So that quota limits its size. The `require`s are what `State.revoke` claims.
+pub proof fn quota_counts_all_that_is_revoked(
+  before: State,
+  after: State,
+  named: Text,
+  revocation: Revocation,
+  id: Text,
+) {
+  require before.is_valid()
+  require revokes_only_beneath(before, after, named, revocation)
+  require withdraws_only_beneath(before, after, revocation)
+  claim if after.delegations.row(id) != before.delegations.row(id) {
+    before.comes_from(id, named)
+      and before.delegations.row(named) is some(top)
+      and before.delegations.all_with_key(it => it.live_root, top.root).keys().has(id)
+  }
+
+  claim if after.requests.row(id) != before.requests.row(id) {
+    before.requests.row(id) is some(request)
+      and before.comes_from(request.delegation, named)
+      and before.delegations.row(named) is some(top)
+      and before.requests.all_with_key(it => it.open_root, top.root).keys().has(id)
+  }
+
+  trace_revocation(before, after, named, revocation, id)
+  request = before.requests.row(id) else return
+  trace_revocation(before, after, named, revocation, request.delegation)
+}
+
+proof fn trace_revocation(
+  before: State,
+  after: State,
+  named: Text,
+  revocation: Revocation,
+  id: Text,
+) {
+  require before.is_valid(), revokes_only_beneath(before, after, named, revocation)
+  claim if after.delegations.row(id) != before.delegations.row(id) {
+    before.comes_from(id, named)
+      and before.delegations.row(id) is some(loan)
+      and before.delegations.row(named) is some(top)
+      and loan.root == top.root
+  }
+
+  decreases before.length_of(id)
+
+  loan = before.delegations.row(id) else return
+  parent = loan.parent else return
+  if loan.is_live() { trace_revocation(before, after, named, revocation, parent) }
+}
