@@ -28,9 +28,9 @@ pub fn Delegation.lender(self) -> Text? {
 }
 
 pub data DelegationIndexes {
-  party: store.Index<Text>,              // its holder, and its lender
-  live_under: store.Index<Text>,         // its parent, while it's live
-  place: store.Index<(Text, Position)>,  // the same, and where it starts
+  party: store.Index<Text>,       // its holder, and its lender
+  live_under: store.Index<Text>,  // its parent, while it's live
+  place: store.Index<Place>,      // also while it's live
   live_lender: store.Index<Text>,
   live_root: store.Index<Text>,
 }
@@ -38,13 +38,20 @@ pub data DelegationIndexes {
 // In an index, this stands for the parent of the provider's own grants. No id is empty.
 const provider = ""
 
+fn Delegation.source(self) -> Text { @parent else provider }
+
+// A source, and a prefix's path. In this order, loans that could overlap are next to each other.
+pub type Place = (Text, Text)
+
+fn Delegation.place(self) -> Place { (@source(), @prefix.path()) }
+
 pub DelegationIndexes is store.Indexes<Text, Delegation> {
   fn add_keys(edit self, _id: Text, delegation: Delegation) {
     @party.add(delegation.holder)
     if delegation.lender() is some(lender) and lender != delegation.holder { @party.add(lender) }
     if delegation.is_live() {
       if delegation.parent is some(parent) { @live_under.add(parent) }
-      @place.add((delegation.parent else provider, delegation.prefix.start()))
+      @place.add(delegation.place())
       @live_root.add(delegation.root)
       if delegation.lender() is some(lender) { @live_lender.add(lender) }
     }
@@ -128,10 +135,3 @@ fn State.check_terms(self, parent: Str, terms: Terms) {
 }
 
 fn stamp(tx: Tx) -> Stamp { Stamp { by: tx.user_id, at: tx.now } }
-
-// One parent's live loans don't overlap each other, so if any of them reaches into the prefix, the
-// last one to start before its end does.
-fn State.has_lent_any_of(self, parent: Str, prefix: Prefix) -> Bool {
-  earlier = @delegations.all_by(it => it.place).under(parent).through((parent, prefix.end()))
-  earlier.reversed().limit(1).values().any(loan => loan.prefix.overlaps(prefix))
-}

@@ -35,6 +35,7 @@ pub spec fn Prefix.has(self, address: Addr) -> Bool {
 }
 
 pub fn Prefix.contains(self, inner: Prefix) -> Bool {
+  claim result == (@length() <= inner.length() and @has(inner.net.first))
   claim if result {
     every address: Addr {
       if inner.has(address) { @has(address) }
@@ -45,6 +46,7 @@ pub fn Prefix.contains(self, inner: Prefix) -> Bool {
 }
 
 pub fn Prefix.overlaps(self, other: Prefix) -> Bool {
+  claim result == (@contains(other) or other.contains(self))
   claim if not result {
     every address: Addr { not (@has(address) and other.has(address)) }
   }
@@ -52,12 +54,81 @@ pub fn Prefix.overlaps(self, other: Prefix) -> Bool {
   @net.overlaps(other.net)
 }
 
+// ## A prefix as a path
+
+// Its family and then its bits, so 10.0.0.0/8 is "400001010". A prefix's path begins with the path
+// of each one that contains it, and so a block sorts directly before all of its pieces.
+pub fn Prefix.path(self) -> Text {
+  claim is_path_of(result, self)
+  claim never panics
+
+  var path = ""
+  for at in 0..@length() + 1 {
+    invariant path.size == at and every i in 0..at { path[i] == digit(@net.first, i) }
+
+    path.push(digit(@net.first, at))
+  }
+
+  path
+}
+
+spec fn is_path_of(path: Str, prefix: Prefix) -> Bool {
+  path.size == prefix.length() + 1
+    and every i in 0..path.size { path[i] == digit(prefix.net.first, i) }
+}
+
+// The family at 0, and from 1 on the address's bits, highest first.
+fn digit(address: Addr, at: Length) -> u8 {
+  if at == 0 {
+    return if address is :v4(_) { '4' } else { '6' }
+  }
+
+  is_set = match address {
+    :v4(bits) => at <= 32 and ((bits >> (32 - at)) & 1) == 1
+    :v6(high, low) => ((if at <= 64 { high >> (64 - at) } else { low >> (128 - at) }) & 1) == 1
+  }
+
+  if is_set { '1' } else { '0' }
+}
+
+pub proof fn paths_nest(outer: Prefix, inner: Prefix) {
+  claim outer.contains(inner) == inner.path().starts_with(outer.path())
+
+  same_digits(outer.net.first, inner.net.first, outer.length())
+}
+
+// A block's path sorts before those of its pieces, and only other pieces of it come in between.
+pub proof fn pieces_follow_their_block(block: Prefix, between: Prefix, piece: Prefix) {
+  require block.contains(piece)
+  claim block.path() <= piece.path()
+  claim if block.path() <= between.path() <= piece.path() { block.contains(between) }
+
+  paths_nest(block, piece)
+  paths_nest(block, between)
+}
+
+proof fn same_digits(a: Addr, b: Addr, length: Length) {
+  claim addr.shares_prefix(a, length, b) == every i in 0..length + 1 { digit(a, i) == digit(b, i) }
+
+  if length > 0 {
+    same_digits(a, b, length - 1)
+    one_more_digit(a, b, length)
+  }
+}
+
+proof fn one_more_digit(a: Addr, b: Addr, length: Length) {
+  require length > 0
+  claim addr.shares_prefix(a, length, b)
+    == (addr.shares_prefix(a, length - 1, b) and digit(a, length) == digit(b, length))
+}
+
+// ## A prefix's first address
+
 // An address as a key, which sorts in numeric order, with IPv4 before IPv6.
 pub data Position { version: Int, high: u64, low: u64 }
 pub Position is Ordered
 
 pub fn Prefix.start(self) -> Position { position_of(@net.first) }
-pub fn Prefix.end(self) -> Position { position_of(@net.last()) }
 
 fn position_of(address: Addr) -> Position {
   match address {

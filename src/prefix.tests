@@ -37,6 +37,10 @@ expect cidr("2001:db8::/63").contains(cidr("2001:db8:0:1:8000::/65"))
 expect not cidr("::/0").overlaps(cidr("10.0.0.0/8"))
 expect not cidr("10.0.0.0/8").overlaps(cidr("::ffff:10.0.0.0/104"))
 
+expect cidr("10.0.0.0/8").path() == "400001010"
+expect cidr("::/0").path() == "6"
+expect cidr("0:0:0:1:8000::/66").path() == "6" + "0".repeat(63) + "110"
+
 fn around(address: Addr, length: u8) -> Prefix {
   bits = length % if address is :v4(_) { 33 } else { 129 }
   Prefix { net: addr.Net.new(address, bits) else panic("the length fits the family") }
@@ -46,6 +50,8 @@ test "a prefix reads back as itself" (address: Addr, length: u8) {
   prefix = around(address, length)
   expect Prefix.read("{prefix}") == prefix
 }
+
+fn Prefix.end(self) -> Position { position_of(@net.last()) }
 
 test "prefixes compare as their ranges do" (x: Addr, y: Addr, m: u8, n: u8) {
   (a, b) = (around(x, m), around(each(x, y), n))

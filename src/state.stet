@@ -1,12 +1,21 @@
 // The stored data. The parts hold its rows and its changes, and rules.stet has what they follow.
-part access, customers, delegations, lineage, quotas, requests, revocation, rules, validity
+part access
+part customers
+part delegations
+part lineage
+part overlaps
+part quotas
+part requests
+part revocation
+part rules
+part validity
 
 import error
 import json { Json }
 import server/http
 import server/saved_state { Tx }
 import server/store
-import ./prefix { Length, Position, Prefix }
+import ./prefix { Length, Position, Prefix, pieces_follow_their_block }
 import ./refusal { Refusal }
 
 pub type State {

@@ -1,0 +1,106 @@
+// Finding whether addresses are already lent, without visiting every loan.
+part of state
+
+// Whether some of the prefix is in a live loan from this source.
+spec fn State.is_lent(self, source: Str, prefix: Prefix) -> Bool {
+  any id: Text {
+    @loan_from(source, id) is some(loan) and loan.prefix.overlaps(prefix)
+  }
+}
+
+// No two live loans from one source share an address.
+spec fn State.lends_once(self) -> Bool {
+  every id: Text {
+    every other: Text {
+      if id != other and @live_loan(id) is some(a) and @loan_from(a.source(), other) is some(b) {
+        not a.prefix.overlaps(b.prefix)
+      }
+    }
+  }
+}
+
+spec fn State.live_loan(self, id: Str) -> Delegation? {
+  loan = try @delegations.row(id)
+  if loan.is_live() { loan } else { none }
+}
+
+spec fn State.loan_from(self, source: Str, id: Str) -> Delegation? {
+  loan = try @live_loan(id)
+  if loan.source() == source { loan } else { none }
+}
+
+// In the order of places, a piece of the prefix would come directly after it. A block that contains
+// it would come directly before it, since nothing else inside that block is lent.
+fn State.has_lent_any_of(self, source: Str, prefix: Prefix) -> Bool {
+  claim if result { @is_lent(source, prefix) }
+  claim if @lends_once() and not result { not @is_lent(source, prefix) }
+
+  place: Place = (source, prefix.path())
+  earlier = @neighbor(@last_loan_through(place), source)
+  later = @neighbor(@first_loan_from(place), source)
+
+  prove every id: Text {
+    if @lends_once() and @loan_from(source, id) is some(block) and block.prefix.contains(prefix) {
+      earlier == block.prefix
+    }
+  } by {
+    if @loan_from(source, id) is some(block) {
+      pieces_follow_their_block(block.prefix, earlier else prefix, prefix)
+    }
+  }
+
+  prove every id: Text {
+    if @loan_from(source, id) is some(piece) and prefix.contains(piece.prefix) {
+      later is some(next) and prefix.contains(next)
+    }
+  } by {
+    if @loan_from(source, id) is some(piece) {
+      pieces_follow_their_block(prefix, later else prefix, piece.prefix)
+    }
+  }
+
+  (earlier is some(block) and block.overlaps(prefix))
+    or (later is some(piece) and piece.overlaps(prefix))
+}
+
+// The prefix of the loan that was found, unless it's from another source.
+fn State.neighbor(self, found: Text?, source: Str) -> Prefix? {
+  loan = try @delegations.get(try found)
+  if loan.source() == source { loan.prefix } else { none }
+}
+
+fn State.last_loan_through(self, place: Place) -> Text? {
+  claim if result is some(id) { @live_loan(id) is some(last) and last.place() <= place }
+  claim every id: Text {
+    if @live_loan(id) is some(loan) and loan.place() <= place { result is not none }
+  }
+
+  claim every id: Text {
+    if @live_loan(id) is some(loan)
+        and loan.place() <= place
+        and result is some(found)
+        and @delegations.row(found) is some(last) {
+      loan.place() <= last.place()
+    }
+  }
+
+  @delegations.all_by(it => it.place).through(place).reversed().limit(1).keys().first()
+}
+
+fn State.first_loan_from(self, place: Place) -> Text? {
+  claim if result is some(id) { @live_loan(id) is some(first) and place <= first.place() }
+  claim every id: Text {
+    if @live_loan(id) is some(loan) and place <= loan.place() { result is not none }
+  }
+
+  claim every id: Text {
+    if @live_loan(id) is some(loan)
+        and place <= loan.place()
+        and result is some(found)
+        and @delegations.row(found) is some(first) {
+      first.place() <= loan.place()
+    }
+  }
+
+  @delegations.all_by(it => it.place).from(place).limit(1).keys().first()
+}
