@@ -84,3 +84,54 @@ proof fn trace_revocation(
   parent = loan.parent else return
   if loan.is_live() { trace_revocation(before, after, named, revocation, parent) }
 }
+
+// ## No address is lent twice
+
+// If two live delegations have an address in common, one was lent from the other, however far down.
+pub proof fn an_address_has_one_chain(state: State, id: Text, other: Text, address: Addr) {
+  require state.is_valid()
+  claim if state.holds(id, address) and state.holds(other, address) {
+    state.comes_from(id, other) or state.comes_from(other, id)
+  }
+
+  if not (state.holds(id, address) and state.holds(other, address)) { return }
+  if state.length_of(id) <= state.length_of(other) {
+    smaller_comes_from_larger(state, other, id, address)
+  } else {
+    smaller_comes_from_larger(state, id, other, address)
+  }
+}
+
+spec fn State.holds(self, id: Str, address: Addr) -> Bool {
+  @delegations.row(id) is some(loan) and loan.revocation is none and loan.prefix.has(address)
+}
+
+proof fn smaller_comes_from_larger(state: State, small: Text, large: Text, address: Addr) {
+  require state.is_valid(), state.holds(small, address), state.holds(large, address)
+  require state.length_of(large) <= state.length_of(small)
+  claim state.comes_from(small, large)
+
+  // And so the larger is the same delegation, or contains the smaller one's parent.
+  claim small == large
+    or (state.delegations.row(small)?.parent is some(parent)
+      and state.length_of(large) <= state.length_of(parent))
+  decreases state.length_of(small) + state.length_of(large)
+
+  (small_parent, large_parent) =
+    (state.delegations.row(small)?.parent, state.delegations.row(large)?.parent)
+  if small_parent is some(parent) and state.length_of(large) <= state.length_of(parent) {
+    smaller_comes_from_larger(state, parent, large, address)
+    return
+  }
+
+  // Otherwise each one's parent is at or above the other's. So they have one source, which doesn't
+  // lend an address twice.
+  if small_parent is some(parent) { smaller_comes_from_larger(state, large, parent, address) }
+  if large_parent is some(parent) { smaller_comes_from_larger(state, small, parent, address) }
+  if small_parent is some(a) and large_parent is some(b) {
+    smaller_comes_from_larger(state, a, b, address)
+  }
+
+  prove small_parent == large_parent
+  prove small == large
+}

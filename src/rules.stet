@@ -47,6 +47,9 @@ pub State is saved_state.Stored {
 
     tx.guard_rule("a live loan is a piece of a live delegation", loans_covered)
 
+    lent_once = delegations.all_changes(before.delegations, (id, _, _) => not after.has_rival(id))
+    tx.guard_rule("no address is lent twice", lent_once)
+
     requests_covered = requests.all_changes(before.requests, (_, _, now) => {
       now is some(request) and (not request.is_open() or after.covers_request(request))
     })
@@ -93,6 +96,7 @@ pub State is saved_state.Stored {
     if not tx.skips_proof {
       proved require if before.is_valid() { after.is_valid() }
       proved require if before.is_valid() { loans_covered and requests_covered }
+      proved require if before.is_valid() { lent_once }
       proved require if before.is_valid() { loans_rooted and requests_rooted }
       proved require if before.is_valid() { loans_spared and requests_spared }
       proved require if before.is_valid() { nothing_left }
@@ -153,6 +157,27 @@ fn State.covers_loan(self, loan: Delegation) -> Bool {
     and parent.prefix.contains(loan.prefix)
     and parent.prefix.length() < loan.prefix.length()
     and loan.longest_allowed == min(loan.max_length, parent.longest_allowed)
+}
+
+// Whether this is a live loan that overlaps one beside it from the same source. If any two loans
+// overlap, then two that are side by side do.
+fn State.has_rival(self, id: Str) -> Bool {
+  claim if @lends_once() { not result }
+
+  loan = @delegations.get(id) else return false
+  if not loan.is_live() { return false }
+
+  // The loan itself may be the first on each side.
+  place = loan.place()
+  earlier = @delegations.all_by(it => it.place).through(place).reversed().limit(2).keys()
+  later = @delegations.all_by(it => it.place).from(place).limit(2).keys()
+  (earlier + later).any(other => {
+    other != id
+      and @delegations.get(other) is some(rival)
+      and rival.is_live()
+      and rival.source() == loan.source()
+      and rival.prefix.overlaps(loan.prefix)
+  })
 }
 
 fn State.covers_request(self, request: RouteRequest) -> Bool {

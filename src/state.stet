@@ -10,6 +10,7 @@ part revocation
 part rules
 part validity
 
+import addr { Addr }
 import error
 import json { Json }
 import server/http

@@ -162,6 +162,45 @@ test "longest_allowed can't be too long or too short" {
   }) == expected
 }
 
+// Lends the prefix from "top" to Bo, with no search for overlaps.
+fn State.lend_blindly(edit self, tx: Tx, id: Str, prefix: Str) {
+  piece = @delegations.get("piece") else panic("the sample has it")
+  @delegations.insert(id, Delegation { ..piece, prefix: cidr(prefix), granted: stamp(tx) })
+}
+
+test "a holder can't lend an address twice" {
+  (prefix, is_free) = each(
+    ("10.1.0.0/16", false),
+    ("10.1.0.0/17", false),
+    ("10.1.255.255/32", false),
+    ("10.0.0.0/9", false),
+    ("10.0.255.255/32", true),
+    ("10.2.0.0/15", true),
+  )
+
+  id = each("a", "z")  // Loans with one prefix are in the order of their ids.
+  expect sample().broken_by("ann", (after, tx) => after.lend_blindly(tx, id, prefix))
+    == if is_free { "" } else { "no address is lent twice" }
+}
+
+test "new loans can't hide an overlap behind each other" {
+  expect sample().broken_by("ann", (after, tx) => {
+    for n in 0..5 { after.lend_blindly(tx, "{n}", "10.1.{n + 1}.0/24") }
+  }) == "no address is lent twice"
+
+  expect sample().broken_by("ann", (after, tx) => {
+    for n in 0..2 { after.lend_blindly(tx, "{n}", "10.2.0.0/16") }
+  }) == "no address is lent twice"
+}
+
+test "the provider can't lend an address twice" {
+  prefix = each("10.0.0.0/8", "10.255.0.0/16", "0.0.0.0/0")
+  expect sample().broken_by("olga", (after, tx) => {
+    _ = after.grant(tx, "new", offer("bo", "11.0.0.0/8"))
+    _ = after.delegations.update("new", it => { it.prefix = cidr(prefix) })
+  }) == "no address is lent twice"
+}
+
 test "a request can't exceed its delegation" {
   (delegation, prefix) =
     each(("piece", "10.2.0.0/16"), ("top", "10.1.0.0/16"), ("short", "11.0.0.0/9"))

@@ -3,7 +3,7 @@
 part of state
 
 spec fn State.is_valid(self) -> Bool {
-  every id: Text {
+  @lends_once() and every id: Text {
     (if @delegations.row(id) is some(loan) and loan.is_live() {
       @covers_loan(loan) and @roots_loan(id, loan)
     })
