@@ -69,13 +69,7 @@ fn Delegation.refusal(self, customer: Str, prefix: Prefix) -> Refusal? {
 
 // Returns the delegation, or fails unless the customer may use the prefix under it.
 fn State.authority(self, id: Str, customer: Str, prefix: Prefix) -> Delegation {
-  // The rules would all hold if everything were refused, so this says exactly when it isn't.
-  claim succeeds
-    == (@delegations.row(id) is some(held)
-      and held.holder == customer
-      and held.revocation is none
-      and held.prefix.contains(prefix)
-      and prefix.length() <= held.longest_allowed)
+  claim succeeds == @may_use(id, customer, prefix)
 
   delegation = @delegations.get(id) else fail Refusal.not_held.error()
   if delegation.refusal(customer, prefix) is some(refusal) { fail refusal.error() }
@@ -85,6 +79,10 @@ fn State.authority(self, id: Str, customer: Str, prefix: Prefix) -> Delegation {
 // Lends a block of the provider's, as a delegation with a new id.
 pub fn State.grant(edit self, tx: Tx, id: Str, terms: Terms) -> Delegation {
   require not @delegations.has(id)
+  claim if (old self).lends_once() { succeeds == (old self).can_offer(provider, terms) }
+  claim if succeeds {
+    @delegations.row(id) == result and result.has_terms(terms) and result.parent is none
+  }
 
   @check_terms(provider, terms)
   delegation = Delegation {
@@ -105,6 +103,16 @@ pub fn State.grant(edit self, tx: Tx, id: Str, terms: Terms) -> Delegation {
 // a delegation above allows, but that gives the borrower nothing.
 pub fn State.lend(edit self, tx: Tx, id: Str, parent_id: Str, terms: Terms) -> Delegation {
   require not @delegations.has(id)
+  claim if (old self).lends_once() {
+    succeeds
+      == ((old self).may_use(parent_id, tx.user_id, terms.prefix)
+        and (old self).length_of(parent_id) < terms.prefix.length()
+        and (old self).can_offer(parent_id, terms))
+  }
+
+  claim if succeeds {
+    @delegations.row(id) == result and result.has_terms(terms) and result.parent == parent_id
+  }
 
   parent = @authority(parent_id, tx.user_id, terms.prefix)
   if terms.prefix.length() == parent.prefix.length() { fail Refusal.not_smaller.error() }
@@ -135,3 +143,25 @@ fn State.check_terms(self, parent: Str, terms: Terms) {
 }
 
 fn stamp(tx: Tx) -> Stamp { Stamp { by: tx.user_id, at: tx.now } }
+
+// ## Which calls are fair
+// The rules would all hold if everything were refused, so each change claims exactly when it isn't.
+
+spec fn State.may_use(self, id: Str, customer: Str, prefix: Prefix) -> Bool {
+  @delegations.row(id) is some(held)
+    and held.holder == customer
+    and held.revocation is none
+    and held.prefix.contains(prefix)
+    and prefix.length() <= held.longest_allowed
+}
+
+spec fn State.can_offer(self, source: Str, terms: Terms) -> Bool {
+  longest = if terms.prefix.net.first is :v4(_) { 32 } else { 128 }
+  terms.prefix.length() <= terms.max_length <= longest
+    and @customers.row(terms.holder) is not none
+    and not @is_lent(source, terms.prefix)
+}
+
+spec fn Delegation.has_terms(self, terms: Terms) -> Bool {
+  @holder == terms.holder and @prefix == terms.prefix and @max_length == terms.max_length
+}

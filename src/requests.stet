@@ -64,16 +64,50 @@ pub RequestIndexes is store.Indexes<Text, RouteRequest> {
 // Makes the caller's request, under a new id.
 pub fn State.ask(edit self, tx: Tx, id: Str, delegation: Str, prefix: Prefix) -> RouteRequest {
   require not @requests.has(id)
+  claim succeeds
+    == ((old self).may_use(delegation, tx.user_id, prefix)
+      and not (old self).has_asked_for(tx.user_id, prefix))
+  claim if succeeds {
+    @requests.row(id) == result and result.delegation == delegation and result.prefix == prefix
+  }
 
   root = @authority(delegation, tx.user_id, prefix).root
+  if @has_open_request(tx.user_id, prefix) { fail Refusal.already_requested.error() }
+
   request = RouteRequest { customer: tx.user_id, delegation, root, prefix, requested_at: tx.now }
-  if @requests.has_conflict(id, request) { fail Refusal.already_requested.error() }
   @requests.insert(id, request)
   request
 }
 
+fn State.has_open_request(self, customer: Str, prefix: Prefix) -> Bool {
+  claim result == @has_asked_for(customer, prefix)
+
+  @requests.find(it => it.open_prefix, (customer, prefix.start(), prefix.length())) is not none
+}
+
+// Only the customer's own requests count.
+spec fn State.has_asked_for(self, customer: Str, prefix: Prefix) -> Bool {
+  any id: Text {
+    @requests.row(id) is some(own)
+      and own.customer == customer
+      and own.prefix == prefix
+      and own.is_open()
+  }
+}
+
 // Approves or rejects a pending request. An approval checks it again, just as when it was made.
 pub fn State.decide(edit self, tx: Tx, id: Str, verdict: Verdict) -> RouteRequest {
+  claim if (old self).is_valid() {
+    succeeds
+      == ((old @requests).row(id) is some(was) and was.decision is none and was.withdrawal is none)
+  }
+
+  claim if succeeds {
+    @requests.row(id) == result and result.decision?.verdict == verdict
+  }
+
+  claim @requests.differs_only_at(old @requests, id)
+
   request = error.found(@requests.get(id))
   if request.status() is not :pending { fail Refusal.not_pending.error() }
   if verdict is :approved {
