@@ -38,6 +38,10 @@ fn Viewer.may_see_delegation(self, delegation: Delegation) -> Bool {
 
 // Someone else's delegation gets 404, as if it didn't exist.
 pub fn State.delegation(self, viewer: Viewer, id: Str) -> Delegation {
+  claim succeeds
+    == (@delegations.row(id) is some(row) and (viewer.is_operator or row.has_party(viewer.id)))
+  claim if succeeds { @delegations.row(id) == result }
+
   if @delegations.get(id) is some(found) and viewer.may_see_delegation(found) { return found }
   fail error.not_found()
 }
@@ -47,12 +51,15 @@ pub fn State.list_delegations(
   viewer: Viewer,
   paging: Paging,
 ) -> store.Page<(Text, Delegation)> {
+  claim every (id, row) in result.items {
+    @delegations.row(id) == row and (viewer.is_operator or row.has_party(viewer.id))
+  }
+
   if viewer.is_operator {
     return @delegations.all().page(paging.from, paging.limit, (id, row) => (id, row))
   }
 
-  own = @delegations.all_with_key(it => it.party, viewer.id)
-  own.page(paging.from, paging.limit, (id, row) => (id, row))
+  @delegations_of(viewer.id).page(paging.from, paging.limit, (id, row) => (id, row))
 }
 
 // Not even a lender sees the requests that are made under its loan.
@@ -62,7 +69,9 @@ fn Viewer.may_see_request(self, request: RouteRequest) -> Bool {
 
 // Someone else's request gets 404, as if it didn't exist.
 pub fn State.request(self, viewer: Viewer, id: Str) -> RouteRequest {
-  claim if succeeds { viewer.is_operator or result.customer == viewer.id }
+  claim succeeds
+    == (@requests.row(id) is some(row) and (viewer.is_operator or row.customer == viewer.id))
+  claim if succeeds { @requests.row(id) == result }
 
   if @requests.get(id) is some(found) and viewer.may_see_request(found) { return found }
   fail error.not_found()
@@ -76,18 +85,13 @@ pub fn State.list_requests(
   paging: Paging,
 ) -> store.Page<(Text, RouteRequest)> {
   claim every item in result.items { viewer.is_operator or item.1.customer == viewer.id }
+  claim every (id, row) in result.items { @requests.row(id) == row and row.has_status(status) }
 
   if viewer.is_operator and status is none {
     return @requests.all().page(paging.from, paging.limit, (id, row) => (id, row))
   }
 
-  rows = match status {
-    none => @requests.all_with_key(it => it.customer, viewer.id)
-    some(wanted) if viewer.is_operator => @requests.all_with_key(it => it.status, wanted.name)
-    some(wanted) => @requests.all_with_key(it => it.customer_status, (viewer.id, wanted.name))
-  }
-
-  rows.page(paging.from, paging.limit, (id, row) => (id, row))
+  @chosen_requests(viewer, status).page(paging.from, paging.limit, (id, row) => (id, row))
 }
 
 // Every customer's live announcements, in the order of their addresses.
@@ -96,5 +100,68 @@ pub fn State.list_announcements(
   _operator: http.Staff<Text>,
   paging: Paging,
 ) -> store.Page<(Text, RouteRequest)> {
-  @requests.all_by(it => it.announced).page(paging.from, paging.limit, (id, row) => (id, row))
+  @announcements().page(paging.from, paging.limit, (id, row) => (id, row))
+}
+
+// ## What each list goes through
+// A proof doesn't know which rows are on which page, so these claims are about the whole walk that
+// the pages are cut from.
+
+type Walk<Row: Copy + Owned, Key: store.SavedKey> =
+  store.Iter<Text, Row, store.InMemory, store.ByIndex<Key>>
+
+fn State.delegations_of(self, customer: Str) -> Walk<Delegation, Text> {
+  @delegations.all_with_key(it => it.party, customer)
+}
+
+pub proof fn a_customer_lists_what_it_holds_or_lent(state: State, customer: Text, id: Text) {
+  claim state.delegations_of(customer).keys().has(id)
+    == (state.delegations.row(id) is some(row) and row.has_party(customer))
+}
+
+// This is for every list of requests but an operator's unfiltered one, which is the whole table.
+fn State.chosen_requests(self, viewer: Viewer, status: Status?) -> Walk<RouteRequest, Text> {
+  match status {
+    none => @requests.all_with_key(it => it.customer, viewer.id)
+    some(wanted) if viewer.is_operator => @requests.all_with_key(it => it.status, wanted.name)
+    some(wanted) => @requests.all_with_key(it => it.customer_status, (viewer.id, wanted.name))
+  }
+}
+
+pub proof fn a_viewer_lists_all_that_it_may_see(
+  state: State,
+  viewer: Viewer,
+  status: Status?,
+  id: Text,
+) {
+  require not viewer.is_operator or status is not none
+  claim state.chosen_requests(viewer, status).keys().has(id)
+    == (state.requests.row(id) is some(row)
+      and (viewer.is_operator or row.customer == viewer.id)
+      and row.has_status(status))
+}
+
+fn State.announcements(self) -> Walk<RouteRequest, (Position, Int)> {
+  @requests.all_by(it => it.announced)
+}
+
+pub proof fn announcements_are_the_approved_requests(state: State, id: Text) {
+  claim state.announcements().keys().has(id)
+    == (state.requests.row(id) is some(row) and row.has_status(:approved))
+}
+
+// Whether the customer holds it, or lent it onward.
+spec fn Delegation.has_party(self, customer: Str) -> Bool {
+  @holder == customer or (@parent is not none and @granted.by == customer)
+}
+
+// What each status means. With none, any will do.
+spec fn RouteRequest.has_status(self, status: Status?) -> Bool {
+  match status {
+    none => true
+    some(:pending) => @withdrawal is none and @decision is none
+    some(:approved) => @withdrawal is none and @decision?.verdict == :approved
+    some(:rejected) => @withdrawal is none and @decision?.verdict == :rejected
+    some(:withdrawn) => @withdrawal is not none
+  }
 }
