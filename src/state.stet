@@ -4,6 +4,7 @@ part customers
 part delegations
 part lineage
 part overlaps
+part privacy
 part quotas
 part requests
 part revocation
