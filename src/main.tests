@@ -173,6 +173,8 @@ test "no sequence of requests breaks a rule" (seed: request_search.Seed) {
   request_search.run(with_server, seed, set_up_customer)
 }
 
+// ## Two worlds, which differ only in one customer's requests
+
 test "not even its lender can tell that a customer has made a request" {
   two_worlds.run(with_server, worlds => {
     Network { ann, bo, top, piece, .. } = set_up_network()
@@ -183,5 +185,92 @@ test "not even its lender can tell that a customer has made a request" {
     )
 
     _ = ann.ask(top, "10.1.2.0/24")
+  })
+}
+
+test "not even its lender can tell whether a request was decided, or which way" {
+  set_time_limit(120s)
+  verb = each("approve", "reject", "either")
+  two_worlds.run(with_server, worlds => {
+    Network { ann, bo, top, piece, pending } = set_up_network()
+    cy = add_customer("cy")
+    below = created(bo.lend(piece, cy, "10.1.0.0/20", 24))
+    outsiders = [ann.client, cy.client, anonymous()]
+    _ = if verb == "either" {
+      worlds.secretly_either(
+        owner: bo.client,
+        outsiders,
+        () => decide(pending, "approve"),
+        () => decide(pending, "reject"),
+      )
+    } else {
+      worlds.secretly(owner: bo.client, outsiders, () => decide(pending, verb))
+    }
+
+    // Its lender and its borrower ask for the same prefix, and lend it.
+    for (outsider, held) in [(ann, top), (cy, below)] {
+      _ = created(outsider.ask(held, "10.1.1.0/24"))
+      _ = outsider.lend(held, outsider, "10.1.1.0/24", 24)
+    }
+
+    worlds.also_get(filtered_lists)
+  })
+}
+
+const filtered_lists: List<Text> = [
+  "/requests?limit=1",
+  "/requests?status=pending",
+  "/requests?status=approved",
+  "/requests?status=rejected",
+  "/requests?status=withdrawn",
+]
+
+test "a lender sees that its loan was revoked, but not what that withdrew" {
+  set_time_limit(120s)
+  is_approved = each(false, true)
+  two_worlds.run(with_server, worlds => {
+    Network { ann, bo, top, piece, .. } = set_up_network()
+    _ = worlds.secretly(owner: bo.client, outsiders: [ann.client, anonymous()], () => {
+      asked = bo.ask(piece, "10.1.2.0/24")
+      if is_approved { decide(created(asked), "approve") } else { asked }
+    })
+
+    expect revoke_delegation(piece).status() == 200
+    _ = created(ann.ask(top, "10.1.2.0/24"))
+    _ = created(ann.lend(top, ann, "10.1.0.0/16", 24))
+    worlds.also_get(filtered_lists)
+  })
+}
+
+test "a lender can't tell that requests were withdrawn further down" {
+  set_time_limit(120s)
+  two_worlds.run(with_server, worlds => {
+    Network { ann, bo, top, piece, .. } = set_up_network()
+    cy = add_customer("cy")
+    below = created(bo.lend(piece, cy, "10.1.16.0/20", 24))
+    _ = decide(created(cy.ask(below, "10.1.16.0/24")), "approve")
+    _ = created(cy.ask(below, "10.1.17.0/24"))
+    _ = worlds.secretly(
+      owner: cy.client,
+      outsiders: [ann.client, anonymous()],
+      () => revoke_delegation(below),
+    )
+
+    _ = created(ann.ask(top, "10.1.16.0/24"))
+    worlds.also_get(filtered_lists)
+  })
+}
+
+test "another customer's idempotency key or cursor shows nothing of theirs" {
+  with_server(() => {
+    Network { ann, bo, top, piece, .. } = set_up_network()
+    keyed_ann = Account { ..ann, client: ann.client.with_header("idempotency-key", "k") }
+    keyed_bo = Account { ..bo, client: bo.client.with_header("idempotency-key", "k") }
+    _ = created(keyed_bo.ask(piece, "10.1.2.0/24"))
+    expect refusal(keyed_ann.ask(piece, "10.1.2.0/24")) == "404 not_held"
+
+    own = created(ann.ask(top, "10.1.2.0/24"))
+    cursor = bo.client.get("/requests?limit=1").text_at("next")
+    expect column(ann.client.get("/requests?from={cursor}"), "id") == [own]
   })
 }

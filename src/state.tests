@@ -292,6 +292,18 @@ test "a customer has at most 10,000 live loans" {
   expect broken == if count == 10_000 { "" } else { "You have too many live loans." }
 }
 
+test "a borrower's pending requests and loans don't count toward its lender's own quotas" {
+  set_time_limit(120s)
+  var state = sample()
+  bo = tx_for("bo")
+  for n in 0..10_000 {
+    _ = state.ask(bo, "{n}", "piece", cidr(host(n)))
+    _ = state.lend(bo, "{n}", "piece", offer("ann", host(n)))
+  }
+
+  expect state.broken_by("ann", ask_for_spare) == "" and state.broken_by("ann", lend_spare) == ""
+}
+
 fn ask_for_spare(edit state: State, tx: Tx) {
   _ = state.ask(tx, "spare", "top", cidr("10.2.0.0/16"))
 }
@@ -316,6 +328,18 @@ test "a grant that's full takes nothing more, until some of it is revoked" {
   expect state.broken_by("ann", ask_for_spare) == full
     and state.broken_by("ann", lend_spare) == full
   expect state.broken_by("olga", (after, tx) => { _ = after.decide(tx, "last", :approved) }) == ""
+
+  // Only those under the grant can tell that it's full.
+  _ = state.grant(olga, "other", offer("ann", "11.0.0.0/8"))
+  expect state.broken_by("ann", (after, tx) => {
+    _ = after.ask(tx, "spare", "other", cidr("11.2.0.0/16"))
+    _ = after.lend(tx, "spare", "other", offer("bo", "11.2.0.0/16"))
+  }) == ""
+
+  // They can also tell when another customer's request ends. NOTES.md has this as an open question.
+  var rejected = copy state
+  _ = rejected.decide(olga, "last", :rejected)
+  expect rejected.broken_by("ann", ask_for_spare) == ""
 
   _ = state.revoke(olga, "piece")
   expect state.broken_by("ann", ask_for_spare) == ""
