@@ -1,7 +1,7 @@
 // Compares the server with a slow model that's written from SPEC.md and NOTES.md, and shares no
 // code with it.
 import random { Rng }
-import server/scenarios { Reply, kill, start }
+import server/scenarios { Reply, TestClient, kill, start }
 import ./scenes {
   Account, add_customer, column, decide, grant, operator, revoke_delegation, with_server,
 }
@@ -67,6 +67,10 @@ fn Model.is_lent(self, parent: Int?, block: Block) -> Bool {
   }
 
   false
+}
+
+fn Model.is_party(self, customer: Int, loan: Loan) -> Bool {
+  loan.holder == customer or (loan.parent is some(parent) and @loans[parent].holder == customer)
 }
 
 fn Model.is_requested(self, customer: Int, block: Block) -> Bool {
@@ -156,10 +160,56 @@ fn Model.expect_same_lists(self, people: [Account]) {
   live = @asks.filter(ask => @status(ask) == "approved")
   in_order = live.sorted_by(ask => (ask.block.is_v6, ask.block.bits[..]))
   expect column(operator().get("/announcements"), "id") == in_order.map(ask => ask.id)
+  expect paged_ids(operator(), "/announcements?") == in_order.map(ask => ask.id)
 
   for customer, person in people {
     own = @asks.filter(ask => ask.customer == customer)
     expect column(person.client.get("/requests"), "id") == own.map(ask => ask.id)
+  }
+}
+
+// Every list that anyone can ask for, and every row by its id.
+fn Model.expect_same_views(self, people: [Account]) {
+  expect paged_ids(operator(), "/delegations?") == @loans.map(loan => loan.id)
+  @expect_requests(operator(), @asks)
+  for at, loan in @loans {
+    expect operator().get("/delegations/{loan.id}").int_at("longest_allowed")
+      == @chain(at).map(above => above.max_length).min()
+  }
+
+  for customer, person in people {
+    seen = @loans.filter(loan => @is_party(customer, loan))
+    expect paged_ids(person.client, "/delegations?") == seen.map(loan => loan.id)
+    for loan in @loans {
+      expect person.client.get("/delegations/{loan.id}").status()
+        == if @is_party(customer, loan) { 200 } else { 404 }
+    }
+
+    @expect_requests(person.client, @asks.filter(ask => ask.customer == customer))
+    for ask in @asks {
+      expect person.client.get("/requests/{ask.id}").status()
+        == if ask.customer == customer { 200 } else { 404 }
+    }
+  }
+}
+
+fn Model.expect_requests(self, client: TestClient, asks: [Ask]) {
+  expect paged_ids(client, "/requests?") == asks.map(ask => ask.id)
+  for status in ["pending", "approved", "rejected", "withdrawn"] {
+    expect paged_ids(client, "/requests?status={status}&")
+      == asks.filter(ask => @status(ask) == status).map(ask => ask.id)
+  }
+}
+
+// Reads a whole list, two items at a time. `path` ends where a parameter can follow.
+fn paged_ids(client: TestClient, path: Str) -> List<Text> {
+  var ids = List<Text>(), cursor = ""
+  loop {
+    page = client.get("{path}limit=2&from={cursor}")
+    expect page.int_at("items.size") <= 2
+    ids += column(page, "id")
+    if page.json_at("next") == "null" { return ids }
+    cursor = page.text_at("next")
   }
 }
 
@@ -189,5 +239,6 @@ test "the server agrees with the model" with scenarios {
     kill()
     start([])
     model.expect_same_lists(people)
+    model.expect_same_views(people)
   })
 }
