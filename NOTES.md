@@ -1,6 +1,7 @@
 # Notes
 
 ## Open questions about the spec
+- **May a full grant show that other customers have requests?** For now it does. Everyone under a grant shares its quota of 50,000, so someone near that limit can count the others' open rows and notice one being added or ended, though not its prefix. They can also use up the others' room. Closing this would take either a small fixed share for each delegation, which would refuse far sooner, or a revocation that isn't saved as one change.
 - **May a lender still announce addresses that it has lent onward?** It may, since it still holds its own delegation. The request depends only on that delegation and those above it, so the borrower's maximum length doesn't bind it. Two customers can then have the same prefix live, if an operator approves both. Refusing the second request would tell one customer of the other's.
 - **May the same addresses be lent twice?** No. A loan is refused if it overlaps another live loan from the same delegation, or from the provider.
 - **May a customer revoke a loan that it made, or take back its own request?** No, since the spec only has operators ending things. An approved announcement ends only when a delegation that it depends on is revoked.
@@ -12,6 +13,8 @@
 4. Nobody lends addresses that they don't hold, or that they've already lent.
 5. Only an operator approves, rejects or revokes, and a decision is never rewritten or lost.
 6. A customer never sees another customer's requests.
+7. The record names whoever really granted, decided or revoked, and when.
+8. A grant never grows too large to revoke in one step.
 
 ## Other rules
 - A request names the delegation that it's made under, and depends on that one, even if the customer holds another that covers the prefix.
@@ -22,4 +25,4 @@
 - A customer has a prefix pending or announced at most once. It may ask again after a rejection or a withdrawal.
 - Deciding a request that isn't pending, or revoking a delegation that's already revoked, gets 409.
 - A customer may have 10,000 pending requests and 10,000 live loans to others or itself. Past that, it gets 409.
-- One grant of the provider's may have 50,000 live delegations, announcements and pending requests in all, so that it can always be revoked in one step. Past that, a loan or a request gets 409. Everyone under the grant shares this limit, so reaching it tells them that the grant is full, though not of whose requests.
+- One grant of the provider's may have 50,000 live delegations, announcements and pending requests in all, so that it can always be revoked in one step. Past that, a loan or a request gets 409. Everyone under the grant shares this limit.

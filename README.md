@@ -66,27 +66,62 @@ Send `Authorization: Bearer TOKEN`. Bodies and replies are JSON.
 
 ## What's proved
 
-These hold for every route, taking the store's and the address library's word for what they do.
+The proofs take the store's and the address library's word for what they do, and are about data
+that began empty and was changed only by this server.
+
+**For every route,** including any that's added later (src/rules.stet, validity.stet and
+lineage.stet). The server also checks these on the rows of each change, before it saves them.
 
 - A pending or announced prefix is under a delegation that its customer holds. It lies inside that
   delegation and every one above it, and each of those is live and allows its length.
-- Revoking a delegation leaves no live loan, announcement or pending request beneath it, and changes
-  no other delegation or request.
+- A live delegation's `longest_allowed` is exactly the least `max_length` of it and those above it.
+- No address is lent twice. If two live delegations share one, then one was lent from the other,
+  directly or through further loans.
+- Nothing live or pending is left beneath a revoked delegation, and a request is withdrawn only if
+  its delegation is revoked.
 - A customer lends only a smaller piece of a live delegation that it holds, and asks only in its own
   name.
 - Only an operator grants, approves, rejects or revokes. A decision or a revocation is never
   rewritten, and no delegation or request is deleted.
-- The functions that fetch a request or list requests give a customer only its own. That the routes
-  show nothing else is only tested.
+- Each `granted`, `decision`, `revocation` and `withdrawal` has the id of the caller who made it, and
+  the time of that change.
+- Each live delegation and each pending or announced request is recorded under the provider's grant
+  that it really comes from, which is what that grant's quota counts by.
 
-The server also checks the first four on the rows of each change, before it saves them.
+**For the functions that the routes call.** These proofs stop short of the handlers, which pass on
+the caller and the input, and turn the answer into JSON.
+
+- A grant, a loan, a request, a decision or a revocation is accepted exactly when the spec and
+  NOTES.md allow it, and is stored as it was asked for. A quota may still refuse a new row afterward.
+- Revoking a delegation changes nothing but what comes from it, and only rows that its grant's quota
+  was counting.
+- A customer can fetch exactly its own requests, and the delegations that it holds or has lent. A
+  page of its lists has nothing else, and the rows that those pages are cut from leave none out.
+- The rows that `GET /announcements` cuts its pages from are exactly the approved requests that
+  haven't been withdrawn.
+- Other customers' requests, and how they ended, make no difference to what a customer is told when
+  it asks, lends, fetches a request, or reads its account or its delegations, nor to which requests
+  its list goes through (src/privacy.stet). That includes refusals, but not those of the quotas.
+
+## What's checked at run time
+
+- The quotas in NOTES.md are checked on each change, and tested at their limits. test/largest.stet
+  revokes a grant that's at its quota on the built server.
 
 ## What's only tested
 
-- That the same addresses aren't lent twice, that a fair call is accepted, and that lists are
-  complete. The tests compare the server with an independent model.
-- Sign-in, who sees which delegations, and that a lender can't tell that its borrower made a request.
+- Sign-in, and the handlers. The tests compare the whole server with an independent model.
+- That a list's pages are in order, and together have each of its rows once, and that an operator's
+  unfiltered lists are complete.
+- That no reply tells a lender that its borrower made a request, or that one was approved, rejected
+  or withdrawn, **as long as their grant isn't full** (see below).
 - That a revocation is all or nothing, and that acknowledged changes last, through races, crashes,
   power failures and disk faults.
-- The quotas in NOTES.md, which are checked on each change. test/largest.stet revokes a grant that's
-  at its quota on the built server.
+
+## What isn't hidden
+
+- A grant's quota counts the requests of everyone under it. So a customer who's refused by it, or
+  who fills the grant to find out, can learn how many rows the others have open there, and when that
+  changes. It doesn't learn their prefixes. NOTES.md has this as an open question.
+- Nothing hides how long a reply takes. An id also shows how many others were made before it in the
+  same millisecond, or since the clock was set back, though not what they were for.
