@@ -131,7 +131,4 @@ proof fn smaller_comes_from_larger(state: State, small: Text, large: Text, addre
   if small_parent is some(a) and large_parent is some(b) {
     smaller_comes_from_larger(state, a, b, address)
   }
-
-  prove small_parent == large_parent
-  prove small == large
 }

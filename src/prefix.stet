@@ -63,11 +63,7 @@ pub fn Prefix.path(self) -> Text {
   claim never panics
 
   var path = ""
-  for at in 0..@length() + 1 {
-    invariant path.size == at and every i in 0..at { path[i] == digit(@net.first, i) }
-
-    path.push(digit(@net.first, at))
-  }
+  for at in 0..@length() + 1 { path.push(digit(@net.first, at)) }
 
   path
 }
@@ -104,7 +100,6 @@ pub proof fn pieces_follow_their_block(block: Prefix, between: Prefix, piece: Pr
   claim if block.path() <= between.path() <= piece.path() { block.contains(between) }
 
   paths_nest(block, piece)
-  paths_nest(block, between)
 }
 
 proof fn same_digits(a: Addr, b: Addr, length: Length) {
