@@ -93,15 +93,16 @@ the caller and the input, and turn the answer into JSON.
 
 - A grant, a loan, a request, a decision or a revocation is accepted exactly when the spec and
   NOTES.md allow it, and is stored as it was asked for. A quota may still refuse a new row afterward.
-- Revoking a delegation changes nothing but what comes from it, and only rows that its grant's quota
-  was counting.
+- Revoking a delegation changes only the delegations and requests that come from it, all of which
+  its grant's quota was counting.
 - A customer can fetch exactly its own requests, and the delegations that it holds or has lent. A
-  page of its lists has nothing else, and the rows that those pages are cut from leave none out.
-- The rows that `GET /announcements` cuts its pages from are exactly the approved requests that
-  haven't been withdrawn.
+  page of its lists has nothing else, and the searches behind those lists leave none out.
+- The search behind `GET /announcements` finds exactly the approved requests that haven't been
+  withdrawn. Turning a search into pages is only tested, here and in the other lists.
 - Other customers' requests, and how they ended, make no difference to what a customer is told when
   it asks, lends, fetches a request, or reads its account or its delegations, nor to which requests
-  its list goes through (src/privacy.stet). That includes refusals, but not those of the quotas.
+  the search behind its list finds (src/privacy.stet). That includes refusals, but not those of the
+  quotas.
 
 ## What's checked at run time
 
