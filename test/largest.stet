@@ -2,44 +2,14 @@
 // announcements as its quota allows. Revoking it has to work in one call, and outlast a kill.
 import exec
 import json { Json }
-import settings
 import tasks
 import web
+import ./built { Account, Made, client, operator_token, start, terms }
 
-const operator_token: Literal = "olga-0123456789abcdef"
 const chain_size = 129  // ::/0, ::/1 and so on to ::/128
 const announcement_count = 50_000 - chain_size
 
-data Made is Json { id: Text }
-data Account is Json { id: Text, token: Text }
 data Page is Json { items: List<Made>, next: Text? }
-
-// Starts the server, and waits until it says that it's ready.
-fn start() -> exec.Child {
-  program = settings.program("PROGRAM") else panic("PROGRAM isn't set")
-  options = exec.Start {
-    output: :pipe,
-    overrides: exec.any_environment(),
-    settings: [exec.EnvVar { name: "OPERATOR_TOKENS", value: "olga:{operator_token}" }],
-  }
-
-  :started(server) = exec.start(program, options) else panic("the server didn't start")
-  if Exec.stream(server, :output)?.next() is none { panic("the server didn't start") }
-  server
-}
-
-fn client(token: Str) -> web.Client {
-  url = settings.url("URL") else panic("URL isn't set")
-  web.Client { site: web.site(url), auth: web.bearer_from_secret(copy token, url) }
-}
-
-fn terms(holder: Account, prefix: Str, max_length: Int) -> Text {
-  json.object()
-    .put("holder", holder.id)
-    .put("prefix", prefix)
-    .put("max_length", max_length)
-    .finish()
-}
 
 fn announce(customer: web.Client, operator: web.Client, delegation: Str, prefix: Str) {
   body = json.object().put("prefix", prefix).finish()
