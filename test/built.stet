@@ -2,6 +2,7 @@
 import exec
 import json { Json }
 import settings
+import system
 import web
 
 pub const operator_token: Literal = "olga-0123456789abcdef"
@@ -9,13 +10,16 @@ pub const operator_token: Literal = "olga-0123456789abcdef"
 pub data Made is Json { id: Text }
 pub data Account is Json { id: Text, token: Text }
 
-// Starts the server, and waits until it says that it's ready.
-pub fn start() -> exec.Child {
+// Starts the server, and waits until it says that it's ready. `memory` is its limit, such as "64M".
+pub fn start(memory: system.Setting) -> exec.Child {
   program = settings.program("PROGRAM") else panic("PROGRAM isn't set")
   options = exec.Start {
     output: :pipe,
     overrides: exec.any_environment(),
-    settings: [exec.EnvVar { name: "OPERATOR_TOKENS", value: "olga:{operator_token}" }],
+    settings: [
+      exec.EnvVar { name: "OPERATOR_TOKENS", value: "olga:{operator_token}" },
+      exec.EnvVar { name: "STET_MEMORY", value: memory },
+    ],
   }
 
   :started(server) = exec.start(program, options) else panic("the server didn't start")

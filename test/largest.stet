@@ -27,7 +27,7 @@ fn count_announcements(operator: web.Client) -> Int {
 }
 
 fn main() {
-  var server = start()
+  var server = start("512M")
   operator = client(operator_token)
   account = operator.post_json<Account>("/customers", `{"name":"Ann"}`)
   ann = client(account.token)
@@ -56,7 +56,7 @@ fn main() {
   Console.print("revoked in {Clock.monotonic() - began}")
 
   _ = exec.stop(server, :kill, 0s)
-  server = start()
+  server = start("512M")
   if count_announcements(operator) != 1 { panic("the revocation is lost") }
   deepest = operator.get_json<json.Tree>("/delegations/{chain[chain_size - 1]}")
   if deepest.at("status").text() != "revoked" { panic("the deepest loan is still live") }
