@@ -1,37 +1,102 @@
-// Fills the built server until it has no memory for more. Every grant has to be revocable even so.
+// Fills the built server's memory with each kind of write that adds to it. Whatever it accepted, an
+// operator has to be able to revoke, and to reject a request and replace a token too.
 import exec
-import json
+import io
+import json { Json }
 import tasks
 import web
 import ./built { Account, Made, client, operator_token, start, terms }
 
-// Returns false if the server had no room.
-fn ask(customer: web.Client, delegation: Str, prefix: Str) -> Bool {
-  body = json.object().put("prefix", prefix).finish()
-  request = web.Request { method: "POST", body: :json(body) }
-  status = customer.send("/delegations/{delegation}/requests", request).status()
-  if status != 201 and status != 507 { panic("a request got {status else 0}") }
-  status == 201
+type Filler = customers | grants | loans | requests
+
+// Ann's grant has this many requests before the filling starts, and the server has to take them.
+const request_count = 4_000
+
+// It's within a customer's quotas, so only a lack of memory can refuse a write.
+const batch_size = 5_000
+
+// Returns false if the server had no room. The key is stored too, and so takes more memory.
+fn try_post(caller: web.Client, path: Url, body: json.Whole, key: Str) -> Bool {
+  request = web.Request { method: "POST", headers: [("idempotency-key", key)], body: :json(body) }
+  status = caller.send(path, request).status() else 0
+  if status is not 200 | 201 | 507 { panic("{path} got {status}") }
+  status != 507
+}
+
+fn post(caller: web.Client, path: Url) -> Made {
+  caller.post_json<Made>(path, json.object().finish())
+}
+
+fn field(name: Str, value: Str) -> Text { json.object().put(name, value).finish() }
+
+fn add_customer(operator: web.Client) -> Account {
+  operator.post_json<Account>("/customers", field("name", "Ann"))
+}
+
+// A customer, and its grant of 2001:N::/32.
+data Holder { account: Account, grant: Text, net: Text }
+
+fn add_holder(operator: web.Client, number: Int) -> Holder {
+  (account, net) = (add_customer(operator), "2001:{number}")
+  grant = operator.post_json<Made>("/delegations", terms(account, "{net}::/32", 128)).id
+  Holder { account, grant, net }
+}
+
+fn Holder.address(self, n: Int) -> Text { "{@net}::{n}/128" }
+
+// Returns false once the server is full.
+fn add_batch(operator: web.Client, holder: Holder, filler: Filler) -> Bool {
+  Holder { account, grant, net } = holder
+  customer = client(account.token)
+  saved = tasks.map_index(batch_size, max_tasks: 64, n => {
+    address = holder.address(n)
+    match filler {
+      :customers => try_post(operator, "/customers", field("name", "x".repeat(200)), address)
+      :grants =>
+        try_post(operator, "/delegations", terms(account, "3:{net}::{n}/128", 128), address)
+      :loans => {
+        try_post(customer, "/delegations/{grant}/loans", terms(account, address, 128), address)
+      }
+      :requests => {
+        try_post(customer, "/delegations/{grant}/requests", field("prefix", address), address)
+      }
+    }
+  })
+
+  not saved.has(false)
+}
+
+fn fill_and_revoke(filler: Filler) {
+  var server = start("64M")
+  operator = client(operator_token)
+  holders = List.filled_by(20, number => add_holder(operator, number))
+  ann = holders[0]
+  customer = client(ann.account.token)
+  requests = tasks.map_index(request_count, max_tasks: 64, n => {
+    customer.post_json<Made>(
+      "/delegations/{ann.grant}/requests",
+      field("prefix", ann.address(n)),
+    ).id
+  })
+
+  if holders[1..].all(holder => add_batch(operator, holder, filler)) { panic("it never filled") }
+
+  // Approvals add to the rows, so they take whatever room they're given.
+  _ = tasks.map(requests[1..], max_tasks: 64, id => {
+    try_post(operator, "/requests/{id}/approve", json.object().finish(), id)
+  })
+
+  _ = post(operator, "/requests/{requests[0]}/reject")
+  _ = post(operator, "/customers/{ann.account.id}/token")
+  for holder in holders { _ = post(operator, "/delegations/{holder.grant}/revoke") }
+
+  if exec.stop(server, :term, 10s) is not :exited(0) { panic("the server didn't stop cleanly") }
+  io.remove_tree("data")
 }
 
 fn main() {
-  var server = start("64M"), grants = List<Text>()
-  operator = client(operator_token)
-  loop {
-    account = operator.post_json<Account>("/customers", `{"name":"Ann"}`)
-    (customer, net) = (client(account.token), "10.{grants.size}")
-    grant = operator.post_json<Made>("/delegations", terms(account, "{net}.0.0/16", 32)).id
-    grants.push(grant)
-    saved = tasks.map_index(10_000, max_tasks: 64, n => {
-      ask(customer, grant, "{net}.{n / 256}.{n % 256}/32")
-    })
-
-    if saved.has(false) { break }
+  for filler in Filler.all {
+    Console.print("filling with {filler}")
+    fill_and_revoke(filler)
   }
-
-  for grant in grants {
-    _ = operator.post_json<Made>("/delegations/{grant}/revoke", json.object().finish())
-  }
-
-  if exec.stop(server, :term, 10s) is not :exited(0) { panic("the server didn't stop cleanly") }
 }
