@@ -1,4 +1,5 @@
 // Tests of the whole server: races, crashes, and keeping customers apart.
+import runtime
 import tasks
 import server/access_test { Customer }
 import server/request_search
@@ -132,6 +133,37 @@ test "whatever fails, an acknowledged approval is kept, and a retry is safe" {
 
     expect keyed.post("/requests/{pending}/approve", "").status() == 200
     expect announced() == ["10.1.0.0/24", "10.1.1.0/24"]
+  })
+}
+
+// ## Memory
+// test/full.stet fills the built server's real memory.
+
+test "a full server adds nothing, but still repeats a reply and ends things" {
+  with_server(() => {
+    Network { ann, bo, top, piece, pending } = set_up_network()
+    keyed = Account { ..bo, client: bo.client.with_header("idempotency-key", "k") }
+    asked = created(keyed.ask(piece, "10.1.2.0/24"))
+
+    runtime.simulate_memory_shortage(true)
+    for reply in [
+      operator().post("/customers", `{"name":"cy"}`),
+      grant(ann, "11.0.0.0/8", 24),
+      ann.lend(top, bo, "10.2.0.0/16", 24),
+      bo.ask(piece, "10.1.3.0/24"),
+      decide(pending, "approve"),
+    ] {
+      expect refusal(reply) == "507 server_full"
+    }
+
+    expect created(keyed.ask(piece, "10.1.2.0/24")) == asked
+    expect decide(pending, "reject").status() == 200
+    expect operator().post("/customers/{bo.id}/token", "").status() == 200
+    expect revoke_delegation(piece).status() == 200
+    expect statuses().join(" ") == "live revoked withdrawn rejected withdrawn"
+
+    runtime.simulate_memory_shortage(false)
+    _ = created(ann.ask(top, "10.1.3.0/24"))
   })
 }
 

@@ -52,3 +52,14 @@ fn State.fits(self, root: Str) -> Bool {
   @delegations.count_by(it => it.live_root, root) + @requests.count_by(it => it.open_root, root)
     <= max_beneath_grant
 }
+
+// Revoking was measured at 3,000 to 4,400 bytes a row. It takes more when the rows are scattered
+// among others.
+const bytes_to_revoke_row = 5_000
+
+// The memory to keep free for the largest revocation that an operator could ask for now.
+pub fn State.memory_to_revoke(self) -> Int {
+  open_rows =
+    @delegations.all_by(it => it.live_root).count() + @requests.all_by(it => it.open_root).count()
+  min(open_rows, max_beneath_grant) * bytes_to_revoke_row
+}

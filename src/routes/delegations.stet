@@ -5,6 +5,7 @@ import server/verbs { Verbs }
 import ../prefix { Length, Prefix }
 import ../state { Delegation, Paging, Revocation, Stamp, Terms, database, viewer_for }
 import ./pages { Listing, listing }
+import ./writes { write_even_if_full, write_if_room }
 
 pub fn add_routes(edit router: http.Router<Text>) {
   router.write("POST /delegations", add_grant)
@@ -50,22 +51,21 @@ fn view(id: Str, delegation: Delegation) -> DelegationView {
 }
 
 fn add_grant(operator: Staff<Text>, request: http.Request, terms: Terms) -> Response {
-  database.write(request, operator, (state, tx) => {
+  write_if_room(request, operator, (state, tx) => {
     id = tx.new_id()
     Created(view(id, state.grant(tx, id, terms))).respond()
   })
 }
 
 fn add_loan(caller: SignedIn<Text>, request: http.Request, id: Str, terms: Terms) -> Response {
-  database.write(request, caller, (state, tx) => {
+  write_if_room(request, caller, (state, tx) => {
     loan_id = tx.new_id()
     Created(view(loan_id, state.lend(tx, loan_id, parent_id: id, terms))).respond()
   })
 }
 
 fn revoke(operator: Staff<Text>, request: http.Request, id: Str) -> Response {
-  database.write(request, operator, (state, tx) => {
-    tx.allow_when_full()  // Customers who fill the server's memory mustn't become irrevocable.
+  write_even_if_full(request, operator, (state, tx) => {
     http.json_of(200, view(id, state.revoke(tx, id)))
   })
 }

@@ -5,6 +5,7 @@ import server/verbs { Verbs }
 import ../prefix { Prefix }
 import ../state { Decision, Paging, Revocation, RouteRequest, Status, database, viewer_for }
 import ./pages { Listing, listing }
+import ./writes { write_even_if_full, write_if_room }
 
 pub fn add_routes(edit router: http.Router<Text>) {
   router.write("POST /delegations/:id/requests", add)
@@ -37,7 +38,7 @@ fn view(id: Str, request: RouteRequest) -> RequestView {
 data NewRequest is Json { prefix: Prefix }
 
 fn add(caller: SignedIn<Text>, request: http.Request, id: Str, new: NewRequest) -> Response {
-  database.write(request, caller, (state, tx) => {
+  write_if_room(request, caller, (state, tx) => {
     request_id = tx.new_id()
     Created(view(request_id, state.ask(tx, request_id, delegation: id, new.prefix))).respond()
   })
@@ -61,13 +62,13 @@ fn show(caller: SignedIn<Text>, id: Str) -> RequestView {
 }
 
 fn approve(operator: Staff<Text>, request: http.Request, id: Str) -> Response {
-  database.write(request, operator, (state, tx) => {
+  write_if_room(request, operator, (state, tx) => {
     http.json_of(200, view(id, state.decide(tx, id, :approved)))
   })
 }
 
 fn reject(operator: Staff<Text>, request: http.Request, id: Str) -> Response {
-  database.write(request, operator, (state, tx) => {
+  write_even_if_full(request, operator, (state, tx) => {
     http.json_of(200, view(id, state.decide(tx, id, :rejected)))
   })
 }
