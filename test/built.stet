@@ -5,6 +5,8 @@ import settings
 import system
 import web
 
+// It's long, since a revocation stores it in every row that it changes.
+const operator_name: Literal = "olga.konstantinopoulou@network-operations.provider.example.com"
 pub const operator_token: Literal = "olga-0123456789abcdef"
 
 pub data Made is Json { id: Text }
@@ -17,7 +19,7 @@ pub fn start(memory: system.Setting) -> exec.Child {
     output: :pipe,
     overrides: exec.any_environment(),
     settings: [
-      exec.EnvVar { name: "OPERATOR_TOKENS", value: "olga:{operator_token}" },
+      exec.EnvVar { name: "OPERATOR_TOKENS", value: "{operator_name}:{operator_token}" },
       exec.EnvVar { name: "STET_MEMORY", value: memory },
     ],
   }
@@ -38,4 +40,23 @@ pub fn terms(holder: Account, prefix: Str, max_length: Int) -> Text {
     .put("prefix", prefix)
     .put("max_length", max_length)
     .finish()
+}
+
+// Returns false if the server had no room. A key is stored too, and so takes more memory.
+pub fn try_post(caller: web.Client, path: Url, body: json.Whole, key: Str? = none) -> Bool {
+  headers: List<(Str, Str)> = if key is some(text) { [("idempotency-key", text)] } else { [] }
+  request = web.Request { method: "POST", headers, body: :json(body) }
+  status = caller.send(path, request).status() else 0
+  if status is not 200 | 201 | 507 { panic("{path} got {status}") }
+  status != 507
+}
+
+pub fn post(caller: web.Client, path: Url) -> Made {
+  caller.post_json<Made>(path, json.object().finish())
+}
+
+pub fn field(name: Str, value: Str) -> Text { json.object().put(name, value).finish() }
+
+pub fn add_customer(operator: web.Client) -> Account {
+  operator.post_json<Account>("/customers", field("name", "Ann"))
 }

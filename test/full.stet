@@ -2,10 +2,12 @@
 // operator has to be able to revoke, and to reject a request and replace a token too.
 import exec
 import io
-import json { Json }
+import json
 import tasks
 import web
-import ./built { Account, Made, client, operator_token, start, terms }
+import ./built {
+  Account, Made, add_customer, client, field, operator_token, post, start, terms, try_post,
+}
 
 type Filler = customers | grants | loans | requests
 
@@ -14,24 +16,6 @@ const request_count = 4_000
 
 // It's within a customer's quotas, so only a lack of memory can refuse a write.
 const batch_size = 5_000
-
-// Returns false if the server had no room. The key is stored too, and so takes more memory.
-fn try_post(caller: web.Client, path: Url, body: json.Whole, key: Str) -> Bool {
-  request = web.Request { method: "POST", headers: [("idempotency-key", key)], body: :json(body) }
-  status = caller.send(path, request).status() else 0
-  if status is not 200 | 201 | 507 { panic("{path} got {status}") }
-  status != 507
-}
-
-fn post(caller: web.Client, path: Url) -> Made {
-  caller.post_json<Made>(path, json.object().finish())
-}
-
-fn field(name: Str, value: Str) -> Text { json.object().put(name, value).finish() }
-
-fn add_customer(operator: web.Client) -> Account {
-  operator.post_json<Account>("/customers", field("name", "Ann"))
-}
 
 // A customer, and its grant of 2001:N::/32.
 data Holder { account: Account, grant: Text, net: Text }
