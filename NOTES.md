@@ -14,7 +14,7 @@
 5. Only an operator approves, rejects or revokes, and a decision is never rewritten or lost.
 6. A customer never sees another customer's requests.
 7. The record names whoever really granted, decided or revoked, and when.
-8. A grant never grows too large to revoke in one step.
+8. A grant never grows too large to revoke in one step, and the server never accepts so much that it has no memory left to do that.
 
 ## Other rules
 - A request names the delegation that it's made under, and depends on that one, even if the customer holds another that covers the prefix.

@@ -17,6 +17,12 @@ and IPv6, stores its data in a folder, and contacts no routers.
 | `HOST`, `PORT` | `127.0.0.1`, `8080` | Where it listens. It speaks plain HTTP, so put TLS in front |
 | `HOSTS` | | The domain names that it answers to |
 | `DATA` | `data` | The folder for its data |
+| `STET_MEMORY` | all that there is | Its memory limit, such as `2G` |
+
+Every delegation and request stays in memory, even once it has ended, and the server keeps enough
+free to revoke them all. `512M` holds about 75,000, which is enough for one grant at its quota, and
+`1G` about 350,000. When it's full, operators can still revoke, reject and replace tokens, but other
+writes get 507 `server_full`. Restart it with a higher limit.
 
 Once it's listening, this takes one announcement from start to end:
 
@@ -118,6 +124,8 @@ the caller and the input, and turn the answer into JSON.
   or withdrawn, **as long as their grant isn't full** (see below).
 - That a revocation is all or nothing, and that acknowledged changes last, through races, crashes,
   power failures and disk faults.
+- That a server whose memory is full can still revoke everything (test/full.stet, and
+  slow/revoke_all.stet, which is run by hand). The room that it keeps comes from measurements.
 
 ## What isn't hidden
 

@@ -53,13 +53,20 @@ fn State.fits(self, root: Str) -> Bool {
     <= max_beneath_grant
 }
 
-// Revoking was measured at 3,000 to 4,400 bytes a row. It takes more when the rows are scattered
-// among others.
+// ## Memory
+// These are measured. test/full.stet and slow/revoke_all.stet check that they're enough.
+
+// A revocation takes 3,000 to 4,400 bytes for each of its rows, while it runs.
 const bytes_to_revoke_row = 5_000
 
-// The memory to keep free for the largest revocation that an operator could ask for now.
+// It also rewrites the rows that are stored next to those, and the old copies' memory isn't all
+// given back. So there has to be room for a second copy of every row, with its index entries.
+const bytes_to_copy_row = 650
+
+// The memory to keep free, so that operators could revoke everything, a grant at a time.
 pub fn State.memory_to_revoke(self) -> Int {
   open_rows =
     @delegations.all_by(it => it.live_root).count() + @requests.all_by(it => it.open_root).count()
   min(open_rows, max_beneath_grant) * bytes_to_revoke_row
+    + (@delegations.size() + @requests.size()) * bytes_to_copy_row
 }
