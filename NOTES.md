@@ -1,10 +1,10 @@
 # Notes
 
 ## Open questions about the spec
-- **May a full grant show that other customers have requests?** For now it does. Everyone under a grant shares its quota of 50,000, so someone near that limit can count the others' open rows and notice one being added or ended, though not its prefix. They can also use up the others' room. Closing this would take either a small fixed share for each delegation, which would refuse far sooner, or a revocation that isn't saved as one change.
-- **May a lender still announce addresses that it has lent onward?** It may, since it still holds its own delegation. The request depends only on that delegation and those above it, so the borrower's maximum length doesn't bind it. Two customers can then have the same prefix live, if an operator approves both. Refusing the second request would tell one customer of the other's.
+- **May a full grant show that other customers have requests?** For now it does. Everyone under a grant shares its quota of 50,000, so someone near that limit can count the others' open rows and notice one being added or ended. That gives away its prefix if the loan allows only one. Three customers can also fill a grant with no approval, and so block everyone else under it until an operator rejects or revokes their rows. Closing this would take either a small fixed share for each delegation, which would refuse far sooner, or a revocation that isn't saved as one change.
+- **May a lender still announce addresses that it has lent onward?** It may, since it still holds its own delegation. The request depends only on that delegation and those above it, so the borrower's maximum length doesn't bind it. Two customers can then have the same prefix live, if an operator approves both. The lender can even announce a longer prefix than its borrower may, which would draw the borrower's traffic, and nothing warns the operator who approves it. Refusing the second request would tell one customer of the other's, but a lender could be refused all addresses that it has lent, which it already knows.
 - **May the same addresses be lent twice?** No. A loan is refused if it overlaps another live loan from the same delegation, or from the provider.
-- **May a customer revoke a loan that it made, or take back its own request?** No, since the spec only has operators ending things. An approved announcement ends only when a delegation that it depends on is revoked.
+- **May a customer revoke a loan that it made, or take back its own request?** No, since the spec only has operators ending things. An approved announcement ends only when a delegation that it depends on is revoked, so undoing one mistaken approval takes down everything else under that delegation too.
 
 ## What must always hold
 1. Nobody announces, or waits to announce, addresses outside a live delegation that they hold.

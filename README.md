@@ -73,7 +73,8 @@ Send `Authorization: Bearer TOKEN`. Bodies and replies are JSON.
 ## What's proved
 
 The proofs take the store's and the address library's word for what they do, and are about data
-that began empty and was changed only by this server.
+that began empty and was changed only by this server. They assume that memory and time don't run
+out, and that sign-in is right about who is calling.
 
 **For every route,** including any that's added later (src/rules.stet, validity.stet and
 lineage.stet). The server also checks these on the rows of each change, before it saves them.
@@ -98,7 +99,8 @@ lineage.stet). The server also checks these on the rows of each change, before i
 the caller and the input, and turn the answer into JSON.
 
 - A grant, a loan, a request, a decision or a revocation is accepted exactly when the spec and
-  NOTES.md allow it, and is stored as it was asked for. A quota may still refuse a new row afterward.
+  NOTES.md allow it, and is stored as it was asked for. A quota, or a server with no room, may still
+  refuse it.
 - Revoking a delegation changes only the delegations and requests that come from it, all of which
   its grant's quota was counting.
 - A customer can fetch exactly its own requests, and the delegations that it holds or has lent. A
@@ -107,8 +109,8 @@ the caller and the input, and turn the answer into JSON.
   withdrawn. Turning a search into pages is only tested, here and in the other lists.
 - Other customers' requests, and how they ended, make no difference to what a customer is told when
   it asks, lends, fetches a request, or reads its account or its delegations, nor to which requests
-  the search behind its list finds (src/privacy.stet). That includes refusals, but not those of the
-  quotas.
+  the search behind its list finds (src/privacy.stet). That includes refusals, but not those of a
+  quota or a full server.
 
 ## What's checked at run time
 
@@ -117,11 +119,12 @@ the caller and the input, and turn the answer into JSON.
 
 ## What's only tested
 
-- Sign-in, and the handlers. The tests compare the whole server with an independent model.
+- Sign-in, the handlers, and reading a prefix from its text. The tests compare the whole server with
+  an independent model.
 - That a list's pages are in order, and together have each of its rows once, and that an operator's
   unfiltered lists are complete.
 - That no reply tells a lender that its borrower made a request, or that one was approved, rejected
-  or withdrawn, **as long as their grant isn't full** (see below).
+  or withdrawn, **as long as neither their grant nor the server is full** (see below).
 - That a revocation is all or nothing, and that acknowledged changes last, through races, crashes,
   power failures and disk faults.
 - That a server whose memory is full can still revoke everything (test/full.stet, and
@@ -131,6 +134,8 @@ the caller and the input, and turn the answer into JSON.
 
 - A grant's quota counts the requests of everyone under it. So a customer who's refused by it, or
   who fills the grant to find out, can learn how many rows the others have open there, and when that
-  changes. It doesn't learn their prefixes. NOTES.md has this as an open question.
+  changes. It isn't told their prefixes, but a lender can work one out if its loan allows no other,
+  as a /24 with a `max_length` of 24 does. NOTES.md has this as an open question.
+- A server that's nearly full likewise shows any customer, roughly, when others add or end something.
 - Nothing hides how long a reply takes. An id also shows how many others were made before it in the
   same millisecond, or since the clock was set back, though not what they were for.
