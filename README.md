@@ -135,7 +135,7 @@ the caller and the input, and turn the answer into JSON.
 - A grant's quota counts the requests of everyone under it. So a customer who's refused by it, or
   who fills the grant to find out, can learn how many rows the others have open there, and when that
   changes. It isn't told their prefixes, but a lender can work one out if its loan allows no other,
-  as a /24 with a `max_length` of 24 does. NOTES.md has this as an open question.
+  as a /24 with a `max_length` of 24 does. That's the price of revoking a grant in one step.
 - A server that's nearly full likewise shows any customer, roughly, when others add or end something.
 - Nothing hides how long a reply takes. An id also shows how many others were made before it in the
   same millisecond, or since the clock was set back, though not what they were for.

@@ -336,7 +336,7 @@ test "a grant that's full takes nothing more, until some of it is revoked" {
     _ = after.lend(tx, "spare", "other", offer("bo", "11.2.0.0/16"))
   }) == ""
 
-  // They can also tell when another customer's request ends. NOTES.md has this as an open question.
+  // They can also tell when another customer's request ends. README.md says so.
   var rejected = copy state
   _ = rejected.decide(olga, "last", :rejected)
   expect rejected.broken_by("ann", ask_for_spare) == ""
