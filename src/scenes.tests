@@ -5,9 +5,12 @@ import ./main
 
 fn token_of(name: Str) -> Text { "{name}-0123456789abcdef" }
 
-pub fn with_server(scene: fn()) {
+pub fn with_server(scene: fn()) { with_server_on([], scene) }
+
+// The disk starts with these files.
+pub fn with_server_on(files: [(Str, [u8])], scene: fn()) {
   operators = "OPERATOR_TOKENS=olga:{token_of("olga")},otto:{token_of("otto")}"
-  scenarios.run(main.main, settings: [operators], scene)
+  scenarios.run(main.main, settings: [operators], files: files, scene)
 }
 
 // The operators are Olga and Otto.
@@ -21,6 +24,12 @@ pub fn add_customer(name: Str) -> Account {
   reply = operator().post("/customers", json.object().put("name", name).finish())
   expect reply.status() == 201
   Account { id: reply.text_at("id"), client: as_user(name).with_login(reply) }
+}
+
+// Gives a stored customer a new token.
+pub fn sign_in_again(id: Str) -> Account {
+  reply = operator().post("/customers/{id}/token", "")
+  Account { id, client: as_user(reply.text_at("name")).with_login(reply) }
 }
 
 pub fn terms(holder: Account, prefix: Str, max_length: Int) -> Text {

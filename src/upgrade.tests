@@ -1,0 +1,57 @@
+// Tests on data that was written by the last program that let lenders announce what they had lent.
+// old_data/ is its data folder, without the files that a start makes again.
+import server/scenarios
+import ./scenes { Account, announced, column, operator, sign_in_again, with_server_on }
+
+with scenarios
+
+// Acme holds `top`, 198.18.0.0/16. It has lent Birch `piece`, 198.18.16.0/20, and itself `kept`,
+// 198.18.64.0/20. Its requests are all under `top`, and inside those loans.
+data OldData {
+  acme: Account,
+  birch: Account,
+  top: Text,
+  piece: Text,
+  kept: Text,
+  live: Text,          // 198.18.16.0/22
+  pending: Text,       // 198.18.20.0/24
+  pending_kept: Text,  // 198.18.65.0/24
+  // Birch announced 198.18.128.0/20 under another loan, until Olga revoked that.
+  revoked: Text,
+  withdrawn: Text,
+}
+
+const old_files: [(Str, [u8])] = embed "old_data/"
+
+fn with_old_data(scene: fn(OldData)) {
+  files = old_files.map(((name, bytes)) => ("data/{name}", bytes))
+  with_server_on(files.map(file => (file.0[..], file.1)), () => {
+    [acme, birch] = ids("/customers") else panic("it has two customers")
+    [top, piece, revoked, kept] = ids("/delegations") else panic("it has four delegations")
+    [live, pending, withdrawn, pending_kept] = ids("/requests") else panic("it has four requests")
+    scene(OldData {
+      acme: sign_in_again(acme),
+      birch: sign_in_again(birch),
+      top,
+      piece,
+      kept,
+      live,
+      pending,
+      pending_kept,
+      revoked,
+      withdrawn,
+    })
+  })
+}
+
+fn ids(path: Str) -> List<Text> { column(operator().get(path), "id") }
+
+test "old data opens, and its requests stay as they were" {
+  with_old_data(stored => {
+    expect announced() == ["198.18.16.0/22"]
+    expect column(operator().get("/requests"), "status").join(" ")
+      == "approved pending withdrawn pending"
+    expect stored.birch.client.get("/requests/{stored.withdrawn}").json_at("withdrawal")
+      == `{"delegation":"` + stored.revoked + `","by":"olga","at":"2027-01-06T09:35:49.871Z"}`
+  })
+}
