@@ -55,6 +55,7 @@ Send `Authorization: Bearer TOKEN`. Bodies and replies are JSON.
 | `GET /delegations`, `GET /delegations/:id` | either | A customer sees those that it holds or has lent |
 | `POST /delegations/:id/requests` `{prefix}` | its holder | Asks to announce a prefix |
 | `POST /requests/:id/approve`, `POST /requests/:id/reject` | operator | Decides a pending request |
+| `POST /requests/:id/withdraw` | operator, or its customer | Ends one live announcement |
 | `GET /requests?status=`, `GET /requests/:id` | either | A customer sees only its own |
 | `GET /announcements` | operator | The live announcements, in the order of their addresses |
 | `GET /healthz` | anyone | Whether the server is ready |
@@ -63,7 +64,8 @@ Send `Authorization: Bearer TOKEN`. Bodies and replies are JSON.
   those above it.
 - A request is `pending`, `approved` (a live announcement), `rejected` or `withdrawn`. Nothing is
   deleted: its `decision` says who approved or rejected it and when, and its `withdrawal` says who
-  revoked which delegation and when. A delegation has `granted` and `revocation` in the same way.
+  ended it and when. That has the `delegation` that was revoked, or null if the announcement was
+  withdrawn alone. A delegation has `granted` and `revocation` in the same way.
 - A list is `{items, next}`. Pass `next` as `?from=` for the following page, and `?limit=` for up to
   1,000 items in place of 100.
 - A write that's repeated with the same `Idempotency-Key` header is done only once.

@@ -15,6 +15,10 @@ pub fn viewer_for(caller: http.SignedIn<Text>) -> Viewer {
   Viewer { id: caller.id, is_operator: is_operator(caller.role) }
 }
 
+fn viewer_of_change(tx: Tx) -> Viewer {
+  Viewer { id: tx.user_id, is_operator: is_operator(tx.role) }
+}
+
 // Which page of a list is wanted. `from` is the `next` of the page before.
 pub data Paging is http.Query { from: Text = "", limit: PageSize = 100 }
 pub type PageSize = Int where 1 <= it <= 1000

@@ -96,6 +96,23 @@ pub fn asking_tells_nothing(
   proof_only(not agreed or identical(first, second))
 }
 
+pub fn withdrawing_tells_nothing(
+  edit a: State,
+  requests: Requests,
+  tx: Tx,
+  id: Str,
+) -> ProofOnly<Bool> fails nothing {
+  claim result
+
+  var b = a.with_requests(requests)
+  spec agreed = tx.role < operator_role and agree_on(tx.user_id, a, b)
+  first = outcome(() => a.withdraw(tx, id))
+
+  // allow(lost-edit): only the answer is compared
+  second = outcome(() => b.withdraw(tx, id))
+  proof_only(not agreed or identical(first, second))
+}
+
 pub fn lending_tells_nothing(
   edit a: State,
   requests: Requests,

@@ -12,6 +12,7 @@ pub table Refusal    | status: u16 | message: Sentence {
   already_lent       | 409         | "Some of those addresses are already lent."
   already_requested  | 409         | "You already have that prefix pending or announced."
   not_pending        | 409         | "The request is no longer pending."
+  not_announced      | 409         | "The request isn't a live announcement."
   server_full        | 507         | "The server has no room for more."
 }
 

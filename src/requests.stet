@@ -4,6 +4,10 @@ part of state
 pub type Verdict = approved | rejected
 pub data Decision is Json { verdict: Verdict, by: Text, at: Moment }
 
+// `delegation` is the one whose revocation ended the request, or none if it was withdrawn alone.
+pub data Withdrawal { delegation: Text?, by: Text, at: Moment }
+pub Withdrawal is Json { writes_null = true }
+
 pub data RouteRequest {
   customer: Text,
   delegation: Text,  // The one that it was made under.
@@ -11,7 +15,7 @@ pub data RouteRequest {
   prefix: Prefix,
   requested_at: Moment,
   decision: Decision? = none,
-  withdrawal: Revocation? = none,
+  withdrawal: Withdrawal? = none,
 }
 
 pub type Status = pending | approved | rejected | withdrawn
@@ -117,4 +121,29 @@ pub fn State.decide(edit self, tx: Tx, id: Str, verdict: Verdict) -> RouteReques
   decided = RouteRequest { ..request, decision: Decision { verdict, by: tx.user_id, at: tx.now } }
   @requests.put(id, decided)
   decided
+}
+
+// Ends one live announcement, for an operator or for its own customer.
+pub fn State.withdraw(edit self, tx: Tx, id: Str) -> RouteRequest {
+  claim succeeds
+    == ((old @requests).row(id) is some(was)
+      and was.has_status(:approved)
+      and (tx.role >= operator_role or was.customer == tx.user_id))
+  claim if succeeds {
+    withdrawal = Withdrawal { delegation: none, by: tx.user_id, at: tx.now }
+    (old @requests).row(id) is some(was)
+      and result == RouteRequest { ..was, withdrawal }
+      and @requests.row(id) == result
+  }
+
+  claim @requests.differs_only_at(old @requests, id)
+  claim identical(self, State { ..old self, requests: @requests })
+
+  request = @request(viewer_of_change(tx), id)
+  if request.status() is not :approved { fail Refusal.not_announced.error() }
+
+  withdrawal = Withdrawal { delegation: none, by: tx.user_id, at: tx.now }
+  withdrawn = RouteRequest { ..request, withdrawal }
+  @requests.put(id, withdrawn)
+  withdrawn
 }

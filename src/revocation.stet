@@ -5,6 +5,11 @@ part of state
 // `delegation` is the one that the operator named, which may be above the row that has this.
 pub data Revocation is Json { delegation: Text, by: Text, at: Moment }
 
+// What it leaves on each request that it ends.
+fn Revocation.withdrawal(self) -> Withdrawal {
+  Withdrawal { delegation: @delegation, by: @by, at: @at }
+}
+
 // Returns the delegation as it now is.
 pub fn State.revoke(edit self, tx: Tx, id: Str) -> Delegation {
   claim succeeds == (old self).is_live(id)
@@ -65,7 +70,7 @@ fn State.withdraw_requests(edit self, delegation: Str, revocation: Revocation) {
   claim identical(self, State { ..old self, requests: @requests })
   claim every id: Text {
     if (old @requests).row(id) is some(was) and was.is_open() and was.delegation == delegation {
-      @requests.row(id) == RouteRequest { ..was, withdrawal: revocation }
+      @requests.row(id) == RouteRequest { ..was, withdrawal: revocation.withdrawal() }
     } else {
       @requests.row(id) == (old @requests).row(id)
     }
@@ -76,13 +81,13 @@ fn State.withdraw_requests(edit self, delegation: Str, revocation: Revocation) {
     invariant every other: Text {
       if ids[..done].has(other) {
         (old @requests).row(other) is some(was)
-          and @requests.row(other) == RouteRequest { ..was, withdrawal: revocation }
+          and @requests.row(other) == RouteRequest { ..was, withdrawal: revocation.withdrawal() }
       } else {
         @requests.row(other) == (old @requests).row(other)
       }
     }
 
-    _ = @requests.update(id, request => { request.withdrawal = revocation })
+    _ = @requests.update(id, request => { request.withdrawal = revocation.withdrawal() })
   }
 }
 
@@ -129,7 +134,7 @@ spec fn withdraws_only_beneath(before: State, after: State, revocation: Revocati
     after.requests.row(id) == before.requests.row(id)
       or (before.requests.row(id) is some(was)
         and was.is_open()
-        and after.requests.row(id) == RouteRequest { ..was, withdrawal: revocation }
+        and after.requests.row(id) == RouteRequest { ..was, withdrawal: revocation.withdrawal() }
         and ends(before, after, was.delegation))
   }
 }

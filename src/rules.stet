@@ -85,10 +85,18 @@ pub State is saved_state.Stored {
     })
 
     requests_spared = requests.all_changes(before.requests, (_, _, now) => {
-      now is some(request) and (request.withdrawal is none or not after.is_live(request.delegation))
+      now is some(request)
+        and (request.withdrawal?.delegation is none or not after.is_live(request.delegation))
     })
 
     tx.guard_rule("a revocation leaves unrelated things alone", loans_spared and requests_spared)
+
+    ends_one = requests.all_changes(before.requests, (id, _, now) => {
+      now is some(request)
+        and (not request.was_withdrawn_alone() or changes_only(before, after, id))
+    })
+
+    tx.guard_rule("a withdrawal ends one announcement, and nothing else", ends_one)
 
     guard_quotas(before, after, edit tx)
 
@@ -100,6 +108,7 @@ pub State is saved_state.Stored {
       proved require if before.is_valid() { loans_rooted and requests_rooted }
       proved require if before.is_valid() { loans_spared and requests_spared }
       proved require if before.is_valid() { nothing_left }
+      proved require if before.is_valid() { ends_one }
     }
   }
 }
@@ -121,7 +130,8 @@ fn delegation_may_follow(before: State, tx: Tx, was: Delegation?, now: Delegatio
   before.delegations.get(parent)?.holder == tx.user_id
 }
 
-// A request starts out pending, may be decided once, and may be withdrawn while it's open.
+// A request starts out pending, may be decided once, and may be withdrawn while it's open. Only an
+// announcement may be withdrawn alone, and that's the one change that its own customer may make.
 fn request_may_follow(tx: Tx, was: RouteRequest?, now: RouteRequest?) -> Bool {
   request = now else return false
   earlier = was else return request.customer == tx.user_id and request.status() is :pending
@@ -129,7 +139,25 @@ fn request_may_follow(tx: Tx, was: RouteRequest?, now: RouteRequest?) -> Bool {
     and request == RouteRequest { ..earlier, decision: request.decision }
   is_withdrawn = earlier.is_open()
     and request == RouteRequest { ..earlier, withdrawal: request.withdrawal }
-  request == earlier or ((is_decided or is_withdrawn) and is_operator(tx.role))
+  if request == earlier { return true }
+  if request.was_withdrawn_alone() {
+    return is_withdrawn
+      and earlier.status() is :approved
+      and (is_operator(tx.role) or earlier.customer == tx.user_id)
+  }
+
+  (is_decided or is_withdrawn) and is_operator(tx.role)
+}
+
+fn RouteRequest.was_withdrawn_alone(self) -> Bool {
+  @withdrawal is some(ended) and ended.delegation is none
+}
+
+// Whether this request is the only row that changed.
+fn changes_only(before: State, after: State, request: Str) -> Bool {
+  after.requests.all_changes(before.requests, (id, _, _) => id == request)
+    and after.delegations.all_changes(before.delegations, (_, _, _) => false)
+    and after.customers.all_changes(before.customers, (_, _, _) => false)
 }
 
 // Whatever a change adds to the record has the caller's id and the change's time. A loan's

@@ -55,6 +55,17 @@ pub fn Account.ask(self, delegation: Str, prefix: Str) -> Reply {
 // `verb` is "approve" or "reject".
 pub fn decide(id: Str, verb: Str) -> Reply { operator().post("/requests/{id}/{verb}", "") }
 
+// Asks for the prefix and has it approved. Returns the request's id.
+pub fn Account.announce(self, delegation: Str, prefix: Str) -> Text {
+  id = created(@ask(delegation, prefix))
+  expect decide(id, "approve").status() == 200
+  id
+}
+
+pub fn withdraw_as(client: TestClient, id: Str) -> Reply {
+  client.post("/requests/{id}/withdraw", "")
+}
+
 pub fn revoke_delegation(id: Str) -> Reply { operator().post("/delegations/{id}/revoke", "") }
 
 // One field of each item on a list's page.
@@ -72,3 +83,13 @@ pub fn created(reply: Reply) -> Text {
 
 // A refusal's status and code, as in "409 already_lent".
 pub fn refusal(reply: Reply) -> Text { "{reply.status()} {reply.text_at("error")}" }
+
+// Acme holds `top`, 198.18.0.0/16, and has lent Birch `piece`, 198.18.16.0/20, with a `max_length`
+// of 22.
+pub data Lending { acme: Account, birch: Account, top: Text, piece: Text }
+
+pub fn set_up_lending() -> Lending {
+  (acme, birch) = (add_customer("Acme"), add_customer("Birch"))
+  top = created(grant(acme, "198.18.0.0/16", 24))
+  Lending { acme, birch, top, piece: created(acme.lend(top, birch, "198.18.16.0/20", 22)) }
+}

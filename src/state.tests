@@ -118,7 +118,7 @@ test "the record can't name someone else, or another time" {
   expect state.broken_by("olga", (after, tx) => {
     _ = after.revoke(tx, "piece")
     _ = after.requests.update("asked", it => {
-      it.withdrawal = Revocation { delegation: "piece", by, at }
+      it.withdrawal = Withdrawal { delegation: "piece", by, at }
     })
   }) == rule
 }
@@ -252,8 +252,53 @@ test "a revocation can't do too much" {
   }) == rule
 
   expect sample_with_request().broken_by("olga", (after, _) => {
-    _ = after.requests.update("asked", it => { it.withdrawal = other })
+    _ = after.requests.update("asked", it => { it.withdrawal = other.withdrawal() })
   }) == rule
+}
+
+// The sample, with Bo's announcements "live" and "other", and its pending request "asked".
+fn sample_with_announcements() -> State {
+  var state = sample_with_request()
+  for (id, prefix) in [("live", "10.1.2.0/24"), ("other", "10.1.3.0/24")] {
+    _ = state.ask(tx_for("bo"), id, "piece", cidr(prefix))
+    _ = state.decide(tx_for("olga"), id, :approved)
+  }
+
+  state
+}
+
+// Withdraws the request alone, whoever asks and whatever its status.
+fn State.withdraw_blindly(edit self, tx: Tx, id: Str) {
+  withdrawal = Withdrawal { delegation: none, by: tx.user_id, at: tx.now }
+  _ = @requests.update(id, it => { it.withdrawal = withdrawal })
+}
+
+test "only an operator or its own customer withdraws, and only an announcement" {
+  (who, id) = (each("olga", "bo", "ann"), each("live", "asked", "other"))
+  var state = sample_with_announcements()
+  _ = state.withdraw(tx_for(if who == "bo" { "olga" } else { "bo" }), "other")
+  expect state.broken_by(who, (after, tx) => after.withdraw_blindly(tx, id))
+    == if id == "live" and who != "ann" {
+      ""
+    } else {
+      "a customer asks, and only an operator decides, once"
+    }
+}
+
+test "a withdrawal can't do more, or name someone else" {
+  state = sample_with_announcements()
+  broken = state.broken_by("olga", (after, tx) => {
+    _ = after.withdraw(tx, "live")
+    match each(0..3) {
+      0 => _ = after.withdraw(tx, "other")
+      1 => _ = after.revoke(tx, "piece")
+      else => _ = after.replace_token("bo", "new")
+    }
+  })
+
+  expect broken == "a withdrawal ends one announcement, and nothing else"
+  expect state.broken_by("bo", (after, _) => { _ = after.withdraw(tx_for("olga"), "live") })
+    == "the record says who acted, and when"
 }
 
 // No route can leave a pending request like this, since revoking withdraws it.
@@ -340,6 +385,11 @@ test "a grant that's full takes nothing more, until some of it is revoked" {
   var rejected = copy state
   _ = rejected.decide(olga, "last", :rejected)
   expect rejected.broken_by("ann", ask_for_spare) == ""
+
+  expect state.broken_by("bo", (after, tx) => { _ = after.withdraw(tx, "0") }) == ""
+  var withdrawn = copy state
+  _ = withdrawn.withdraw(bo, "0")
+  expect withdrawn.broken_by("ann", ask_for_spare) == ""
 
   _ = state.revoke(olga, "piece")
   expect state.broken_by("ann", ask_for_spare) == ""

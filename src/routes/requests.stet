@@ -3,7 +3,7 @@ import json { Json }
 import server/http { Created, Reply, Response, SignedIn, Staff }
 import server/verbs { Verbs }
 import ../prefix { Prefix }
-import ../state { Decision, Paging, Revocation, RouteRequest, Status, database, viewer_for }
+import ../state { Decision, Paging, RouteRequest, Status, Withdrawal, database, viewer_for }
 import ./pages { Listing, listing }
 import ./writes { write_even_if_full, write_if_room }
 
@@ -13,6 +13,7 @@ pub fn add_routes(edit router: http.Router<Text>) {
   router.read("GET /requests/:id", show)
   router.write("POST /requests/:id/approve", approve)
   router.write("POST /requests/:id/reject", reject)
+  router.write("POST /requests/:id/withdraw", withdraw)
   router.read("GET /announcements", list_announcements)
 }
 
@@ -24,7 +25,7 @@ data RequestView {
   status: Status,
   requested_at: Moment,
   decision: Decision?,
-  withdrawal: Revocation?,
+  withdrawal: Withdrawal?,
 }
 
 RequestView is Json { writes_null = true }
@@ -70,6 +71,12 @@ fn approve(operator: Staff<Text>, request: http.Request, id: Str) -> Response {
 fn reject(operator: Staff<Text>, request: http.Request, id: Str) -> Response {
   write_even_if_full(request, operator, (state, tx) => {
     http.json_of(200, view(id, state.decide(tx, id, :rejected)))
+  })
+}
+
+fn withdraw(caller: SignedIn<Text>, request: http.Request, id: Str) -> Response {
+  write_even_if_full(request, caller, (state, tx) => {
+    http.json_of(200, view(id, state.withdraw(tx, id)))
   })
 }
 

@@ -1,6 +1,7 @@
-import server/scenarios { wait }
+import server/scenarios { kill, start, wait }
 import ../scenes {
-  add_customer, announced, column, created, decide, grant, operator, refusal, terms, with_server,
+  Lending, add_customer, announced, column, created, decide, grant, operator, refusal,
+  revoke_delegation, set_up_lending, terms, with_server, withdraw_as,
 }
 
 with scenarios
@@ -149,5 +150,84 @@ test "requests are listed by status" {
     expect column(ann.client.get("/requests?status=pending"), "id") == [second]
     expect column(ann.client.get("/requests?status=rejected"), "id") == [first]
     expect ann.client.get("/requests?status=lost").status() == 400
+  })
+}
+
+// ## Withdrawing one announcement
+
+test "a withdrawal ends one announcement, whose prefix can be asked for again" {
+  with_server(() => {
+    Lending { birch, piece, .. } = set_up_lending()
+    (caller, name) = each((operator(), "olga"), (birch.client, birch.id[..]))
+    _ = birch.announce(piece, "198.18.16.0/20")
+    id = birch.announce(piece, "198.18.16.0/22")
+    decision = operator().get("/requests/{id}").json_at("decision")
+
+    reply = withdraw_as(caller, id)
+    expect reply.status() == 200 and reply.text_at("status") == "withdrawn"
+    expect reply.json_at("decision") == decision and reply.text_at("withdrawal.by") == name
+    expect reply.json_at("withdrawal.delegation") == "null"
+    expect announced() == ["198.18.16.0/20"]
+    expect operator().get("/delegations/{piece}").text_at("status") == "live"
+    expect refusal(withdraw_as(caller, id)) == "409 not_announced"
+
+    _ = created(birch.ask(piece, "198.18.16.0/22"))
+    expect birch.client.get("/requests/{id}").body == reply.body
+  })
+}
+
+test "only an announcement can be withdrawn, and another customer's is as good as unknown" {
+  with_server(() => {
+    Lending { acme, birch, piece, .. } = set_up_lending()
+    live = birch.announce(piece, "198.18.16.0/22")
+    pending = created(birch.ask(piece, "198.18.20.0/22"))
+    rejected = created(birch.ask(piece, "198.18.24.0/22"))
+    withdrawn = birch.announce(piece, "198.18.28.0/22")
+    _ = decide(rejected, "reject")
+    _ = withdraw_as(birch.client, withdrawn)
+    before = operator().get("/requests")
+    expect column(before, "status") == ["approved", "pending", "rejected", "withdrawn"]
+
+    unknown = withdraw_as(acme.client, "nothing")
+    expect refusal(unknown) == "404 not_found"
+    expect refusal(withdraw_as(operator(), "nothing")) == "404 not_found"
+    for id in [live, pending, rejected, withdrawn] {
+      reply = withdraw_as(acme.client, id)
+      expect reply.status() == 404 and reply.body == unknown.body
+    }
+
+    for id in [pending, rejected, withdrawn] {
+      for caller in [birch.client, operator()] {
+        expect refusal(withdraw_as(caller, id)) == "409 not_announced"
+      }
+    }
+
+    expect operator().get("/requests").body == before.body
+  })
+}
+
+test "a withdrawal's record outlasts a revocation and a kill" {
+  with_server(() => {
+    Lending { birch, top, piece, .. } = set_up_lending()
+    (first, second) =
+      (birch.announce(piece, "198.18.16.0/22"), birch.announce(piece, "198.18.20.0/22"))
+    wait(1h)
+    _ = withdraw_as(birch.client, first)
+    wait(1h)
+    expect revoke_delegation(top).status() == 200
+    kill()
+    start([])
+
+    for (id, who, hour, delegation) in [
+      (first, birch.id[..], "10", "null"),
+      (second, "olga", "11", "\"{top}\""),
+    ] {
+      shown = birch.client.get("/requests/{id}")
+      expect shown.text_at("withdrawal.by") == who
+      expect shown.text_at("withdrawal.at").starts_with("2027-03-01T{hour}:00")
+      expect shown.json_at("withdrawal.delegation") == delegation
+    }
+
+    expect refusal(withdraw_as(birch.client, second)) == "409 not_announced"
   })
 }

@@ -24,10 +24,10 @@ pub fn write_if_room(
 // For a change that ends something, such as a delegation, a request or a token.
 pub fn write_even_if_full(
   request: http.Request,
-  operator: http.Staff<Text>,
+  caller: any Author,
   change: saved_state.Edit<State, Response>,
 ) -> Response {
-  database.write(request, operator, (state, tx) => {
+  database.write(request, caller, (state, tx) => {
     tx.allow_when_full()
     change(edit state, edit tx)
   })
