@@ -7,21 +7,21 @@ import server/scenarios { Reply, anonymous, as_user, set_disk_fault, wait }
 import server/two_worlds
 import ./scenes {
   Account, add_customer, announced, column, created, decide, grant, operator, refusal,
-  revoke_delegation, with_server,
+  revoke_delegation, with_server, withdraw_as,
 }
 
 with scenarios
 
-// Ann holds `top`, and has lent `piece` of it to Bo, who has one announcement and one request
-// that's `pending`.
-data Network { ann: Account, bo: Account, top: Text, piece: Text, pending: Text }
+// Ann holds `top`, and has lent `piece` of it to Bo, who has one announcement that's `live` and
+// one request that's `pending`.
+data Network { ann: Account, bo: Account, top: Text, piece: Text, live: Text, pending: Text }
 
 fn set_up_network() -> Network {
   (ann, bo) = (add_customer("ann"), add_customer("bo"))
   top = created(grant(ann, "10.0.0.0/8", 24))
   piece = created(ann.lend(top, bo, "10.1.0.0/16", 24))
-  _ = decide(created(bo.ask(piece, "10.1.0.0/24")), "approve")
-  Network { ann, bo, top, piece, pending: created(bo.ask(piece, "10.1.1.0/24")) }
+  live = bo.announce(piece, "10.1.0.0/24")
+  Network { ann, bo, top, piece, live, pending: created(bo.ask(piece, "10.1.1.0/24")) }
 }
 
 // The statuses of every delegation and then every request, oldest first.
@@ -33,7 +33,7 @@ fn statuses() -> List<Text> {
 
 test "nothing that races a revocation outlasts it" {
   with_server(() => {
-    Network { ann, bo, top, piece, pending } = set_up_network()
+    Network { ann, bo, top, piece, pending, .. } = set_up_network()
     (revoked, approved, asked, lent) = simulate(
       only: [],
       () => tasks.all(
@@ -57,6 +57,31 @@ test "of two decisions at once, one stands" {
       simulate(only: [], () => tasks.map(["approve", "reject"], verb => decide(pending, verb)))
     expect replies.map(reply => reply.status()).sorted() == [200, 409]
     expect replies.any(reply => reply.body == operator().get("/requests/{pending}").body)
+  })
+}
+
+test "of two withdrawals and a revocation at once, one is on the record" {
+  with_server(() => {
+    Network { bo, piece, live, .. } = set_up_network()
+    (own, operators, revoked) = simulate(
+      only: [],
+      () => tasks.all(
+        () => withdraw_as(bo.client, live),
+        () => withdraw_as(operator("otto"), live),
+        () => revoke_delegation(piece),
+      ),
+    )
+
+    shown = operator().get("/requests/{live}")
+    (own_status, operators_status) = match shown.text_at("withdrawal.by") {
+      "olga" => (409, 409)
+      "otto" => (409, 200)
+      else => (200, 409)
+    }
+
+    expect own.status() == own_status and operators.status() == operators_status
+    expect [own, operators].all(reply => reply.status() == 409 or reply.body == shown.body)
+    expect revoked.status() == 200 and announced().is_empty()
   })
 }
 
@@ -136,12 +161,24 @@ test "whatever fails, an acknowledged approval is kept, and a retry is safe" {
   })
 }
 
+test "whatever fails, an acknowledged withdrawal is kept, and a retry is safe" {
+  with_server(() => {
+    Network { bo, live, .. } = set_up_network()
+    keyed = bo.client.with_header("idempotency-key", "k")
+    reply = simulate(() => withdraw_as(keyed, live))
+    if reply.end is :status(200) { expect operator().get("/requests/{live}").body == reply.body }
+
+    expect withdraw_as(keyed, live).status() == 200
+    expect statuses().join(" ") == "live live withdrawn pending"
+  })
+}
+
 // ## Memory
 // test/full.stet fills the built server's real memory.
 
 test "a full server adds nothing, but still repeats a reply and ends things" {
   with_server(() => {
-    Network { ann, bo, top, piece, pending } = set_up_network()
+    Network { ann, bo, top, piece, pending, .. } = set_up_network()
     keyed = Account { ..bo, client: bo.client.with_header("idempotency-key", "k") }
     asked = created(keyed.ask(piece, "10.1.2.0/24"))
 
@@ -164,6 +201,20 @@ test "a full server adds nothing, but still repeats a reply and ends things" {
 
     runtime.simulate_memory_shortage(false)
     _ = created(ann.ask(top, "10.1.3.0/24"))
+  })
+}
+
+test "a full server still withdraws an announcement, for an operator or its customer" {
+  with_server(() => {
+    Network { bo, top, piece, live, .. } = set_up_network()
+    (second, _) = (bo.announce(piece, "10.1.2.0/24"), bo.announce(piece, "10.1.3.0/24"))
+
+    runtime.simulate_memory_shortage(true)
+    expect refusal(bo.ask(piece, "10.1.4.0/24")) == "507 server_full"
+    expect withdraw_as(operator(), live).status() == 200
+    expect withdraw_as(bo.client, second).status() == 200
+    expect announced() == ["10.1.3.0/24"]
+    expect revoke_delegation(top).status() == 200 and announced().is_empty()
   })
 }
 
@@ -224,7 +275,7 @@ test "not even its lender can tell whether a request was decided, or which way" 
   set_time_limit(120s)
   verb = each("approve", "reject", "either")
   two_worlds.run(with_server, worlds => {
-    Network { ann, bo, top, piece, pending } = set_up_network()
+    Network { ann, bo, top, piece, pending, .. } = set_up_network()
     cy = add_customer("cy")
     below = created(bo.lend(piece, cy, "10.1.0.0/20", 24))
     outsiders = [ann.client, cy.client, anonymous()]
@@ -245,6 +296,24 @@ test "not even its lender can tell whether a request was decided, or which way" 
       _ = outsider.lend(held, outsider, "10.1.1.0/24", 24)
     }
 
+    worlds.also_get(filtered_lists)
+  })
+}
+
+test "not even its lender can tell that an announcement was withdrawn, or withdraw it" {
+  set_time_limit(120s)
+  is_by_operator = each(false, true)
+  two_worlds.run(with_server, worlds => {
+    Network { ann, bo, top, piece, live, .. } = set_up_network()
+    caller = if is_by_operator { operator() } else { bo.client }
+    _ = worlds.secretly(
+      owner: bo.client,
+      outsiders: [ann.client, anonymous()],
+      () => withdraw_as(caller, live),
+    )
+
+    expect refusal(withdraw_as(ann.client, live)) == "404 not_found"
+    expect withdraw_as(ann.client, ann.announce(top, "10.0.0.0/15")).status() == 200
     worlds.also_get(filtered_lists)
   })
 }
@@ -270,6 +339,7 @@ test "a lender sees that its loan was revoked, but not what that withdrew" {
     expect revoke_delegation(piece).status() == 200
     _ = created(ann.ask(top, "10.1.2.0/24"))
     _ = created(ann.lend(top, ann, "10.1.0.0/16", 24))
+    expect withdraw_as(ann.client, ann.announce(top, "10.0.0.0/15")).status() == 200
     worlds.also_get(filtered_lists)
   })
 }
@@ -289,6 +359,7 @@ test "a lender can't tell that requests were withdrawn further down" {
     )
 
     _ = created(ann.ask(top, "10.1.16.0/24"))
+    expect withdraw_as(ann.client, ann.announce(top, "10.0.0.0/15")).status() == 200
     worlds.also_get(filtered_lists)
   })
 }

@@ -4,6 +4,7 @@ import random { Rng }
 import server/scenarios { Reply, TestClient, kill, start }
 import ./scenes {
   Account, add_customer, column, decide, grant, operator, revoke_delegation, with_server,
+  withdraw_as,
 }
 
 // A prefix in a small space, as up to six bits after 10.0.0.0/26 or 2001:db8::/61. The first
@@ -148,6 +149,20 @@ fn Model.try_decision(edit self, edit rng: Rng, at: Int) {
   }
 }
 
+// The caller is the request's customer, an operator, or any customer.
+fn Model.try_withdrawal(edit self, edit rng: Rng, people: [Account], at: Int) {
+  ask = @asks[at]
+  caller: Int? = match rng.below(3) {
+    0 => ask.customer
+    1 => none
+    else => rng.below(3)
+  }
+
+  client = if caller is some(customer) { people[customer].client } else { operator() }
+  is_allowed = (caller is none or caller == ask.customer) and @status(ask) == "approved"
+  if agrees(withdraw_as(client, ask.id), is_allowed) { @asks[at].verdict = "withdrawn" }
+}
+
 fn Model.try_revocation(edit self, at: Int) {
   if agrees(revoke_delegation(@loans[at].id), @is_live(at)) { @loans[at].is_named = true }
 }
@@ -221,13 +236,16 @@ test "the server agrees with the model" with scenarios {
   var rng = random.new(u64(each(0..40))), model = Model {}
   with_server(() => {
     people = ["ann", "bo", "cy"].map(name => add_customer(name))
-    for _ in 0..100 {
-      match if model.loans.is_empty() { 0 } else { rng.below(20) } {
+    for _ in 0..110 {
+      match if model.loans.is_empty() { 0 } else { rng.below(22) } {
         0..=1 => model.try_grant(edit rng, people)
         2..=8 => model.try_loan(edit rng, people, recent(edit rng, model.loans.size))
         9..=14 => model.try_request(edit rng, people, recent(edit rng, model.loans.size))
         15..=18 => if not model.asks.is_empty() {
           model.try_decision(edit rng, recent(edit rng, model.asks.size))
+        }
+        19..=20 => if not model.asks.is_empty() {
+          model.try_withdrawal(edit rng, people, recent(edit rng, model.asks.size))
         }
         else => {
           model.try_revocation(rng.below(model.loans.size))
