@@ -267,7 +267,8 @@ test "not even its lender can tell that a customer has made a request" {
       () => bo.ask(piece, "10.1.2.0/24"),
     )
 
-    _ = ann.ask(top, "10.1.2.0/24")
+    expect refusal(ann.ask(top, "10.1.2.0/24")) == "409 lent_onward"
+    _ = created(ann.ask(top, "10.0.0.0/15"))
   })
 }
 
@@ -277,7 +278,7 @@ test "not even its lender can tell whether a request was decided, or which way" 
   two_worlds.run(with_server, worlds => {
     Network { ann, bo, top, piece, pending, .. } = set_up_network()
     cy = add_customer("cy")
-    below = created(bo.lend(piece, cy, "10.1.0.0/20", 24))
+    below = created(bo.lend(piece, cy, "10.1.2.0/23", 24))
     outsiders = [ann.client, cy.client, anonymous()]
     _ = if verb == "either" {
       worlds.secretly_either(
@@ -290,12 +291,12 @@ test "not even its lender can tell whether a request was decided, or which way" 
       worlds.secretly(owner: bo.client, outsiders, () => decide(pending, verb))
     }
 
-    // Its lender and its borrower ask for the same prefix, and lend it.
-    for (outsider, held) in [(ann, top), (cy, below)] {
-      _ = created(outsider.ask(held, "10.1.1.0/24"))
-      _ = outsider.lend(held, outsider, "10.1.1.0/24", 24)
-    }
-
+    // Its lender tries to use the same prefix, and its borrower uses addresses beside it.
+    expect refusal(ann.ask(top, "10.1.1.0/24")) == "409 lent_onward"
+    expect refusal(ann.lend(top, ann, "10.1.1.0/24", 24)) == "409 already_lent"
+    _ = created(ann.ask(top, "10.0.0.0/15"))
+    _ = created(cy.ask(below, "10.1.2.0/24"))
+    _ = created(cy.lend(below, cy, "10.1.3.0/24", 24))
     worlds.also_get(filtered_lists)
   })
 }
@@ -358,8 +359,25 @@ test "a lender can't tell that requests were withdrawn further down" {
       () => revoke_delegation(below),
     )
 
-    _ = created(ann.ask(top, "10.1.16.0/24"))
+    expect refusal(ann.ask(top, "10.1.16.0/24")) == "409 lent_onward"
     expect withdraw_as(ann.client, ann.announce(top, "10.0.0.0/15")).status() == 200
+    worlds.also_get(filtered_lists)
+  })
+}
+
+test "a borrower can't tell that its lender has asked for a prefix that covers the loan" {
+  set_time_limit(120s)
+  is_approved = each(false, true)
+  two_worlds.run(with_server, worlds => {
+    Network { ann, bo, top, piece, live, .. } = set_up_network()
+    _ = worlds.secretly(owner: ann.client, outsiders: [bo.client, anonymous()], () => {
+      asked = ann.ask(top, "10.0.0.0/15")
+      if is_approved { decide(created(asked), "approve") } else { asked }
+    })
+
+    _ = created(bo.ask(piece, "10.1.0.0/16"))
+    _ = created(bo.lend(piece, bo, "10.1.2.0/24", 24))
+    expect withdraw_as(bo.client, live).status() == 200
     worlds.also_get(filtered_lists)
   })
 }
@@ -372,7 +390,7 @@ test "another customer's idempotency key or cursor shows nothing of theirs" {
     _ = created(keyed_bo.ask(piece, "10.1.2.0/24"))
     expect refusal(keyed_ann.ask(piece, "10.1.2.0/24")) == "404 not_held"
 
-    own = created(ann.ask(top, "10.1.2.0/24"))
+    own = created(ann.ask(top, "10.2.2.0/24"))
     cursor = bo.client.get("/requests?limit=1").text_at("next")
     expect column(ann.client.get("/requests?from={cursor}"), "id") == [own]
   })

@@ -70,6 +70,14 @@ fn Model.is_lent(self, parent: Int?, block: Block) -> Bool {
   false
 }
 
+fn Model.is_lent_onward(self, parent: Int, block: Block) -> Bool {
+  for at, loan in @loans {
+    if loan.parent == parent and @is_live(at) and loan.block.holds(block) { return true }
+  }
+
+  false
+}
+
 fn Model.is_party(self, customer: Int, loan: Loan) -> Bool {
   loan.holder == customer or (loan.parent is some(parent) and @loans[parent].holder == customer)
 }
@@ -137,16 +145,20 @@ fn Model.try_loan(edit self, edit rng: Rng, people: [Account], at: Int) {
 fn Model.try_request(edit self, edit rng: Rng, people: [Account], at: Int) {
   (customer, block) = (@random_user(edit rng, at), random_block(edit rng, @loans[at].block))
   reply = people[customer].ask(@loans[at].id, block.cidr())
-  if agrees(reply, @may_use(customer, at, block) and not @is_requested(customer, block)) {
+  is_allowed = @may_use(customer, at, block)
+    and not @is_requested(customer, block)
+    and not @is_lent_onward(at, block)
+  if agrees(reply, is_allowed) {
     @asks.push(Ask { id: reply.text_at("id"), customer, block, loan: at })
   }
 }
 
 fn Model.try_decision(edit self, edit rng: Rng, at: Int) {
   (verb, verdict) = if rng.below(3) == 0 { ("reject", "rejected") } else { ("approve", "approved") }
-  if agrees(decide(@asks[at].id, verb), @status(@asks[at]) == "pending") {
-    @asks[at].verdict = verdict
-  }
+  ask = @asks[at]
+  is_allowed =
+    @status(ask) == "pending" and (verb == "reject" or not @is_lent_onward(ask.loan, ask.block))
+  if agrees(decide(ask.id, verb), is_allowed) { @asks[at].verdict = verdict }
 }
 
 // The caller is the request's customer, an operator, or any customer.

@@ -63,6 +63,24 @@ fn State.has_lent_any_of(self, source: Str, prefix: Prefix) -> Bool {
     or (later is some(piece) and piece.overlaps(prefix))
 }
 
+// Whether the prefix equals, or lies inside, a live loan that was made from this delegation.
+spec fn State.is_lent_onward(self, delegation: Str, prefix: Prefix) -> Bool {
+  any id: Text {
+    @live_loan(id) is some(loan) and loan.parent == delegation and loan.prefix.contains(prefix)
+  }
+}
+
+// As above, such a loan would come directly before the prefix.
+fn State.has_lent_all_of(self, delegation: Str, prefix: Prefix) -> Bool {
+  claim if result { @is_lent_onward(delegation, prefix) }
+  claim if @lends_once() and not result { not @is_lent_onward(delegation, prefix) }
+
+  found = @last_loan_through((delegation, prefix.path())) else return false
+  @delegations.get(found) is some(loan)
+    and loan.parent == delegation
+    and loan.prefix.contains(prefix)
+}
+
 // The prefix of the loan that was found, unless it's from another source.
 fn State.neighbor(self, found: Text?, source: Str) -> Prefix? {
   loan = try @delegations.get(try found)

@@ -68,15 +68,20 @@ pub RequestIndexes is store.Indexes<Text, RouteRequest> {
 // Makes the caller's request, under a new id.
 pub fn State.ask(edit self, tx: Tx, id: Str, delegation: Str, prefix: Prefix) -> RouteRequest {
   require not @requests.has(id)
-  claim succeeds
-    == ((old self).may_use(delegation, tx.user_id, prefix)
-      and not (old self).has_asked_for(tx.user_id, prefix))
+  claim if (old self).lends_once() {
+    succeeds
+      == ((old self).may_use(delegation, tx.user_id, prefix)
+        and not (old self).has_asked_for(tx.user_id, prefix)
+        and not (old self).is_lent_onward(delegation, prefix))
+  }
+
   claim if succeeds {
     @requests.row(id) == result and result.delegation == delegation and result.prefix == prefix
   }
 
   root = @authority(delegation, tx.user_id, prefix).root
   if @has_open_request(tx.user_id, prefix) { fail Refusal.already_requested.error() }
+  if @has_lent_all_of(delegation, prefix) { fail Refusal.lent_onward.error() }
 
   request = RouteRequest { customer: tx.user_id, delegation, root, prefix, requested_at: tx.now }
   @requests.insert(id, request)
@@ -103,7 +108,10 @@ spec fn State.has_asked_for(self, customer: Str, prefix: Prefix) -> Bool {
 pub fn State.decide(edit self, tx: Tx, id: Str, verdict: Verdict) -> RouteRequest {
   claim if (old self).is_valid() {
     succeeds
-      == ((old @requests).row(id) is some(was) and was.decision is none and was.withdrawal is none)
+      == ((old @requests).row(id) is some(was)
+        and was.decision is none
+        and was.withdrawal is none
+        and (verdict is :rejected or not (old self).is_lent_onward(was.delegation, was.prefix)))
   }
 
   claim if succeeds {
@@ -116,6 +124,7 @@ pub fn State.decide(edit self, tx: Tx, id: Str, verdict: Verdict) -> RouteReques
   if request.status() is not :pending { fail Refusal.not_pending.error() }
   if verdict is :approved {
     _ = @authority(request.delegation, request.customer, request.prefix)
+    if @has_lent_all_of(request.delegation, request.prefix) { fail Refusal.lent_onward.error() }
   }
 
   decided = RouteRequest { ..request, decision: Decision { verdict, by: tx.user_id, at: tx.now } }

@@ -56,6 +56,16 @@ pub State is saved_state.Stored {
 
     tx.guard_rule("an open request is within its customer's live delegation", requests_covered)
 
+    // Older rows may be inside a loan, and are left alone until they're approved.
+    requests_unlent = requests.all_changes(before.requests, (_, was, now) => {
+      now is some(request)
+        and (was == now
+          or not request.is_open()
+          or not after.has_lent_all_of(request.delegation, request.prefix))
+    })
+
+    tx.guard_rule("a lender keeps out of what it has lent", requests_unlent)
+
     loans_rooted = delegations.all_changes(before.delegations, (id, _, now) => {
       now is some(loan) and (not loan.is_live() or after.roots_loan(id, loan))
     })
@@ -105,6 +115,7 @@ pub State is saved_state.Stored {
       proved require if before.is_valid() { after.is_valid() }
       proved require if before.is_valid() { loans_covered and requests_covered }
       proved require if before.is_valid() { lent_once }
+      proved require if before.is_valid() { requests_unlent }
       proved require if before.is_valid() { loans_rooted and requests_rooted }
       proved require if before.is_valid() { loans_spared and requests_spared }
       proved require if before.is_valid() { nothing_left }

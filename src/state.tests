@@ -214,6 +214,36 @@ test "a request can't exceed its delegation" {
   expect broken == "an open request is within its customer's live delegation"
 }
 
+test "a lender can't ask for what it has lent, or have that approved" {
+  (prefix, is_lent) = each(
+    ("10.1.0.0/16", true),
+    ("10.1.255.255/32", true),
+    ("10.0.0.0/15", false),
+    ("10.2.0.0/32", false),
+  )
+
+  expected = if is_lent { "a lender keeps out of what it has lent" } else { "" }
+  var state = sample()
+  expect state.broken_by("ann", (after, tx) => after.ask_blindly(tx, prefix)) == expected
+
+  state.ask_blindly(tx_for("ann"), prefix)
+  expect state.broken_by("olga", (after, tx) => {
+    decision = Decision { verdict: :approved, by: tx.user_id, at: tx.now }
+    _ = after.requests.update("new", it => { it.decision = decision })
+  }) == expected
+}
+
+// Makes the request "new" under "top", with no search for loans.
+fn State.ask_blindly(edit self, tx: Tx, prefix: Str) {
+  @requests.insert("new", RouteRequest {
+    customer: tx.user_id,
+    delegation: "top",
+    root: "top",
+    prefix: cidr(prefix),
+    requested_at: tx.now,
+  })
+}
+
 test "a row can't be counted toward another grant's quota" {
   rule = "a row counts toward the grant that it comes from"
   var state = sample()
@@ -343,7 +373,7 @@ test "a borrower's pending requests and loans don't count toward its lender's ow
   bo = tx_for("bo")
   for n in 0..10_000 {
     _ = state.ask(bo, "{n}", "piece", cidr(host(n)))
-    _ = state.lend(bo, "{n}", "piece", offer("ann", host(n)))
+    _ = state.lend(bo, "{n}", "piece", offer("ann", host(10_000 + n)))
   }
 
   expect state.broken_by("ann", ask_for_spare) == "" and state.broken_by("ann", lend_spare) == ""
@@ -378,7 +408,7 @@ test "a grant that's full takes nothing more, until some of it is revoked" {
   _ = state.grant(olga, "other", offer("ann", "11.0.0.0/8"))
   expect state.broken_by("ann", (after, tx) => {
     _ = after.ask(tx, "spare", "other", cidr("11.2.0.0/16"))
-    _ = after.lend(tx, "spare", "other", offer("bo", "11.2.0.0/16"))
+    _ = after.lend(tx, "spare", "other", offer("bo", "11.3.0.0/16"))
   }) == ""
 
   // They can also tell when another customer's request ends. README.md says so.

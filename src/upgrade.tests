@@ -1,7 +1,10 @@
 // Tests on data that was written by the last program that let lenders announce what they had lent.
 // old_data/ is its data folder, without the files that a start makes again.
 import server/scenarios
-import ./scenes { Account, announced, column, operator, sign_in_again, with_server_on }
+import ./scenes {
+  Account, announced, column, created, decide, operator, refusal, revoke_delegation, sign_in_again,
+  with_server_on, withdraw_as,
+}
 
 with scenarios
 
@@ -53,5 +56,35 @@ test "old data opens, and its requests stay as they were" {
       == "approved pending withdrawn pending"
     expect stored.birch.client.get("/requests/{stored.withdrawn}").json_at("withdrawal")
       == `{"delegation":"` + stored.revoked + `","by":"olga","at":"2027-01-06T09:35:49.871Z"}`
+  })
+}
+
+test "a lender's old requests inside a loan can only be ended, and hinder nobody" {
+  (step_count, revokes_top) = (each(0..=5), each(false, true))
+  with_old_data(stored => {
+    OldData { acme, birch, top, piece, live, pending, .. } = stored
+    for step in 0..step_count {
+      match step {
+        0 => expect refusal(decide(pending, "approve")) == "409 lent_onward"
+        1 => expect decide(pending, "reject").status() == 200
+        2 => _ = created(birch.ask(piece, "198.18.16.0/22"))
+        3 => {
+          expect decide(ids("/requests").last() else "", "approve").status() == 200
+          expect announced() == ["198.18.16.0/22", "198.18.16.0/22"]
+        }
+        else => expect withdraw_as(acme.client, live).status() == 200
+      }
+    }
+
+    // Acme's announcement depends on `top` alone.
+    expect revoke_delegation(if revokes_top { top } else { piece }).status() == 200
+    expect ids("/announcements") == if revokes_top or step_count == 5 { [] } else { [live] }
+  })
+}
+
+test "a lender's old request can be approved once the loan is revoked" {
+  with_old_data(stored => {
+    expect revoke_delegation(stored.piece).status() == 200
+    expect decide(stored.pending, "approve").status() == 200
   })
 }

@@ -42,7 +42,9 @@ fn main() {
   }
 
   _ = tasks.map_index(announcement_count, max_tasks: 64, n => {
-    announce(ann, operator, chain[n % 3], "2001:db8:ffff:ffff:ffff:ffff:ffff:{n.hex(4)}/128")
+    // Each is in the half of its delegation that isn't lent onward.
+    net = ["8001", "4001", "2001"][n % 3]
+    announce(ann, operator, chain[n % 3], "{net}:db8:ffff:ffff:ffff:ffff:ffff:{n.hex(4)}/128")
   })
 
   if count_announcements(operator) != announcement_count + 1 { panic("an announcement is missing") }

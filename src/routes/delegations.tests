@@ -101,13 +101,13 @@ test "revoking withdraws all that's beneath a delegation, and nothing else" {
     _ = created(cy.ask(bottom, "10.1.1.0/24"))
     _ = decide(created(cy.ask(bottom, "10.1.2.0/24")), "reject")
 
-    // These don't depend on `middle`, though the first lies within its addresses.
-    _ = decide(created(ann.ask(top, "10.1.9.0/24")), "approve")
+    // These don't depend on `middle`, though the first covers its addresses.
+    _ = decide(created(ann.ask(top, "10.0.0.0/15")), "approve")
     _ = decide(created(bo.ask(beside, "10.2.0.0/16")), "approve")
     _ = created(bo.ask(beside, "10.2.1.0/24"))
 
     expect revoke_delegation(middle).text_at("status") == "revoked"
-    expect announced() == ["10.1.9.0/24", "10.2.0.0/16"]
+    expect announced() == ["10.0.0.0/15", "10.2.0.0/16"]
     expect column(operator().get("/delegations"), "status").join(" ") == "live revoked revoked live"
     expect column(operator().get("/requests"), "status").join(" ")
       == "withdrawn withdrawn withdrawn rejected approved approved pending"

@@ -46,13 +46,13 @@ test "a customer can't ask twice for a prefix, however it's spelled" {
   })
 }
 
-test "a lender and its borrower don't see each other's requests, even for one prefix" {
+test "a lender and its borrower don't see each other's requests, even for the same addresses" {
   with_server(() => {
     (ann, bo) = (add_customer("ann"), add_customer("bo"))
     top = created(grant(ann, "10.0.0.0/8", 24))
     piece = created(ann.lend(top, bo, "10.1.0.0/16", 24))
     bos = created(bo.ask(piece, "10.1.0.0/16"))
-    anns = created(ann.ask(top, "10.1.0.0/16"))
+    anns = created(ann.ask(top, "10.0.0.0/15"))
 
     for (client, own, other) in [(ann.client, anns, bos), (bo.client, bos, anns)] {
       expect client.get("/requests/{own}").status() == 200
@@ -150,6 +150,40 @@ test "requests are listed by status" {
     expect column(ann.client.get("/requests?status=pending"), "id") == [second]
     expect column(ann.client.get("/requests?status=rejected"), "id") == [first]
     expect ann.client.get("/requests?status=lost").status() == 400
+  })
+}
+
+// ## What a lender has lent
+
+test "a lender may announce around a loan, but not inside it until it's revoked" {
+  with_server(() => {
+    Lending { acme, birch, top, piece } = set_up_lending()
+    if each(false, true) { _ = birch.announce(piece, "198.18.16.0/20") }
+    for prefix in ["198.18.16.0/20", "198.18.17.0/24", "198.18.31.0/24"] {
+      expect refusal(acme.ask(top, prefix)) == "409 lent_onward"
+    }
+
+    expect refusal(acme.ask(top, "198.18.17.0/25")) == "422 too_long"
+    expect refusal(birch.ask(top, "198.18.17.0/24")) == "404 not_held"
+    for prefix in ["198.18.0.0/16", "198.18.0.0/19", "198.18.15.0/24", "198.18.32.0/24"] {
+      _ = acme.announce(top, prefix)
+    }
+
+    _ = revoke_delegation(piece)
+    _ = created(acme.ask(top, "198.18.17.0/24"))
+  })
+}
+
+test "a customer who lends to itself asks under the loan" {
+  with_server(() => {
+    Lending { acme, top, .. } = set_up_lending()
+    kept = created(acme.lend(top, acme, "198.18.64.0/20", 24))
+    expect refusal(acme.ask(top, "198.18.65.0/24")) == "409 lent_onward"
+    _ = created(acme.ask(kept, "198.18.65.0/24"))
+    expect refusal(acme.ask(top, "198.18.65.0/24")) == "409 already_requested"
+
+    // This begins where the loan does, but covers it.
+    _ = acme.announce(top, "198.18.64.0/19")
   })
 }
 
