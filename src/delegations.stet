@@ -103,11 +103,12 @@ pub fn State.grant(edit self, tx: Tx, id: Str, terms: Terms) -> Delegation {
 // a delegation above allows, but that gives the borrower nothing.
 pub fn State.lend(edit self, tx: Tx, id: Str, parent_id: Str, terms: Terms) -> Delegation {
   require not @delegations.has(id)
-  claim if (old self).lends_once() {
+  claim if (old self).is_valid() {
     succeeds
       == ((old self).may_use(parent_id, tx.user_id, terms.prefix)
         and (old self).length_of(parent_id) < terms.prefix.length()
-        and (old self).can_offer(parent_id, terms))
+        and (old self).can_offer(parent_id, terms)
+        and not (old self).is_in_use(parent_id, terms.prefix))
   }
 
   claim if succeeds {
@@ -117,6 +118,7 @@ pub fn State.lend(edit self, tx: Tx, id: Str, parent_id: Str, terms: Terms) -> D
   parent = @authority(parent_id, tx.user_id, terms.prefix)
   if terms.prefix.length() == parent.prefix.length() { fail Refusal.not_smaller.error() }
   @check_terms(parent_id, terms)
+  if @has_request_inside(tx.user_id, parent_id, terms.prefix) { fail Refusal.in_use.error() }
 
   loan = Delegation {
     holder: terms.holder,

@@ -96,6 +96,21 @@ test "of two overlapping loans at once, one is made" {
   })
 }
 
+test "of a loan and a request inside it at once, one is made" {
+  with_server(() => {
+    Network { ann, bo, top, .. } = set_up_network()
+    (lent, asked) = simulate(only: [], () => {
+      tasks.all(() => ann.lend(top, bo, "10.2.0.0/16", 24), () => ann.ask(top, "10.2.1.0/24"))
+    })
+
+    if lent.status() == 201 {
+      expect refusal(asked) == "409 lent_onward"
+    } else {
+      expect refusal(lent) == "409 in_use" and asked.status() == 201
+    }
+  })
+}
+
 test "a token that's replaced while its request is arriving saves nothing" {
   with_server(() => {
     Network { bo, piece, .. } = set_up_network()
@@ -338,7 +353,7 @@ test "a lender sees that its loan was revoked, but not what that withdrew" {
     })
 
     expect revoke_delegation(piece).status() == 200
-    _ = created(ann.ask(top, "10.1.2.0/24"))
+    _ = decide(created(ann.ask(top, "10.1.2.0/24")), "reject")
     _ = created(ann.lend(top, ann, "10.1.0.0/16", 24))
     expect withdraw_as(ann.client, ann.announce(top, "10.0.0.0/15")).status() == 200
     worlds.also_get(filtered_lists)

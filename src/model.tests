@@ -78,6 +78,12 @@ fn Model.is_lent_onward(self, parent: Int, block: Block) -> Bool {
   false
 }
 
+fn Model.is_in_use(self, parent: Int, block: Block) -> Bool {
+  @asks.any(
+    ask => ask.loan == parent and block.holds(ask.block) and @status(ask) is "pending" | "approved"
+  )
+}
+
 fn Model.is_party(self, customer: Int, loan: Loan) -> Bool {
   loan.holder == customer or (loan.parent is some(parent) and @loans[parent].holder == customer)
 }
@@ -136,6 +142,7 @@ fn Model.try_loan(edit self, edit rng: Rng, people: [Account], at: Int) {
     and block != @loans[at].block
     and block.length() <= max_length
     and not @is_lent(at, block)
+    and not @is_in_use(at, block)
   reply = people[lender].lend(@loans[at].id, people[holder], block.cidr(), max_length)
   if agrees(reply, is_allowed) {
     @loans.push(Loan { id: reply.text_at("id"), holder, block, max_length, parent: at })
@@ -185,6 +192,7 @@ fn Model.expect_same_lists(self, people: [Account]) {
   expect column(operator().get("/requests"), "status") == @asks.map(ask => @status(ask))
 
   live = @asks.filter(ask => @status(ask) == "approved")
+  expect live.all(ask => live.count(other => other.block == ask.block) == 1)
   in_order = live.sorted_by(ask => (ask.block.is_v6, ask.block.bits[..]))
   expect column(operator().get("/announcements"), "id") == in_order.map(ask => ask.id)
   expect paged_ids(operator(), "/announcements?") == in_order.map(ask => ask.id)

@@ -1,4 +1,4 @@
-// Finding whether addresses are already lent, without visiting every loan.
+// Finding whether addresses are already lent or in use, without visiting every loan or request.
 part of state
 
 // Whether some of the prefix is in a live loan from this source.
@@ -121,4 +121,31 @@ fn State.first_loan_from(self, place: Place) -> Text? {
   }
 
   @delegations.all_by(it => it.place).from(place).limit(1).keys().first()
+}
+
+// ## Addresses in use
+
+// Whether a pending or announced request under this delegation equals the prefix, or lies inside
+// it.
+spec fn State.is_in_use(self, delegation: Str, prefix: Prefix) -> Bool {
+  any id: Text {
+    @requests.row(id) is some(request)
+      and request.is_open()
+      and request.delegation == delegation
+      and prefix.contains(request.prefix)
+  }
+}
+
+// It looks only at the holder's own requests inside the prefix. Unless some of the prefix is lent,
+// the first of those settles it, apart from any that were made before lenders were kept out.
+fn State.has_request_inside(self, holder: Str, delegation: Str, prefix: Prefix) -> Bool {
+  inside = @requests
+    .all_by(it => it.open_prefix)
+    .from((holder, prefix.start(), prefix.length()))
+    .through((holder, prefix.end(), 128))
+  for row in inside {
+    if row.value().delegation == delegation { return true }
+  }
+
+  false
 }

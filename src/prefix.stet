@@ -117,13 +117,21 @@ proof fn one_more_digit(a: Addr, b: Addr, length: Length) {
     == (addr.shares_prefix(a, length - 1, b) and digit(a, length) == digit(b, length))
 }
 
-// ## A prefix's first address
+// ## A prefix's first and last addresses
 
 // An address as a key, which sorts in numeric order, with IPv4 before IPv6.
 pub data Position { version: Int, high: u64, low: u64 }
 pub Position is Ordered
 
 pub fn Prefix.start(self) -> Position { position_of(@net.first) }
+
+pub fn Prefix.end(self) -> Position { position_of(@net.last()) }
+
+// In the order of first addresses and then lengths, a block's pieces are between these bounds.
+pub proof fn pieces_start_inside_their_block(block: Prefix, piece: Prefix) {
+  require block.contains(piece)
+  claim block.start() <= piece.start() <= block.end()
+}
 
 fn position_of(address: Addr) -> Position {
   match address {

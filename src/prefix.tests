@@ -51,8 +51,6 @@ test "a prefix reads back as itself" (address: Addr, length: u8) {
   expect Prefix.read("{prefix}") == prefix
 }
 
-fn Prefix.end(self) -> Position { position_of(@net.last()) }
-
 test "prefixes compare as their ranges do" (x: Addr, y: Addr, m: u8, n: u8) {
   (a, b) = (around(x, m), around(each(x, y), n))
   expect a.contains(b) == (a.start() <= b.start() and b.end() <= a.end())

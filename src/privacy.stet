@@ -125,10 +125,10 @@ pub fn lending_tells_nothing(
 
   var b = a.with_requests(requests)
   if a.delegations.has(id) { return proof_only(true) }
-  spec was_valid = a.is_valid()
+  spec agreed = a.is_valid() and agree_on(tx.user_id, a, b)
   first = outcome(() => a.lend(tx, id, parent, terms))
 
   // allow(lost-edit): only the answer is compared
   second = outcome(() => b.lend(tx, id, parent, terms))
-  proof_only(not was_valid or identical(first, second))
+  proof_only(not agreed or identical(first, second))
 }

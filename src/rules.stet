@@ -64,7 +64,11 @@ pub State is saved_state.Stored {
           or not after.has_lent_all_of(request.delegation, request.prefix))
     })
 
-    tx.guard_rule("a lender keeps out of what it has lent", requests_unlent)
+    loans_unused = delegations.all_changes(before.delegations, (_, was, now) => {
+      now is some(loan) and (was is not none or not after.takes_in_request(loan))
+    })
+
+    tx.guard_rule("a lender keeps out of what it has lent", requests_unlent and loans_unused)
 
     loans_rooted = delegations.all_changes(before.delegations, (id, _, now) => {
       now is some(loan) and (not loan.is_live() or after.roots_loan(id, loan))
@@ -115,7 +119,7 @@ pub State is saved_state.Stored {
       proved require if before.is_valid() { after.is_valid() }
       proved require if before.is_valid() { loans_covered and requests_covered }
       proved require if before.is_valid() { lent_once }
-      proved require if before.is_valid() { requests_unlent }
+      proved require if before.is_valid() { requests_unlent and loans_unused }
       proved require if before.is_valid() { loans_rooted and requests_rooted }
       proved require if before.is_valid() { loans_spared and requests_spared }
       proved require if before.is_valid() { nothing_left }
@@ -225,6 +229,12 @@ fn State.covers_request(self, request: RouteRequest) -> Bool {
     and delegation.holder == request.customer
     and delegation.prefix.contains(request.prefix)
     and request.prefix.length() <= delegation.longest_allowed
+}
+
+// Whether the loan has an open request of its lender's inside it.
+fn State.takes_in_request(self, loan: Delegation) -> Bool {
+  parent = loan.parent else return false
+  @has_request_inside(loan.granted.by, parent, loan.prefix)
 }
 
 fn State.roots_loan(self, id: Str, loan: Delegation) -> Bool {

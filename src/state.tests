@@ -233,6 +233,14 @@ test "a lender can't ask for what it has lent, or have that approved" {
   }) == expected
 }
 
+test "a lender can't lend what it has asked for" {
+  (prefix, is_used) = each(("10.2.0.0/16", true), ("10.2.0.0/15", true), ("10.2.0.0/17", false))
+  var state = sample()
+  state.ask_blindly(tx_for("ann"), "10.2.0.0/16")
+  expect state.broken_by("ann", (after, tx) => after.lend_blindly(tx, "new", prefix))
+    == if is_used { "a lender keeps out of what it has lent" } else { "" }
+}
+
 // Makes the request "new" under "top", with no search for loans.
 fn State.ask_blindly(edit self, tx: Tx, prefix: Str) {
   @requests.insert("new", RouteRequest {

@@ -16,9 +16,8 @@ data OldData {
   top: Text,
   piece: Text,
   kept: Text,
-  live: Text,          // 198.18.16.0/22
-  pending: Text,       // 198.18.20.0/24
-  pending_kept: Text,  // 198.18.65.0/24
+  live: Text,     // 198.18.16.0/22
+  pending: Text,  // 198.18.20.0/24
   // Birch announced 198.18.128.0/20 under another loan, until Olga revoked that.
   revoked: Text,
   withdrawn: Text,
@@ -31,7 +30,7 @@ fn with_old_data(scene: fn(OldData)) {
   with_server_on(files.map(file => (file.0[..], file.1)), () => {
     [acme, birch] = ids("/customers") else panic("it has two customers")
     [top, piece, revoked, kept] = ids("/delegations") else panic("it has four delegations")
-    [live, pending, withdrawn, pending_kept] = ids("/requests") else panic("it has four requests")
+    [live, pending, withdrawn, _] = ids("/requests") else panic("it has four requests")
     scene(OldData {
       acme: sign_in_again(acme),
       birch: sign_in_again(birch),
@@ -40,7 +39,6 @@ fn with_old_data(scene: fn(OldData)) {
       kept,
       live,
       pending,
-      pending_kept,
       revoked,
       withdrawn,
     })
@@ -86,5 +84,17 @@ test "a lender's old request can be approved once the loan is revoked" {
   with_old_data(stored => {
     expect revoke_delegation(stored.piece).status() == 200
     expect decide(stored.pending, "approve").status() == 200
+  })
+}
+
+test "a lender's old requests don't stop the borrower from lending onward, even if it's the lender" {
+  with_old_data(stored => {
+    OldData { acme, birch, piece, kept, .. } = stored
+    _ = created(birch.lend(piece, acme, "198.18.16.0/21", 22))
+
+    // The old request, for 198.18.65.0/24, doesn't hide one that's really in the way.
+    _ = created(acme.ask(kept, "198.18.66.0/24"))
+    expect refusal(acme.lend(kept, birch, "198.18.64.0/22", 24)) == "409 in_use"
+    _ = created(acme.lend(kept, birch, "198.18.64.0/23", 24))
   })
 }

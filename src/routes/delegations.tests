@@ -1,7 +1,7 @@
 import server/scenarios
 import ../scenes {
-  Account, add_customer, announced, column, created, decide, revoke_delegation, grant, operator,
-  refusal, terms, with_server,
+  Account, Lending, set_up_lending, withdraw_as, add_customer, announced, column, created, decide,
+  revoke_delegation, grant, operator, refusal, terms, with_server,
 }
 
 with scenarios
@@ -84,6 +84,51 @@ test "a loan is a smaller, unlent piece of what the lender holds" {
     expect refusal(ann.lend(top, bo, "10.0.0.0/8", 24)) == "422 not_smaller"
     expect refusal(ann.lend(top, bo, "10.1.1.0/24", 24)) == "409 already_lent"
     expect refusal(bo.lend(middle, ann, "10.1.1.0/25", 32)) == "422 too_long"
+  })
+}
+
+test "a lender can't lend addresses that it has pending or announced" {
+  with_server(() => {
+    Lending { acme, birch, top, .. } = set_up_lending()
+    _ = acme.announce(top, "198.18.0.0/16")
+    id = created(acme.ask(top, "198.18.33.0/24"))
+    for is_approved in [false, true] {
+      if is_approved { expect decide(id, "approve").status() == 200 }
+      for prefix in ["198.18.32.0/20", "198.18.33.0/24"] {
+        expect refusal(acme.lend(top, birch, prefix, 24)) == "409 in_use"
+      }
+    }
+
+    expect refusal(acme.lend(top, birch, "198.18.32.0/20", 19)) == "422 bad_max_length"
+    expect refusal(acme.lend(top, Account { ..birch, id: "olga" }, "198.18.32.0/20", 24))
+      == "422 unknown_customer"
+    expect refusal(acme.lend(top, birch, "198.18.0.0/18", 24)) == "409 already_lent"
+    expect refusal(birch.lend(top, birch, "198.18.32.0/20", 24)) == "404 not_held"
+    _ = created(acme.lend(top, birch, "198.18.48.0/20", 24))
+
+    expect withdraw_as(acme.client, id).status() == 200
+    _ = created(acme.lend(top, birch, "198.18.32.0/20", 24))
+  })
+}
+
+test "a request is in a loan's way up to its edges, and no further" {
+  with_server(() => {
+    (block, asked, lent, is_in_way) = each(
+      ("0.0.0.0/0", "10.0.0.0/32", "10.0.0.0/8", true),
+      ("0.0.0.0/0", "255.255.255.255/32", "128.0.0.0/1", true),
+      ("0.0.0.0/0", "9.255.255.255/32", "10.0.0.0/8", false),
+      ("0.0.0.0/0", "11.0.0.0/32", "10.0.0.0/8", false),
+      ("0.0.0.0/0", "10.0.0.0/7", "10.0.0.0/8", false),
+      ("::/0", "::ffff:ffff:ffff:ffff/128", "::/64", true),
+      ("::/0", "ffff:ffff:ffff:ffff:ffff:ffff:ffff:ffff/128", "8000::/1", true),
+      ("::/0", "0:0:0:1::/128", "::/64", false),
+    )
+
+    ann = add_customer("ann")
+    longest = if block == "::/0" { 128 } else { 32 }
+    top = created(grant(ann, block, longest))
+    _ = created(ann.ask(top, asked))
+    expect ann.lend(top, ann, lent, longest).status() == if is_in_way { 409 } else { 201 }
   })
 }
 
