@@ -75,7 +75,20 @@ fn State.has_lent_all_of(self, delegation: Str, prefix: Prefix) -> Bool {
   claim if result { @is_lent_onward(delegation, prefix) }
   claim if @lends_once() and not result { not @is_lent_onward(delegation, prefix) }
 
-  found = @last_loan_through((delegation, prefix.path())) else return false
+  earlier = @last_loan_through((delegation, prefix.path()))
+  prove every id: Text {
+    if @lends_once()
+        and @loan_from(delegation, id) is some(block)
+        and block.prefix.contains(prefix) {
+      earlier == id
+    }
+  } by {
+    if @loan_from(delegation, id) is some(block) {
+      pieces_follow_their_block(block.prefix, @neighbor(earlier, delegation) else prefix, prefix)
+    }
+  }
+
+  found = earlier else return false
   @delegations.get(found) is some(loan)
     and loan.parent == delegation
     and loan.prefix.contains(prefix)
@@ -129,23 +142,56 @@ fn State.first_loan_from(self, place: Place) -> Text? {
 // it.
 spec fn State.is_in_use(self, delegation: Str, prefix: Prefix) -> Bool {
   any id: Text {
-    @requests.row(id) is some(request)
-      and request.is_open()
-      and request.delegation == delegation
-      and prefix.contains(request.prefix)
+    @requests.row(id) is some(request) and request.uses_some_of(delegation, prefix)
   }
+}
+
+spec fn RouteRequest.uses_some_of(self, delegation: Str, prefix: Prefix) -> Bool {
+  @is_open() and @delegation == delegation and prefix.contains(@prefix)
 }
 
 // It looks only at the holder's own requests inside the prefix. Unless some of the prefix is lent,
 // the first of those settles it, apart from any that were made before lenders were kept out.
 fn State.has_request_inside(self, holder: Str, delegation: Str, prefix: Prefix) -> Bool {
-  inside = @requests
-    .all_by(it => it.open_prefix)
-    .from((holder, prefix.start(), prefix.length()))
-    .through((holder, prefix.end(), 128))
-  for row in inside {
-    if row.value().delegation == delegation { return true }
+  claim result == any id: Text {
+    @requests.row(id) is some(own)
+      and own.customer == holder
+      and own.uses_some_of(delegation, prefix)
+  }
+
+  least: OpenKey = (holder, prefix.least_key())
+  greatest: OpenKey = (holder, prefix.greatest_key())
+  prove every id: Text {
+    if @requests.row(id) is some(own) and own.customer == holder and prefix.contains(own.prefix) {
+      least <= own.open_key() <= greatest
+    }
+  } by {
+    if @requests.row(id) is some(own) { pieces_are_between_keys(prefix, own.prefix) }
+  }
+
+  for row in @open_between(least, greatest) {
+    invariant every id: Text {
+      if @requests.row(id) is some(own)
+          and own.customer == holder
+          and own.uses_some_of(delegation, prefix) {
+        _rest.rows_left().has(id)
+      }
+    }
+
+    request = row.value()
+    is_own = request.customer == holder and request.delegation == delegation
+    if is_own and request.is_open() and prefix.contains(request.prefix) { return true }
   }
 
   false
+}
+
+fn State.open_between(self, least: OpenKey, greatest: OpenKey) -> Walk<RouteRequest, OpenKey> {
+  claim every id: Text {
+    if @requests.row(id) is some(own) and own.is_open() and least <= own.open_key() <= greatest {
+      result.rows_left().has(id)
+    }
+  }
+
+  @requests.all_by(it => it.open_prefix).from(least).through(greatest)
 }

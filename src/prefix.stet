@@ -125,17 +125,73 @@ pub Position is Ordered
 
 pub fn Prefix.start(self) -> Position { position_of(@net.first) }
 
-pub fn Prefix.end(self) -> Position { position_of(@net.last()) }
-
-// In the order of first addresses and then lengths, a block's pieces are between these bounds.
-pub proof fn pieces_start_inside_their_block(block: Prefix, piece: Prefix) {
-  require block.contains(piece)
-  claim block.start() <= piece.start() <= block.end()
-}
+fn Prefix.end(self) -> Position { position_of(@net.last()) }
 
 fn position_of(address: Addr) -> Position {
   match address {
     :v4(low) => Position { version: 4, high: 0, low }
     :v6(high, low) => Position { version: 6, high, low }
   }
+}
+
+// ## A prefix as a key
+// A proof knows how the store orders texts, but not Positions. A path would do, but can be four
+// times as long, and every open request has one of these in memory.
+
+const key_size = 35
+
+// Its family, and then its first address and its length, at four bits to a letter.
+pub fn Prefix.key(self) -> Text {
+  claim never panics
+
+  key_of(@start(), u8(@length()))
+}
+
+// The keys of all of its pieces are between these two. So are those of the few blocks that cover it
+// and start where it does.
+pub fn Prefix.least_key(self) -> Text {
+  // The mask changes nothing, but a proof isn't told that a Net has no bits set past its length.
+  (start, mask) = (@start(), position_of(@net.mask()))
+  key_of(Position { ..start, high: start.high & mask.high, low: start.low & mask.low }, 0)
+}
+
+pub fn Prefix.greatest_key(self) -> Text { key_of(@end(), 255) }
+
+fn key_of(position: Position, length: u8) -> Text {
+  claim result.size == key_size
+    and every i in 0..key_size { result[i] == letter(position, length, i) }
+  claim never panics
+
+  var key = ""
+  for at in 0..key_size { key.push(letter(position, length, at)) }
+
+  key
+}
+
+fn letter(position: Position, length: u8, at: Length) -> u8 {
+  bits: u64 = match at {
+    0 => if position.version == 4 { 4 } else { 6 }
+    1..=16 => position.high >> (64 - 4 * at)
+    17..=32 => position.low >> (128 - 4 * at)
+    33 => length >> 4
+    else => length
+  }
+
+  'a' + u8(bits & 15)
+}
+
+pub proof fn keys_are_distinct(a: Prefix, b: Prefix) { claim (a.key() == b.key()) == (a == b) }
+
+pub proof fn pieces_are_between_keys(block: Prefix, piece: Prefix) {
+  require block.contains(piece)
+  claim block.least_key() <= piece.key() <= block.greatest_key()
+
+  more_bits_sort_later(piece.start(), u8(piece.length()), block.end())
+}
+
+proof fn more_bits_sort_later(a: Position, length: u8, b: Position) {
+  require a.version == b.version, (a.high & b.high) == a.high, (a.low & b.low) == a.low
+  claim key_of(a, length) <= key_of(b, 255)
+
+  prove every i in 0..key_size { letter(a, length, i) <= letter(b, 255, i) }
 }

@@ -56,3 +56,14 @@ test "prefixes compare as their ranges do" (x: Addr, y: Addr, m: u8, n: u8) {
   expect a.contains(b) == (a.start() <= b.start() and b.end() <= a.end())
   expect a.overlaps(b) == (a.start() <= b.end() and b.start() <= a.end())
 }
+
+test "keys sort as prefixes do, and a block's bounds have its pieces" (
+  x: Addr,
+  y: Addr,
+  m: u8,
+  n: u8,
+) {
+  (a, b) = (around(x, m), around(each(x, y), n))
+  expect (a.key() <= b.key()) == ((a.start(), a.length()) <= (b.start(), b.length()))
+  expect (a.least_key() <= b.key() <= a.greatest_key()) == (a.contains(b) or a.start() == b.start())
+}

@@ -42,9 +42,15 @@ pub data RequestIndexes {
   customer_status: store.Index<(Text, Text)>,
   open_under: store.Index<Text>,
   open_root: store.Index<Text>,
-  open_prefix: store.Index<(Text, Position, Int)>,
+  open_prefix: store.Index<OpenKey>,
   announced: store.Index<(Position, Int)>,
 }
+
+// A customer, and a prefix's key. In this order, its requests inside a block are next to each
+// other.
+pub type OpenKey = (Text, Text)
+
+fn RouteRequest.open_key(self) -> OpenKey { (@customer, @prefix.key()) }
 
 pub RequestIndexes is store.Indexes<Text, RouteRequest> {
   fn add_keys(edit self, _id: Text, request: RouteRequest) {
@@ -60,7 +66,7 @@ pub RequestIndexes is store.Indexes<Text, RouteRequest> {
       @open_root.add(request.root)
 
       // It's only unique for each customer, or a refusal would tell one of another's request.
-      @open_prefix.add_unique((customer, prefix.start(), prefix.length()))
+      @open_prefix.add_unique(request.open_key())
     }
   }
 }
@@ -91,7 +97,15 @@ pub fn State.ask(edit self, tx: Tx, id: Str, delegation: Str, prefix: Prefix) ->
 fn State.has_open_request(self, customer: Str, prefix: Prefix) -> Bool {
   claim result == @has_asked_for(customer, prefix)
 
-  @requests.find(it => it.open_prefix, (customer, prefix.start(), prefix.length())) is not none
+  prove every id: Text {
+    if @requests.row(id) is some(request) {
+      (request.prefix.key() == prefix.key()) == (request.prefix == prefix)
+    }
+  } by {
+    if @requests.row(id) is some(request) { keys_are_distinct(request.prefix, prefix) }
+  }
+
+  @requests.find(it => it.open_prefix, (customer, prefix.key())) is not none
 }
 
 // Only the customer's own requests count.

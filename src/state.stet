@@ -17,7 +17,9 @@ import json { Json }
 import server/http
 import server/saved_state { Tx }
 import server/store
-import ./prefix { Length, Position, Prefix, pieces_follow_their_block }
+import ./prefix {
+  Length, Position, Prefix, pieces_follow_their_block, pieces_are_between_keys, keys_are_distinct,
+}
 import ./refusal { Refusal }
 
 pub type State {
