@@ -117,6 +117,7 @@ pub State is saved_state.Stored {
     // Tests that break a rule on purpose skip the proof. package.stet lets no route do that.
     if not tx.skips_proof {
       proved require if before.is_valid() { after.is_valid() }
+      proved require if before.is_valid() { adds_no_trespass(before, after) }
       proved require if before.is_valid() { loans_covered and requests_covered }
       proved require if before.is_valid() { lent_once }
       proved require if before.is_valid() { requests_unlent and loans_unused }

@@ -9,6 +9,7 @@ part quotas
 part requests
 part revocation
 part rules
+part trespass
 part validity
 
 import addr { Addr }
