@@ -27,7 +27,7 @@ None.
 - Requests that were stored before rule 9 may break it, and stay as they are. A pending one can be rejected, but not approved while the loan is live. A live one can be withdrawn. They don't hinder the borrower or any revocation, though a customer who lent to itself still can't have one prefix twice.
 - Only an operator revokes a loan or ends a pending request. Rows are kept for ever, so a customer who could take back its pending requests could fill the server alone.
 - Withdrawing a request that's pending, rejected or withdrawn gets 409 `not_announced`. Any other customer, even its lender, gets the same 404 as for an unknown id, whatever its status.
-- A withdrawal keeps the request's `decision`, and a later revocation leaves its record alone. It frees the request's place in the grant's quota, and works when the server's memory is full.
+- A withdrawal keeps the request's `decision`, and a later revocation leaves its record alone. It frees the request's place in the grant's quota, and works when the server's memory is full. Its reply isn't kept then, so a repeat under the same idempotency key gets 409 `already_done`.
 - A delegation's terms can't be changed. Revoke it and lend the addresses again, which revives nothing.
 - A customer has a prefix pending or announced at most once. It may ask again after a rejection or a withdrawal.
 - Deciding a request that isn't pending, or revoking a delegation that's already revoked, gets 409.

@@ -233,6 +233,21 @@ test "a full server still withdraws an announcement, for an operator or its cust
   })
 }
 
+test "a full server keeps no new reply to a withdrawal, but still knows its repeats" {
+  with_server(() => {
+    Network { bo, piece, live, .. } = set_up_network()
+    second = bo.announce(piece, "10.1.2.0/24")
+    (early, late) =
+      (bo.client.with_header("idempotency-key", "a"), bo.client.with_header("idempotency-key", "b"))
+    first_reply = withdraw_as(early, live)
+
+    runtime.simulate_memory_shortage(true)
+    expect withdraw_as(early, live).body == first_reply.body
+    expect withdraw_as(late, second).text_at("status") == "withdrawn"
+    expect refusal(withdraw_as(late, second)) == "409 already_done"
+  })
+}
+
 // ## Every route, with requests that the library makes up
 
 fn set_up_customer(name: Str) -> Customer {

@@ -1,5 +1,6 @@
 // Fills the built server's memory with each kind of write that adds to it. Whatever it accepted, an
-// operator has to be able to revoke, and to reject a request and replace a token too.
+// operator has to be able to revoke, and to reject a request and replace a token too. An operator
+// and a customer each have to be able to withdraw an announcement.
 import exec
 import io
 import json
@@ -63,13 +64,27 @@ fn fill_and_revoke(filler: Filler) {
     ).id
   })
 
+  for id in requests[1..3] { _ = post(operator, "/requests/{id}/approve") }
+
   if holders[1..].all(holder => add_batch(operator, holder, filler)) { panic("it never filled") }
 
   // Approvals add to the rows, so they take whatever room they're given.
-  _ = tasks.map(requests[1..], max_tasks: 64, id => {
+  _ = tasks.map(requests[3..], max_tasks: 64, id => {
     try_post(operator, "/requests/{id}/approve", json.object().finish(), id)
   })
 
+  // Ann's own requests take the last of it.
+  var asked = request_count
+  while try_post(
+    customer,
+    "/delegations/{ann.grant}/requests",
+    field("prefix", ann.address(asked)),
+  ) {
+    asked += 1
+  }
+
+  _ = post(operator, "/requests/{requests[1]}/withdraw")
+  _ = post(customer, "/requests/{requests[2]}/withdraw")
   _ = post(operator, "/requests/{requests[0]}/reject")
   _ = post(operator, "/customers/{ann.account.id}/token")
   for holder in holders { _ = post(operator, "/delegations/{holder.grant}/revoke") }

@@ -4,7 +4,7 @@ import exec
 import json { Json }
 import tasks
 import web
-import ./built { Account, Made, client, operator_token, start, terms }
+import ./built { Account, Made, client, operator_token, post, start, terms }
 
 const chain_size = 129  // ::/0, ::/1 and so on to ::/128
 const announcement_count = 50_000 - chain_size
@@ -52,6 +52,15 @@ fn main() {
   if ann.send("/delegations/{chain[0]}/requests", one_more).status() != 409 {
     panic("the grant went over its quota")
   }
+
+  // A loan is refused for the announcements inside it, and a withdrawal makes room for one more.
+  in_use = web.Request { method: "POST", body: :json(terms(account, "8000::/1", 128)) }
+  :response(refused) =
+    ann.send("/delegations/{chain[0]}/loans", in_use) else panic("it has no reply")
+  if not refused.body.contains("in_use") { panic("announced addresses were lent") }
+  last = ann.get_json<Page>("/requests?status=approved&limit=2").items[1]
+  _ = post(ann, "/requests/{last.id}/withdraw")
+  announce(ann, operator, chain[0], "::/0")
 
   began = Clock.monotonic()
   _ = operator.post_json<Made>("/delegations/{chain[0]}/revoke", json.object().finish())

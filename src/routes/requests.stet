@@ -5,7 +5,7 @@ import server/verbs { Verbs }
 import ../prefix { Prefix }
 import ../state { Decision, Paging, RouteRequest, Status, Withdrawal, database, viewer_for }
 import ./pages { Listing, listing }
-import ./writes { write_even_if_full, write_if_room }
+import ./writes { has_room, write_even_if_full, write_if_room }
 
 pub fn add_routes(edit router: http.Router<Text>) {
   router.write("POST /delegations/:id/requests", add)
@@ -75,7 +75,10 @@ fn reject(operator: Staff<Text>, request: http.Request, id: Str) -> Response {
 }
 
 fn withdraw(caller: SignedIn<Text>, request: http.Request, id: Str) -> Response {
+  is_full = not has_room()
   write_even_if_full(request, caller, (state, tx) => {
+    // Replies that are kept for repeats would let customers use up the room for revocations.
+    if is_full { tx.mark_response_secret() }
     http.json_of(200, view(id, state.withdraw(tx, id)))
   })
 }

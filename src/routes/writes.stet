@@ -6,6 +6,11 @@ import server/saved_state { Author }
 import ../refusal { Refusal }
 import ../state { State, database }
 
+// Whether the server could store more, and still revoke everything.
+pub fn has_room() -> Bool {
+  config.has_memory_for_growth(database.state().memory_to_revoke())
+}
+
 // For a change that adds to what's stored. The store by itself would go on taking those until a
 // large change no longer fit.
 pub fn write_if_room(
@@ -13,10 +18,10 @@ pub fn write_if_room(
   caller: any Author,
   change: saved_state.Edit<State, Response>,
 ) -> Response {
-  has_room = config.has_memory_for_growth(database.state().memory_to_revoke())
+  is_full = not has_room()
   database.write(request, caller, (state, tx) => {
     // It's refused in here so that a repeat of a write that was saved still gets its reply.
-    if not has_room { fail Refusal.server_full.error() }
+    if is_full { fail Refusal.server_full.error() }
     change(edit state, edit tx)
   })
 }
