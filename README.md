@@ -2,8 +2,9 @@
 
 An HTTP service for a network provider. Operators lend address blocks to customers, who may lend
 smaller pieces onward and ask to announce prefixes inside what they hold. Operators approve or
-reject those requests, and revoking a delegation withdraws everything beneath it. It handles IPv4
-and IPv6, stores its data in a folder, and contacts no routers.
+reject those requests. An announcement can be withdrawn by itself, and revoking a delegation
+withdraws everything beneath it. It handles IPv4 and IPv6, stores its data in a folder, and contacts
+no routers.
 
 ## Running it
 
@@ -21,8 +22,9 @@ and IPv6, stores its data in a folder, and contacts no routers.
 
 Every delegation and request stays in memory, even once it has ended, and the server keeps enough
 free to revoke them all. `512M` holds about 75,000, which is enough for one grant at its quota, and
-`1G` about 350,000. When it's full, operators can still revoke, reject and replace tokens, but other
-writes get 507 `server_full`. Restart it with a higher limit.
+`1G` about 350,000. When it's full, operators can still revoke, reject and replace tokens, and
+announcements can still be withdrawn, but other writes get 507 `server_full`. Restart it with a
+higher limit.
 
 Once it's listening, this takes one announcement from start to end:
 
@@ -38,6 +40,43 @@ Once it's listening, this takes one announcement from start to end:
     api $OPERATOR /announcements
     api $OPERATOR /delegations/$block/revoke -X POST
     api $ACME /requests/$request
+
+### Disk space
+
+**Keep three times the size of the `DATA` folder free, and never less than 100 MB,** and set an alert
+on that. The server keeps memory for revocations, but only about 1 MB of disk. Revoking a grant at
+its quota writes about 20 MB at once, revoking everything can double the folder, and the journal
+needs room for a second copy whenever it's rewritten. A disk of twice the memory limit is a good
+start.
+
+A revocation that doesn't fit gets 507 `full`, and **everything under it stays live.** Free some
+space, and send it again.
+
+### Backups
+
+The server makes none by itself. Take one each day, before an upgrade, and after a revocation that
+matters. Stop the server first, since a copy of a journal that's being written may be incomplete.
+
+    kill $SERVER && wait $SERVER    # SERVER is its process id
+    (umask 077 && tar -czf backup-$(date +%F-%H%M).tgz data)
+
+Then start it again, and move the file to another machine. Keep it private, since it has every
+customer's requests. Keep the server's log (its standard error) somewhere else too. To restore, stop
+the server, move `data` aside, unpack the backup in its place and start the server.
+
+**A restore undoes every later change, and so can a damaged journal.** Revoked delegations and
+withdrawn announcements are then live again, and replaced tokens work. The server refuses to start
+on most damage. But after a crash it takes a journal that was cut short for an unfinished write, and
+starts without the rest, logging only that some bytes "weren't complete lines". After that message
+or a restore, keep customers out until you've repeated the revocations, withdrawals and token
+replacements that were lost. The log has an `audit: attempt` line for each write, with its route and
+id, and an `audit: not done` line if it was refused.
+
+### Upgrading from before `lent_onward`
+
+Older data opens as it is. It may have requests inside their customer's own loans, and so one prefix
+live for two customers, until those are withdrawn or rejected. Once an announcement has been
+withdrawn by itself, the older program refuses the data, so going back takes a backup.
 
 ## The API
 
@@ -66,6 +105,9 @@ Send `Authorization: Bearer TOKEN`. Bodies and replies are JSON.
   deleted: its `decision` says who approved or rejected it and when, and its `withdrawal` says who
   ended it and when. That has the `delegation` that was revoked, or null if the announcement was
   withdrawn alone. A delegation has `granted` and `revocation` in the same way.
+- A lender keeps out of what it has lent. Asking for a prefix inside a live loan from the same
+  delegation, or approving one, gets 409 `lent_onward`. Lending addresses that have a pending or
+  announced prefix of that delegation's inside them gets 409 `in_use`. A prefix may cover a loan.
 - A list is `{items, next}`. Pass `next` as `?from=` for the following page, and `?limit=` for up to
   1,000 items in place of 100.
 - A write that's repeated with the same `Idempotency-Key` header is done only once.
