@@ -117,23 +117,28 @@ Send `Authorization: Bearer TOKEN`. Bodies and replies are JSON.
 ## What's proved
 
 The proofs take the store's and the address library's word for what they do, and are about data
-that began empty and was changed only by this server. They assume that memory and time don't run
+that began empty and was changed only by this server or an earlier version of it. They assume that memory and time don't run
 out, and that sign-in is right about who is calling.
 
-**For every route,** including any that's added later (src/rules.stet, validity.stet and
-lineage.stet). The server also checks these on the rows of each change, before it saves them.
+**For every route,** including any that's added later (src/rules.stet, validity.stet, lineage.stet
+and trespass.stet). The server also checks these on the rows of each change, before it saves them.
 
 - A pending or announced prefix is under a delegation that its customer holds. It lies inside that
   delegation and every one above it, and each of those is live and allows its length.
 - A live delegation's `longest_allowed` is exactly the least `max_length` of it and those above it.
 - No address is lent twice. If two live delegations share one, then one was lent from the other,
   directly or through further loans.
-- Nothing live or pending is left beneath a revoked delegation, and a request is withdrawn only if
-  its delegation is revoked.
+- No change newly puts a pending or announced prefix inside a live loan from its own delegation, or
+  approves one that's there. So with data that began under this rule, two customers never have the
+  same prefix pending or announced, and a prefix that fits in a live delegation is asked for only
+  under that one or a loan beneath it.
+- Nothing live or pending is left beneath a revoked delegation.
+- A request is withdrawn only if its delegation is revoked, or else by itself. Then it was a live
+  announcement, the caller is an operator or its own customer, and no other row changes.
 - A customer lends only a smaller piece of a live delegation that it holds, and asks only in its own
   name.
-- Only an operator grants, approves, rejects or revokes. A decision or a revocation is never
-  rewritten, and no delegation or request is deleted.
+- Only an operator grants, approves, rejects or revokes. A decision, a revocation or a withdrawal is
+  never rewritten, and no delegation or request is deleted.
 - Each `granted`, `decision`, `revocation` and `withdrawal` has the id of the caller who made it, and
   the time of that change.
 - Each live delegation and each pending or announced request is recorded under the provider's grant
@@ -142,9 +147,9 @@ lineage.stet). The server also checks these on the rows of each change, before i
 **For the functions that the routes call.** These proofs stop short of the handlers, which pass on
 the caller and the input, and turn the answer into JSON.
 
-- A grant, a loan, a request, a decision or a revocation is accepted exactly when the spec and
-  NOTES.md allow it, and is stored as it was asked for. A quota, or a server with no room, may still
-  refuse it.
+- A grant, a loan, a request, a decision, a withdrawal or a revocation is accepted exactly when the
+  spec and NOTES.md allow it, and is stored as it was asked for. A quota, or a server with no room,
+  may still refuse it. Which error a refusal has is only tested.
 - Revoking a delegation changes only the delegations and requests that come from it, all of which
   its grant's quota was counting.
 - A customer can fetch exactly its own requests, and the delegations that it holds or has lent. A
@@ -152,9 +157,9 @@ the caller and the input, and turn the answer into JSON.
 - The search behind `GET /announcements` finds exactly the approved requests that haven't been
   withdrawn. Turning a search into pages is only tested, here and in the other lists.
 - Other customers' requests, and how they ended, make no difference to what a customer is told when
-  it asks, lends, fetches a request, or reads its account or its delegations, nor to which requests
-  the search behind its list finds (src/privacy.stet). That includes refusals, but not those of a
-  quota or a full server.
+  it asks, lends, withdraws, fetches a request, or reads its account or its delegations, nor to
+  which requests the search behind its list finds (src/privacy.stet). That includes refusals, but
+  not those of a quota or a full server.
 
 ## What's checked at run time
 
@@ -171,8 +176,10 @@ the caller and the input, and turn the answer into JSON.
   or withdrawn, **as long as neither their grant nor the server is full** (see below).
 - That a revocation is all or nothing, and that acknowledged changes last, through races, crashes,
   power failures and disk faults.
-- That a server whose memory is full can still revoke everything (test/full.stet, and
-  slow/revoke_all.stet, which is run by hand). The room that it keeps comes from measurements.
+- That a server whose memory is full can still withdraw announcements and revoke everything
+  (test/full.stet, and the scripts in slow/, which are run by hand). The room that it keeps comes
+  from measurements, as does the advice on disk space.
+- That data from before `lent_onward` opens, and reads as it did (src/upgrade.tests).
 
 ## What isn't hidden
 

@@ -54,7 +54,7 @@ fn State.fits(self, root: Str) -> Bool {
 }
 
 // ## Memory
-// These are measured. test/full.stet and slow/revoke_all.stet check that they're enough.
+// These are measured. test/full.stet and the scripts in slow/ check that they're enough.
 
 // A revocation takes 3,000 to 4,400 bytes for each of its rows, while it runs.
 const bytes_to_revoke_row = 5_000
