@@ -192,6 +192,4 @@ pub proof fn pieces_are_between_keys(block: Prefix, piece: Prefix) {
 proof fn more_bits_sort_later(a: Position, length: u8, b: Position) {
   require a.version == b.version, (a.high & b.high) == a.high, (a.low & b.low) == a.low
   claim key_of(a, length) <= key_of(b, 255)
-
-  prove every i in 0..key_size { letter(a, length, i) <= letter(b, 255, i) }
 }

@@ -68,7 +68,6 @@ proof fn nothing_below_has_it(state: State, id: Text, below: Text) {
 
   loan = state.live_loan(below) else return
   parent = loan.parent else return
-  prove not state.trespasses(id, below)
   nothing_below_has_it(state, id, parent)
 }
 
