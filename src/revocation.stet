@@ -7,6 +7,8 @@ pub data Revocation is Json { delegation: Text, by: Text, at: Moment }
 
 // What it leaves on each request that it ends.
 fn Revocation.withdrawal(self) -> Withdrawal {
+  claim result.delegation == @delegation and result.by == @by and result.at == @at
+
   Withdrawal { delegation: @delegation, by: @by, at: @at }
 }
 
