@@ -14,6 +14,9 @@ None.
 8. A grant never grows too large to revoke in one step, and the server never accepts so much that it has no memory left to do that.
 9. No request, approval or loan leaves anyone newly announcing, or waiting to announce, a prefix inside addresses that they've lent on. So with data that began under this rule, no prefix is ever live for two customers.
 10. Withdrawing ends that one announcement and nothing else. Only an operator or its own customer can do it, and the record says for good who did, and when.
+11. Nobody announces, or waits to announce, from an origin that they have no live permit for. Only operators give or revoke permits, and the record says for good who did, and when.
+12. Revoking a permit always fits in one step, and ends all that depends on it and nothing else.
+13. The export authorizes exactly the live announcements that have an origin.
 
 ## Other rules
 - A request names the delegation that it's made under, and depends on that one, even if the customer holds another that covers the prefix.
@@ -24,12 +27,18 @@ None.
 - A request gets 409 `lent_onward` if its prefix equals, or lies inside, a live loan from the delegation that it names, and so does its approval. That's so whoever holds the loan, even the lender, who can ask under the loan instead. A shorter prefix that covers a loan is allowed.
 - A loan gets 409 `in_use` if a pending or announced request under the delegation that it comes from equals it or lies inside it.
 - `lent_onward` and `in_use` come after the other checks of the holder, the prefix and the terms, including `already_requested` and `already_lent`, and before the quotas.
-- Requests that were stored before rule 9 may break it, and stay as they are. A pending one can be rejected, but not approved while the loan is live. A live one can be withdrawn. They don't hinder the borrower or any revocation, though a customer who lent to itself still can't have one prefix twice.
+- Requests that were stored before rule 9 may break it, and stay as they are. A pending one can be rejected, but not approved while the loan is live. A live one can be withdrawn. They don't hinder the borrower or any revocation.
 - Only an operator revokes a loan or ends a pending request. Rows are kept for ever, so a customer who could take back its pending requests could fill the server alone.
 - Withdrawing a request that's pending, rejected or withdrawn gets 409 `not_announced`. Any other customer, even its lender, gets the same 404 as for an unknown id, whatever its status.
 - A withdrawal keeps the request's `decision`, and a later revocation leaves its record alone. It frees the request's place in the grant's quota, and works when the server's memory is full. Its reply isn't kept then, so a repeat under the same idempotency key gets 409 `already_done`.
 - A delegation's terms can't be changed. Revoke it and lend the addresses again, which revives nothing.
-- A customer has a prefix pending or announced at most once. It may ask again after a rejection or a withdrawal.
-- Deciding a request that isn't pending, or revoking a delegation that's already revoked, gets 409.
+- A customer has a prefix pending or announced at most once for each origin. Each is decided, withdrawn and counted separately. It may ask again after a rejection or a withdrawal.
+- A customer has at most one live permit for an origin. Several customers may have the same origin, and a borrower doesn't inherit its lender's permits.
+- A request, or its approval, gets 422 `origin_not_permitted` unless its customer has a live permit for its origin. That comes after every other refusal but the quotas, and is the same whoever else has the origin.
+- Requests that were stored before there were origins have none. They need no permit, outlast the revocation of any permit, and don't stop the same prefix being asked for with an origin.
+- Revoking a permit withdraws its customer's pending and announced requests with that origin, under every grant, and keeps their decisions. Permitting the origin again makes a new permit, and revives nothing. Revoking a delegation leaves permits alone.
+- The export refuses a parameter that's unknown, empty or given twice with 400, before it looks for the customer. A valid origin that nobody uses gives empty lists.
+- Deciding a request that isn't pending, or revoking a delegation or a permit that's already revoked, gets 409.
 - A customer may have 10,000 pending requests and 10,000 live loans to others or itself. Past that, it gets 409.
+- A permit may have 50,000 pending and announced requests, so that it can always be revoked in one step. Past that, a request gets 409.
 - One grant of the provider's may have 50,000 live delegations, announcements and pending requests in all, so that it can always be revoked in one step. Past that, a loan or a request gets 409. Everyone under the grant shares this limit, and README.md says what that gives away. A revocation in one step matters more, and an operator can revoke a borrower who fills it.
