@@ -1,5 +1,4 @@
-// Tests on data that was written by the last program that let lenders announce what they had lent.
-// old_data/ is its data folder, without the files that a start makes again.
+// Tests on the data folders of older programs, without the files that a start makes again.
 import server/scenarios
 import ./scenes {
   Account, announced, column, created, decide, operator, refusal, revoke_delegation, sign_in_again,
@@ -7,6 +6,13 @@ import ./scenes {
 }
 
 with scenarios
+
+fn with_data_folder(folder: [(Str, [u8])], scene: fn()) {
+  files = folder.map(((name, bytes)) => ("data/{name}", bytes))
+  with_server_on(files.map(file => (file.0[..], file.1)), scene)
+}
+
+// ## From the last program that let lenders announce what they had lent
 
 // Acme holds `top`, 198.18.0.0/16. It has lent Birch `piece`, 198.18.16.0/20, and itself `kept`,
 // 198.18.64.0/20. Its requests are all under `top`, and inside those loans.
@@ -26,8 +32,7 @@ data OldData {
 const old_files: [(Str, [u8])] = embed "old_data/"
 
 fn with_old_data(scene: fn(OldData)) {
-  files = old_files.map(((name, bytes)) => ("data/{name}", bytes))
-  with_server_on(files.map(file => (file.0[..], file.1)), () => {
+  with_data_folder(old_files, () => {
     [acme, birch] = ids("/customers") else panic("it has two customers")
     [top, piece, revoked, kept] = ids("/delegations") else panic("it has four delegations")
     [live, pending, withdrawn, _] = ids("/requests") else panic("it has four requests")
@@ -96,5 +101,21 @@ test "a lender's old requests don't stop the borrower from lending onward, even 
     _ = created(acme.ask(kept, "198.18.66.0/24"))
     expect refusal(acme.lend(kept, birch, "198.18.64.0/22", 24)) == "409 in_use"
     _ = created(acme.lend(kept, birch, "198.18.64.0/23", 24))
+  })
+}
+
+// ## From the last program that had no origins
+
+// Acme holds 198.18.0.0/16. It has 198.18.1.0/24 live and 198.18.2.0/24 pending, and Olga has
+// withdrawn its 198.18.3.0/24.
+const before_origins: [(Str, [u8])] = embed "data_before_origins/"
+
+test "data from before origins opens, and its requests stay as they were" {
+  with_data_folder(before_origins, () => {
+    listed = operator().get("/requests")
+    expect column(listed, "status") == ["approved", "pending", "withdrawn"]
+    expect listed.json_at("items.2.withdrawal")
+      == `{"delegation":null,"by":"olga","at":"2027-01-06T14:22:48.868Z"}`
+    expect announced() == ["198.18.1.0/24"]
   })
 }
