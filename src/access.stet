@@ -107,6 +107,32 @@ pub fn State.list_announcements(
   @announcements().page(paging.from, paging.limit, (id, row) => (id, row))
 }
 
+// Someone else's permit gets 404, as if it didn't exist.
+pub fn State.permit(self, viewer: Viewer, id: Str) -> Permit {
+  claim succeeds
+    == (@permits.row(id) is some(row) and (viewer.is_operator or row.customer == viewer.id))
+  claim if succeeds { @permits.row(id) == result }
+
+  if @permits.get(id) is some(found) and (viewer.is_operator or found.customer == viewer.id) {
+    return found
+  }
+
+  fail error.not_found()
+}
+
+// Oldest first.
+pub fn State.list_permits(self, viewer: Viewer, paging: Paging) -> store.Page<(Text, Permit)> {
+  claim every (id, row) in result.items {
+    @permits.row(id) == row and (viewer.is_operator or row.customer == viewer.id)
+  }
+
+  if viewer.is_operator {
+    return @permits.all().page(paging.from, paging.limit, (id, row) => (id, row))
+  }
+
+  @permits_of(viewer.id).page(paging.from, paging.limit, (id, row) => (id, row))
+}
+
 // ## What each list goes through
 // A proof doesn't know which rows are on which page, so these claims are about the whole walk that
 // the pages are cut from.
@@ -152,6 +178,14 @@ fn State.announcements(self) -> Walk<RouteRequest, (Position, Int)> {
 pub proof fn announcements_are_the_approved_requests(state: State, id: Text) {
   claim state.announcements().keys().has(id)
     == (state.requests.row(id) is some(row) and row.has_status(:approved))
+}
+
+fn State.permits_of(self, customer: Str) -> Walk<Permit, Text> {
+  @permits.all_with_key(it => it.customer, customer)
+}
+
+pub proof fn a_customer_lists_its_own_permits(state: State, customer: Text, id: Text) {
+  claim state.permits_of(customer).keys().has(id) == (state.permits.row(id)?.customer == customer)
 }
 
 // Whether the customer holds it, or lent it onward.

@@ -11,12 +11,14 @@ import server/http
 import server/saved_state
 import ./routes/customers
 import ./routes/delegations
+import ./routes/permits
 import ./routes/requests
 import ./state { customer_role, database, operator_role }
 
 fn add_routes(edit router: http.Router<Text>) {
   customers.add_routes(edit router)
   delegations.add_routes(edit router)
+  permits.add_routes(edit router)
   requests.add_routes(edit router)
   router.health("/healthz", () => true)
 }

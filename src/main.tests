@@ -6,7 +6,7 @@ import server/request_search
 import server/scenarios { Reply, anonymous, as_user, set_disk_fault, wait }
 import server/two_worlds
 import ./scenes {
-  Account, add_customer, announced, column, created, decide, grant, operator, refusal,
+  Account, add_customer, announced, column, created, decide, grant, operator, permit, refusal,
   revoke_delegation, with_server, withdraw_as,
 }
 
@@ -201,6 +201,7 @@ test "a full server adds nothing, but still repeats a reply and ends things" {
     for reply in [
       operator().post("/customers", `{"name":"cy"}`),
       grant(ann, "11.0.0.0/8", 24),
+      permit(ann, 64999),
       ann.lend(top, bo, "10.2.0.0/16", 24),
       bo.ask(piece, "10.1.3.0/24"),
       decide(pending, "approve"),
@@ -253,6 +254,7 @@ test "a full server keeps no new reply to a withdrawal, but still knows its repe
 fn set_up_customer(name: Str) -> Customer {
   (account, borrower) = (add_customer(name), add_customer("{name}'s borrower"))
   net = "10.{access_test.names.find(name) else panic("it's one of the test's names")}"
+  _ = created(permit(account, 64510))
   block = created(grant(account, "{net}.0.0/16", 24))
   _ = decide(created(account.ask(block, "{net}.0.0/24")), "approve")
   _ = decide(created(account.ask(block, "{net}.1.0/24")), "reject")

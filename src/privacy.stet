@@ -18,7 +18,12 @@ spec fn agree_on(customer: Str, a: State, b: State) -> Bool {
 pub type Requests = store.Table<Text, RouteRequest, store.InMemory, RequestIndexes>
 
 fn State.with_requests(self, requests: Requests) -> State {
-  State { customers: copy @customers, delegations: copy @delegations, requests: copy requests }
+  State {
+    customers: copy @customers,
+    delegations: copy @delegations,
+    requests: copy requests,
+    permits: copy @permits,
+  }
 }
 
 type Outcome<T> = replied(T) | refused(error.Error)
@@ -67,11 +72,15 @@ pub fn other_reads_tell_nothing(
     a.own_account(viewer),
     outcome(() => a.delegation(viewer, id)),
     a.list_delegations(viewer, paging),
+    outcome(() => a.permit(viewer, id)),
+    a.list_permits(viewer, paging),
   )
   second = (
     b.own_account(viewer),
     outcome(() => b.delegation(viewer, id)),
     b.list_delegations(viewer, paging),
+    outcome(() => b.permit(viewer, id)),
+    b.list_permits(viewer, paging),
   )
   proof_only(identical(first, second))
 }

@@ -68,5 +68,5 @@ pub fn State.memory_to_revoke(self) -> Int {
   open_rows =
     @delegations.all_by(it => it.live_root).count() + @requests.all_by(it => it.open_root).count()
   min(open_rows, max_beneath_grant) * bytes_to_revoke_row
-    + (@delegations.size() + @requests.size()) * bytes_to_copy_row
+    + (@delegations.size() + @requests.size() + @permits.size()) * bytes_to_copy_row
 }

@@ -13,6 +13,7 @@ pub table Refusal    | status: u16 | message: Sentence {
   in_use             | 409         | "You have some of those addresses pending or announced."
   already_requested  | 409         | "You already have that prefix pending or announced."
   lent_onward        | 409         | "The prefix is inside a loan that was made from the delegation."
+  already_permitted  | 409         | "The customer already has a live permit for that origin."
   not_pending        | 409         | "The request is no longer pending."
   not_announced      | 409         | "The request isn't a live announcement."
   server_full        | 507         | "The server has no room for more."

@@ -12,7 +12,7 @@ pub State is saved_state.Stored {
 
   fn rules(before: State, after: State, edit tx: Tx) {
     // A new table won't compile until it's listed here.
-    State { customers, delegations, requests } = after
+    State { customers, delegations, requests, permits } = after
 
     by_operator = customers.all_changes(before.customers, (_, _, _) => is_operator(tx.role))
     kept_customers = tx.keeps_rule("only an operator adds or changes a customer", by_operator)
@@ -31,11 +31,20 @@ pub State is saved_state.Stored {
       tx.keeps_rule("a customer asks, and only an operator decides, once", requests_in_order)
     proved require kept_requests
 
+    permits_in_order =
+      permits.all_changes(before.permits, (_, was, now) => permit_may_follow(tx, was, now))
+    kept_permits =
+      tx.keeps_rule("only an operator gives a permit, or revokes it, once", permits_in_order)
+    proved require kept_permits
+
     is_signed = delegations.all_changes(before.delegations, (_, was, now) => {
       now is some(delegation) and delegation_is_signed(tx, was, delegation)
     })
       and requests.all_changes(before.requests, (_, was, now) => {
         now is some(request) and request_is_signed(tx, was, request)
+      })
+      and permits.all_changes(before.permits, (_, was, now) => {
+        now is some(permit) and permit_is_signed(tx, was, permit)
       })
 
     kept_signed = tx.keeps_rule("the record says who acted, and when", is_signed)
@@ -165,6 +174,14 @@ fn request_may_follow(tx: Tx, was: RouteRequest?, now: RouteRequest?) -> Bool {
   (is_decided or is_withdrawn) and is_operator(tx.role)
 }
 
+// A permit is added live, and after that can only be revoked.
+fn permit_may_follow(tx: Tx, was: Permit?, now: Permit?) -> Bool {
+  permit = now else return false
+  earlier = was else return permit.is_live() and is_operator(tx.role)
+  is_revoked = earlier.is_live() and permit == Permit { ..earlier, revocation: permit.revocation }
+  permit == earlier or (is_revoked and is_operator(tx.role))
+}
+
 fn RouteRequest.was_withdrawn_alone(self) -> Bool {
   @withdrawal is some(ended) and ended.delegation is none
 }
@@ -174,6 +191,7 @@ fn changes_only(before: State, after: State, request: Str) -> Bool {
   after.requests.all_changes(before.requests, (id, _, _) => id == request)
     and after.delegations.all_changes(before.delegations, (_, _, _) => false)
     and after.customers.all_changes(before.customers, (_, _, _) => false)
+    and after.permits.all_changes(before.permits, (_, _, _) => false)
 }
 
 // Whatever a change adds to the record has the caller's id and the change's time. A loan's
@@ -190,6 +208,12 @@ fn request_is_signed(tx: Tx, was: RouteRequest?, now: RouteRequest) -> Bool {
       or (now.decision is some(decision) and is_signature(tx, decision.by, decision.at)))
     and (now.withdrawal == was?.withdrawal
       or (now.withdrawal is some(ended) and is_signature(tx, ended.by, ended.at)))
+}
+
+fn permit_is_signed(tx: Tx, was: Permit?, now: Permit) -> Bool {
+  (was is not none or is_signature(tx, now.granted.by, now.granted.at))
+    and (now.revocation == was?.revocation
+      or (now.revocation is some(ended) and is_signature(tx, ended.by, ended.at)))
 }
 
 fn is_signature(tx: Tx, who: Str, when: Moment) -> Bool { who == tx.user_id and when == tx.now }

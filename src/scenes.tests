@@ -26,6 +26,10 @@ pub fn add_customer(name: Str) -> Account {
   Account { id: reply.text_at("id"), client: as_user(name).with_login(reply) }
 }
 
+pub fn permit(customer: Account, origin: Int) -> Reply {
+  operator().post("/customers/{customer.id}/permits", json.object().put("origin", origin).finish())
+}
+
 // Gives a stored customer a new token.
 pub fn sign_in_again(id: Str) -> Account {
   reply = operator().post("/customers/{id}/token", "")
@@ -92,4 +96,29 @@ pub fn set_up_lending() -> Lending {
   (acme, birch) = (add_customer("Acme"), add_customer("Birch"))
   top = created(grant(acme, "198.18.0.0/16", 24))
   Lending { acme, birch, top, piece: created(acme.lend(top, birch, "198.18.16.0/20", 22)) }
+}
+
+// Acme holds `top`, 198.18.0.0/16, and `top_v6`, 2001:db8::/32. It has lent Birch `piece`,
+// 198.18.16.0/20. Its permits are `p` for 64500 and `q` for 64510, and Birch's are `r` for 64501
+// and `s` for 64510.
+pub data Permitted {
+  acme: Account,
+  birch: Account,
+  top: Text,
+  top_v6: Text,
+  piece: Text,
+  p: Text,
+  q: Text,
+  r: Text,
+  s: Text,
+}
+
+pub fn set_up_permits() -> Permitted {
+  (acme, birch) = (add_customer("Acme"), add_customer("Birch"))
+  top = created(grant(acme, "198.18.0.0/16", 24))
+  top_v6 = created(grant(acme, "2001:db8::/32", 48))
+  piece = created(acme.lend(top, birch, "198.18.16.0/20", 24))
+  (p, q) = (created(permit(acme, 64500)), created(permit(acme, 64510)))
+  (r, s) = (created(permit(birch, 64501)), created(permit(birch, 64510)))
+  Permitted { acme, birch, top, top_v6, piece, p, q, r, s }
 }

@@ -4,6 +4,7 @@ part customers
 part delegations
 part lineage
 part overlaps
+part permits
 part privacy
 part quotas
 part requests
@@ -27,6 +28,7 @@ pub type State {
   customers: store.Table<Text, Customer, store.InMemory, CustomerIndexes> = store.Table(),
   delegations: store.Table<Text, Delegation, store.InMemory, DelegationIndexes> = store.Table(),
   requests: store.Table<Text, RouteRequest, store.InMemory, RequestIndexes> = store.Table(),
+  permits: store.Table<Text, Permit, store.InMemory, PermitIndexes> = store.Table(),
 }
 
 pub State is store.Tables

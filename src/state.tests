@@ -21,11 +21,13 @@ fn State.broken_by(self, who: Str, change: fn(edit State, Tx) fails error.Error)
   tx.broken_rule?.text() else ""
 }
 
-// Ann holds "top", and has lent "piece" of it to Bo.
+// Ann holds "top", and has lent "piece" of it to Bo. Their permits for 64500 are "ann's" and
+// "bo's".
 fn sample() -> State {
   var state = State {}
   for id in ["ann", "bo"] {
     state.customers.insert(id, Customer { name: id, token_hash: id })
+    _ = state.add_permit(tx_for("olga"), "{id}'s", id, 64500)
   }
 
   _ = state.grant(tx_for("olga"), "top", offer("ann", "10.0.0.0/8"))
@@ -350,6 +352,19 @@ test "an approval checks the request again" {
 
   expect state.decide(tx_for("olga"), "asked", :approved) fails error.Error { .. }
   expect state.decide(tx_for("olga"), "asked", :rejected).status() == :rejected
+}
+
+test "a permit is given only by an operator, in their own name, and isn't rewritten" {
+  (state, rule) = (sample(), "only an operator gives a permit, or revokes it, once")
+  expect state.broken_by("bo", (after, tx) => { _ = after.add_permit(tx, "new", "bo", 7) }) == rule
+  expect state.broken_by("olga", (after, _) => after.permits.remove("bo's")) == rule
+  expect state.broken_by("olga", (after, _) => {
+    _ = after.permits.update("bo's", it => { it.origin = 7 })
+  }) == rule
+
+  expect state.broken_by("olga", (after, _) => {
+    _ = after.add_permit(tx_for("bo"), "new", "bo", 7)
+  }) == "the record says who acted, and when"
 }
 
 // ## Quotas

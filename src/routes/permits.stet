@@ -1,0 +1,49 @@
+// The routes for permits to use an origin.
+import json { Json }
+import server/http { Created, Reply, Response, SignedIn, Staff }
+import server/verbs { Verbs }
+import ../state { Origin, Paging, Permit, Stamp, database, viewer_for }
+import ./pages { Listing, listing }
+import ./writes { write_if_room }
+
+pub fn add_routes(edit router: http.Router<Text>) {
+  router.write("POST /customers/:id/permits", add)
+  router.read("GET /permits", list)
+  router.read("GET /permits/:id", show)
+}
+
+type Status = live | revoked
+
+data PermitView {
+  id: Text,
+  customer: Text,
+  origin: Origin,
+  status: Status,
+  granted: Stamp,
+  revocation: Stamp?,
+}
+
+PermitView is Json { writes_null = true }
+
+fn view(id: Str, permit: Permit) -> PermitView {
+  Permit { customer, origin, granted, revocation } = permit
+  status: Status = if permit.is_live() { :live } else { :revoked }
+  PermitView { id, customer, origin, status, granted, revocation }
+}
+
+data NewPermit is Json { origin: Origin }
+
+fn add(operator: Staff<Text>, request: http.Request, id: Str, new: NewPermit) -> Response {
+  write_if_room(request, operator, (state, tx) => {
+    permit_id = tx.new_id()
+    Created(view(permit_id, state.add_permit(tx, permit_id, customer: id, new.origin))).respond()
+  })
+}
+
+fn list(caller: SignedIn<Text>, request: http.Request, paging: Paging) -> Listing<PermitView> {
+  database.read(request, state => listing(state.list_permits(viewer_for(caller), paging), view))
+}
+
+fn show(caller: SignedIn<Text>, id: Str) -> PermitView {
+  view(id, database.state().permit(viewer_for(caller), id))
+}
