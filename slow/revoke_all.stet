@@ -6,7 +6,7 @@
 import exec
 import tasks
 import web
-import /test/built { Made, add_customer, client, field, operator_token, start, terms, try_post }
+import /test/built { Made, add_customer, client, operator_token, route, start, terms, try_post }
 
 const grant_count = 16
 const borrowers_per_grant = 5
@@ -31,7 +31,7 @@ fn main() {
 
   for n in 0..requests_per_borrower {
     saved = tasks.map(borrowers, borrower => {
-      body = field("prefix", "{borrower.net}::{n}/128")
+      body = route("{borrower.net}::{n}/128")
       try_post(borrower.client, "/delegations/{borrower.loan}/requests", body)
     })
 

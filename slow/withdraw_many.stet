@@ -8,7 +8,7 @@ import json
 import tasks
 import web
 import /test/built {
-  Made, add_customer, client, field, operator_token, post, start, terms, try_post,
+  Made, add_customer, client, operator_token, post, route, start, terms, try_post,
 }
 
 const grant_count = 7
@@ -19,7 +19,7 @@ data Holder { client: web.Client, grant: Text, net: Text }
 
 // Returns the request's id, or none if the server had no room.
 fn announce(operator: web.Client, holder: Holder, prefix: Str) -> Text? {
-  call = web.Request { method: "POST", body: :json(field("prefix", prefix)) }
+  call = web.Request { method: "POST", body: :json(route(prefix)) }
   reply = holder.client.send("/delegations/{holder.grant}/requests", call)
   if reply.status() == 507 { return none }
   id = json.decode<Made>(reply.require_success(call).body).id

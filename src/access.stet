@@ -171,7 +171,7 @@ pub proof fn a_viewer_lists_all_that_it_may_see(
       and row.has_status(status))
 }
 
-fn State.announcements(self) -> Walk<RouteRequest, (Position, Int)> {
+fn State.announcements(self) -> Walk<RouteRequest, RouteKey> {
   @requests.all_by(it => it.announced)
 }
 

@@ -159,8 +159,8 @@ fn State.has_request_inside(self, holder: Str, delegation: Str, prefix: Prefix) 
       and own.uses_some_of(delegation, prefix)
   }
 
-  least: OpenKey = (holder, prefix.least_key())
-  greatest: OpenKey = (holder, prefix.greatest_key())
+  least: OpenKey = (holder, prefix.least_key(), no_origin)
+  greatest: OpenKey = (holder, prefix.greatest_key(), Int.max_value())
   prove every id: Text {
     if @requests.row(id) is some(own) and own.customer == holder and prefix.contains(own.prefix) {
       least <= own.open_key() <= greatest

@@ -92,16 +92,17 @@ pub fn asking_tells_nothing(
   id: Str,
   delegation: Str,
   prefix: Prefix,
+  origin: Origin,
 ) -> ProofOnly<Bool> fails nothing {
   claim result
 
   var b = a.with_requests(requests)
   if a.requests.has(id) or b.requests.has(id) { return proof_only(true) }  // A new id is unused.
   spec agreed = agree_on(tx.user_id, a, b)
-  first = outcome(() => a.ask(tx, id, delegation, prefix))
+  first = outcome(() => a.ask(tx, id, delegation, prefix, origin))
 
   // allow(lost-edit): only the answer is compared
-  second = outcome(() => b.ask(tx, id, delegation, prefix))
+  second = outcome(() => b.ask(tx, id, delegation, prefix, origin))
   proof_only(not agreed or identical(first, second))
 }
 

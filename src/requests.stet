@@ -13,6 +13,7 @@ pub data RouteRequest {
   delegation: Text,  // The one that it was made under.
   root: Text,        // The provider's grant that that comes from.
   prefix: Prefix,
+  origin: Origin? = none,  // It's none only if it was stored before there were origins.
   requested_at: Moment,
   decision: Decision? = none,
   withdrawal: Withdrawal? = none,
@@ -43,23 +44,33 @@ pub data RequestIndexes {
   open_under: store.Index<Text>,
   open_root: store.Index<Text>,
   open_prefix: store.Index<OpenKey>,
-  announced: store.Index<(Position, Int)>,
+  announced: store.Index<RouteKey>,
 }
 
-// A customer, and a prefix's key. In this order, its requests inside a block are next to each
-// other.
-pub type OpenKey = (Text, Text)
+// In an index, this stands for no origin, and sorts before every real one.
+const no_origin = 0
 
-fn RouteRequest.open_key(self) -> OpenKey { (@customer, @prefix.key()) }
+// A customer, a prefix's key and an origin. In this order, its requests inside a block are next to
+// each other.
+pub type OpenKey = (Text, Text, Int)
+
+fn RouteRequest.open_key(self) -> OpenKey { (@customer, @prefix.key(), @origin else no_origin) }
+
+// A prefix's first address and its length, and an origin.
+pub type RouteKey = (Position, Int, Int)
+
+fn RouteRequest.route_key(self) -> RouteKey {
+  (@prefix.start(), @prefix.length(), @origin else no_origin)
+}
 
 pub RequestIndexes is store.Indexes<Text, RouteRequest> {
   fn add_keys(edit self, _id: Text, request: RouteRequest) {
-    RouteRequest { customer, prefix, .. } = request
+    customer = request.customer
     status = request.status()
     @customer.add(customer)
     @status.add(status.name)
     @customer_status.add((customer, status.name))
-    if status is :approved { @announced.add((prefix.start(), prefix.length())) }
+    if status is :approved { @announced.add(request.route_key()) }
 
     if request.is_open() {
       @open_under.add(request.delegation)
@@ -72,30 +83,50 @@ pub RequestIndexes is store.Indexes<Text, RouteRequest> {
 }
 
 // Makes the caller's request, under a new id.
-pub fn State.ask(edit self, tx: Tx, id: Str, delegation: Str, prefix: Prefix) -> RouteRequest {
+pub fn State.ask(
+  edit self,
+  tx: Tx,
+  id: Str,
+  delegation: Str,
+  prefix: Prefix,
+  origin: Origin,
+) -> RouteRequest {
   require not @requests.has(id)
   claim if (old self).lends_once() {
     succeeds
       == ((old self).may_use(delegation, tx.user_id, prefix)
-        and not (old self).has_asked_for(tx.user_id, prefix)
-        and not (old self).is_lent_onward(delegation, prefix))
+        and not (old self).has_asked_for(tx.user_id, prefix, origin)
+        and not (old self).is_lent_onward(delegation, prefix)
+        and (old self).is_permitted(tx.user_id, origin))
   }
 
   claim if succeeds {
-    @requests.row(id) == result and result.delegation == delegation and result.prefix == prefix
+    @requests.row(id) == result
+      and result.delegation == delegation
+      and result.prefix == prefix
+      and result.origin == origin
   }
 
   root = @authority(delegation, tx.user_id, prefix).root
-  if @has_open_request(tx.user_id, prefix) { fail Refusal.already_requested.error() }
+  if @has_open_request(tx.user_id, prefix, origin) { fail Refusal.already_requested.error() }
   if @has_lent_all_of(delegation, prefix) { fail Refusal.lent_onward.error() }
+  if not @has_live_permit(tx.user_id, origin) { fail Refusal.origin_not_permitted.error() }
 
-  request = RouteRequest { customer: tx.user_id, delegation, root, prefix, requested_at: tx.now }
+  request = RouteRequest {
+    customer: tx.user_id,
+    delegation,
+    root,
+    prefix,
+    origin,
+    requested_at: tx.now,
+  }
+
   @requests.insert(id, request)
   request
 }
 
-fn State.has_open_request(self, customer: Str, prefix: Prefix) -> Bool {
-  claim result == @has_asked_for(customer, prefix)
+fn State.has_open_request(self, customer: Str, prefix: Prefix, origin: Origin) -> Bool {
+  claim result == @has_asked_for(customer, prefix, origin)
 
   prove every id: Text {
     if @requests.row(id) is some(request) {
@@ -105,15 +136,16 @@ fn State.has_open_request(self, customer: Str, prefix: Prefix) -> Bool {
     if @requests.row(id) is some(request) { keys_are_distinct(request.prefix, prefix) }
   }
 
-  @requests.find(it => it.open_prefix, (customer, prefix.key())) is not none
+  @requests.find(it => it.open_prefix, (customer, prefix.key(), origin)) is not none
 }
 
 // Only the customer's own requests count.
-spec fn State.has_asked_for(self, customer: Str, prefix: Prefix) -> Bool {
+spec fn State.has_asked_for(self, customer: Str, prefix: Prefix, origin: Origin) -> Bool {
   any id: Text {
     @requests.row(id) is some(own)
       and own.customer == customer
       and own.prefix == prefix
+      and own.origin == origin
       and own.is_open()
   }
 }
@@ -139,6 +171,9 @@ pub fn State.decide(edit self, tx: Tx, id: Str, verdict: Verdict) -> RouteReques
   if verdict is :approved {
     _ = @authority(request.delegation, request.customer, request.prefix)
     if @has_lent_all_of(request.delegation, request.prefix) { fail Refusal.lent_onward.error() }
+    if request.origin is some(origin) and not @has_live_permit(request.customer, origin) {
+      fail Refusal.origin_not_permitted.error()
+    }
   }
 
   decided = RouteRequest { ..request, decision: Decision { verdict, by: tx.user_id, at: tx.now } }

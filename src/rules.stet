@@ -65,6 +65,16 @@ pub State is saved_state.Stored {
 
     tx.guard_rule("an open request is within its customer's live delegation", requests_covered)
 
+    // Only older rows may have no origin.
+    origins_permitted = requests.all_changes(before.requests, (_, was, now) => {
+      now is some(request) and match request.origin {
+        some(origin) => not request.is_open() or after.has_live_permit(request.customer, origin)
+        none => was is not none
+      }
+    })
+
+    tx.guard_rule("an open request's origin is permitted to its customer", origins_permitted)
+
     // Older rows may be inside a loan, and are left alone until they're approved.
     requests_unlent = requests.all_changes(before.requests, (_, was, now) => {
       now is some(request)

@@ -20,7 +20,17 @@ pub fn operator(name: Str = "olga") -> TestClient {
 
 pub data Account { id: Text, client: TestClient }
 
+// Tests that aren't about origins all use this one.
+const usual_origin = 64500
+
+// The customer has a permit for the usual origin.
 pub fn add_customer(name: Str) -> Account {
+  account = add_customer_without_permit(name)
+  _ = created(permit(account, usual_origin))
+  account
+}
+
+pub fn add_customer_without_permit(name: Str) -> Account {
   reply = operator().post("/customers", json.object().put("name", name).finish())
   expect reply.status() == 201
   Account { id: reply.text_at("id"), client: as_user(name).with_login(reply) }
@@ -52,16 +62,17 @@ pub fn Account.lend(self, parent: Str, holder: Account, prefix: Str, max_length:
   @client.post("/delegations/{parent}/loans", terms(holder, prefix, max_length))
 }
 
-pub fn Account.ask(self, delegation: Str, prefix: Str) -> Reply {
-  @client.post("/delegations/{delegation}/requests", json.object().put("prefix", prefix).finish())
+pub fn Account.ask(self, delegation: Str, prefix: Str, origin: Int = usual_origin) -> Reply {
+  body = json.object().put("prefix", prefix).put("origin", origin).finish()
+  @client.post("/delegations/{delegation}/requests", body)
 }
 
 // `verb` is "approve" or "reject".
 pub fn decide(id: Str, verb: Str) -> Reply { operator().post("/requests/{id}/{verb}", "") }
 
 // Asks for the prefix and has it approved. Returns the request's id.
-pub fn Account.announce(self, delegation: Str, prefix: Str) -> Text {
-  id = created(@ask(delegation, prefix))
+pub fn Account.announce(self, delegation: Str, prefix: Str, origin: Int = usual_origin) -> Text {
+  id = created(@ask(delegation, prefix, origin))
   expect decide(id, "approve").status() == 200
   id
 }
@@ -114,7 +125,7 @@ pub data Permitted {
 }
 
 pub fn set_up_permits() -> Permitted {
-  (acme, birch) = (add_customer("Acme"), add_customer("Birch"))
+  (acme, birch) = (add_customer_without_permit("Acme"), add_customer_without_permit("Birch"))
   top = created(grant(acme, "198.18.0.0/16", 24))
   top_v6 = created(grant(acme, "2001:db8::/32", 48))
   piece = created(acme.lend(top, birch, "198.18.16.0/20", 24))

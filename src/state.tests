@@ -45,7 +45,7 @@ fn offer(holder: Str, prefix: Str) -> Terms {
 // The sample, with Bo's pending request "asked" under "piece".
 fn sample_with_request() -> State {
   var state = sample()
-  _ = state.ask(tx_for("bo"), "asked", "piece", cidr("10.1.1.0/24"))
+  _ = state.ask(tx_for("bo"), "asked", "piece", cidr("10.1.1.0/24"), 64500)
   state
 }
 
@@ -73,9 +73,9 @@ test "a customer can't act as another" {
     _ = after.lend(ann, "new", "top", offer("bo", "10.2.0.0/16"))
   }) == "a holder lends, and only an operator revokes"
 
-  expect sample()
-      .broken_by("bo", (after, _) => { _ = after.ask(ann, "new", "top", cidr("10.2.0.0/16")) })
-    == "a customer asks, and only an operator decides, once"
+  expect sample().broken_by("bo", (after, _) => {
+    _ = after.ask(ann, "new", "top", cidr("10.2.0.0/16"), 64500)
+  }) == "a customer asks, and only an operator decides, once"
 }
 
 test "the record isn't rewritten" {
@@ -133,7 +133,7 @@ test "a customer can't show a loan to a stranger, or backdate a request" {
   }) == rule
 
   expect sample().broken_by("ann", (after, tx) => {
-    _ = after.ask(tx, "new", "top", cidr("10.2.0.0/16"))
+    _ = after.ask(tx, "new", "top", cidr("10.2.0.0/16"), 64500)
     _ = after.requests.update("new", it => { it.requested_at = tx.now - 1s })
   }) == rule
 }
@@ -209,7 +209,7 @@ test "a request can't exceed its delegation" {
   var state = sample()
   _ = state.grant(tx_for("olga"), "short", Terms { ..offer("bo", "11.0.0.0/8"), max_length: 8 })
   broken = state.broken_by("bo", (after, tx) => {
-    request = after.ask(tx, "new", "piece", cidr("10.1.0.0/16"))
+    request = after.ask(tx, "new", "piece", cidr("10.1.0.0/16"), 64500)
     after.requests.put("new", RouteRequest { ..request, delegation, prefix: cidr(prefix) })
   })
 
@@ -250,6 +250,7 @@ fn State.ask_blindly(edit self, tx: Tx, prefix: Str) {
     delegation: "top",
     root: "top",
     prefix: cidr(prefix),
+    origin: 64500,
     requested_at: tx.now,
   })
 }
@@ -270,7 +271,7 @@ test "a row can't be counted toward another grant's quota" {
   }) == rule
 
   expect state.broken_by("bo", (after, tx) => {
-    _ = after.ask(tx, "new", "piece", cidr("10.1.0.0/24"))
+    _ = after.ask(tx, "new", "piece", cidr("10.1.0.0/24"), 64500)
     _ = after.requests.update("new", it => { it.root = root })
   }) == rule
 }
@@ -300,7 +301,7 @@ test "a revocation can't do too much" {
 fn sample_with_announcements() -> State {
   var state = sample_with_request()
   for (id, prefix) in [("live", "10.1.2.0/24"), ("other", "10.1.3.0/24")] {
-    _ = state.ask(tx_for("bo"), id, "piece", cidr(prefix))
+    _ = state.ask(tx_for("bo"), id, "piece", cidr(prefix), 64500)
     _ = state.decide(tx_for("olga"), id, :approved)
   }
 
@@ -367,6 +368,25 @@ test "a permit is given only by an operator, in their own name, and isn't rewrit
   }) == "the record says who acted, and when"
 }
 
+test "a new request has an origin that's permitted to its own customer" {
+  var state = sample()
+  _ = state.add_permit(tx_for("olga"), "lender's", "ann", 7)
+  origin = Origin.of(each(0, 7, 8))
+  expect state.broken_by("bo", (after, tx) => {
+    request = after.ask(tx, "new", "piece", cidr("10.1.0.0/16"), 64500)
+    after.requests.put("new", RouteRequest { ..request, origin })
+  }) == "an open request's origin is permitted to its customer"
+}
+
+// No route can leave a pending request like this either.
+test "an approval checks the permit again" {
+  var state = sample_with_request()
+  olga = tx_for("olga")
+  _ = state.permits.update("bo's", it => { it.revocation = stamp(olga) })
+  expect state.decide(olga, "asked", :approved) fails error.Error { status: 422, .. }
+  expect state.decide(olga, "asked", :rejected).status() == :rejected
+}
+
 // ## Quotas
 
 // The nth single address in 10.1.0.0/16.
@@ -375,7 +395,7 @@ fn host(n: Int) -> Text { "10.1.{n / 256}.{n % 256}/32" }
 test "a customer has at most 10,000 pending requests" {
   count = each(10_000, 10_001)
   broken = sample().broken_by("bo", (state, tx) => {
-    for n in 0..count { _ = state.ask(tx, "{n}", "piece", cidr(host(n))) }
+    for n in 0..count { _ = state.ask(tx, "{n}", "piece", cidr(host(n)), 64500) }
   })
 
   expect broken == if count == 10_000 { "" } else { "You have too many pending requests." }
@@ -395,7 +415,7 @@ test "a borrower's pending requests and loans don't count toward its lender's ow
   var state = sample()
   bo = tx_for("bo")
   for n in 0..10_000 {
-    _ = state.ask(bo, "{n}", "piece", cidr(host(n)))
+    _ = state.ask(bo, "{n}", "piece", cidr(host(n)), 64500)
     _ = state.lend(bo, "{n}", "piece", offer("ann", host(10_000 + n)))
   }
 
@@ -403,7 +423,7 @@ test "a borrower's pending requests and loans don't count toward its lender's ow
 }
 
 fn ask_for_spare(edit state: State, tx: Tx) {
-  _ = state.ask(tx, "spare", "top", cidr("10.2.0.0/16"))
+  _ = state.ask(tx, "spare", "top", cidr("10.2.0.0/16"), 64500)
 }
 
 fn lend_spare(edit state: State, tx: Tx) {
@@ -415,12 +435,12 @@ test "a grant that's full takes nothing more, until some of it is revoked" {
   var state = sample()
   (olga, bo) = (tx_for("olga"), tx_for("bo"))
   for n in 0..49_997 {
-    _ = state.ask(bo, "{n}", "piece", cidr(host(n)))
+    _ = state.ask(bo, "{n}", "piece", cidr(host(n)), 64500)
     _ = state.decide(olga, "{n}", :approved)
   }
 
   expect state.broken_by("ann", ask_for_spare) == ""
-  _ = state.ask(bo, "last", "piece", cidr("10.1.0.0/16"))
+  _ = state.ask(bo, "last", "piece", cidr("10.1.0.0/16"), 64500)
 
   full = "Too much depends on the provider's grant."
   expect state.broken_by("ann", ask_for_spare) == full
@@ -430,7 +450,7 @@ test "a grant that's full takes nothing more, until some of it is revoked" {
   // Only those under the grant can tell that it's full.
   _ = state.grant(olga, "other", offer("ann", "11.0.0.0/8"))
   expect state.broken_by("ann", (after, tx) => {
-    _ = after.ask(tx, "spare", "other", cidr("11.2.0.0/16"))
+    _ = after.ask(tx, "spare", "other", cidr("11.2.0.0/16"), 64500)
     _ = after.lend(tx, "spare", "other", offer("bo", "11.3.0.0/16"))
   }) == ""
 

@@ -1,8 +1,8 @@
 // Tests on the data folders of older programs, without the files that a start makes again.
 import server/scenarios
 import ./scenes {
-  Account, announced, column, created, decide, operator, refusal, revoke_delegation, sign_in_again,
-  with_server_on, withdraw_as,
+  Account, announced, column, created, decide, operator, permit, refusal, revoke_delegation,
+  sign_in_again, with_server_on, withdraw_as,
 }
 
 with scenarios
@@ -37,8 +37,8 @@ fn with_old_data(scene: fn(OldData)) {
     [top, piece, revoked, kept] = ids("/delegations") else panic("it has four delegations")
     [live, pending, withdrawn, _] = ids("/requests") else panic("it has four requests")
     scene(OldData {
-      acme: sign_in_again(acme),
-      birch: sign_in_again(birch),
+      acme: sign_in_with_permit(acme),
+      birch: sign_in_with_permit(birch),
       top,
       piece,
       kept,
@@ -48,6 +48,12 @@ fn with_old_data(scene: fn(OldData)) {
       withdrawn,
     })
   })
+}
+
+fn sign_in_with_permit(id: Str) -> Account {
+  account = sign_in_again(id)
+  _ = created(permit(account, 64500))
+  account
 }
 
 fn ids(path: Str) -> List<Text> { column(operator().get(path), "id") }
@@ -114,8 +120,21 @@ test "data from before origins opens, and its requests stay as they were" {
   with_data_folder(before_origins, () => {
     listed = operator().get("/requests")
     expect column(listed, "status") == ["approved", "pending", "withdrawn"]
+    for at in 0..3 { expect listed.json_at("items.{at}.origin") == "null" }
     expect listed.json_at("items.2.withdrawal")
       == `{"delegation":null,"by":"olga","at":"2027-01-06T14:22:48.868Z"}`
     expect announced() == ["198.18.1.0/24"]
+  })
+}
+
+test "a request with no origin needs no permit, and its prefix can be asked for with one" {
+  with_data_folder(before_origins, () => {
+    [live, pending, _] = ids("/requests") else panic("it has three requests")
+    (acme, top) = (sign_in_again(ids("/customers")[0]), ids("/delegations")[0])
+    expect decide(pending, "approve").status() == 200
+
+    _ = created(permit(acme, 64500))
+    new = acme.announce(top, "198.18.1.0/24", 64500)
+    expect ids("/announcements") == [live, new, pending]
   })
 }

@@ -10,7 +10,12 @@ const operator_name: Literal = "olga.konstantinopoulou@network-operations.provid
 pub const operator_token: Literal = "olga-0123456789abcdef"
 
 pub data Made is Json { id: Text }
-pub data Account is Json { id: Text, token: Text }
+data Login is Json { id: Text, token: Text }
+
+const usual_origin = 64500
+
+// A customer, with its permit for the usual origin.
+pub data Account { id: Text, token: Text, permit: Text }
 
 // Starts the server, and waits until it says that it's ready. `memory` is its limit, such as "64M".
 pub fn start(memory: system.Setting) -> exec.Child {
@@ -57,6 +62,15 @@ pub fn post(caller: web.Client, path: Url) -> Made {
 
 pub fn field(name: Str, value: Str) -> Text { json.object().put(name, value).finish() }
 
+// The body of a request to announce the prefix.
+pub fn route(prefix: Str, origin: Int = usual_origin) -> Text {
+  json.object().put("prefix", prefix).put("origin", origin).finish()
+}
+
+pub fn permit_for(origin: Int) -> Text { json.object().put("origin", origin).finish() }
+
 pub fn add_customer(operator: web.Client) -> Account {
-  operator.post_json<Account>("/customers", field("name", "Ann"))
+  Login { id, token } = operator.post_json<Login>("/customers", field("name", "Ann"))
+  permit = operator.post_json<Made>("/customers/{id}/permits", permit_for(usual_origin)).id
+  Account { id, token, permit }
 }

@@ -7,7 +7,7 @@ import json
 import tasks
 import web
 import ./built {
-  Account, Made, add_customer, client, field, operator_token, post, start, terms, try_post,
+  Account, Made, add_customer, client, field, operator_token, post, route, start, terms, try_post,
 }
 
 type Filler = customers | grants | loans | requests
@@ -43,7 +43,7 @@ fn add_batch(operator: web.Client, holder: Holder, filler: Filler) -> Bool {
         try_post(customer, "/delegations/{grant}/loans", terms(account, address, 128), address)
       }
       :requests => {
-        try_post(customer, "/delegations/{grant}/requests", field("prefix", address), address)
+        try_post(customer, "/delegations/{grant}/requests", route(address), address)
       }
     }
   })
@@ -58,10 +58,7 @@ fn fill_and_revoke(filler: Filler) {
   ann = holders[0]
   customer = client(ann.account.token)
   requests = tasks.map_index(request_count, max_tasks: 64, n => {
-    customer.post_json<Made>(
-      "/delegations/{ann.grant}/requests",
-      field("prefix", ann.address(n)),
-    ).id
+    customer.post_json<Made>("/delegations/{ann.grant}/requests", route(ann.address(n))).id
   })
 
   for id in requests[1..3] { _ = post(operator, "/requests/{id}/approve") }
@@ -75,11 +72,7 @@ fn fill_and_revoke(filler: Filler) {
 
   // Ann's own requests take the last of it.
   var asked = request_count
-  while try_post(
-    customer,
-    "/delegations/{ann.grant}/requests",
-    field("prefix", ann.address(asked)),
-  ) {
+  while try_post(customer, "/delegations/{ann.grant}/requests", route(ann.address(asked))) {
     asked += 1
   }
 

@@ -4,7 +4,7 @@ import exec
 import json { Json }
 import tasks
 import web
-import ./built { Account, Made, client, operator_token, post, start, terms }
+import ./built { Made, add_customer, client, operator_token, post, route, start, terms }
 
 const chain_size = 129  // ::/0, ::/1 and so on to ::/128
 const announcement_count = 50_000 - chain_size
@@ -12,8 +12,7 @@ const announcement_count = 50_000 - chain_size
 data Page is Json { items: List<Made>, next: Text? }
 
 fn announce(customer: web.Client, operator: web.Client, delegation: Str, prefix: Str) {
-  body = json.object().put("prefix", prefix).finish()
-  request = customer.post_json<Made>("/delegations/{delegation}/requests", body)
+  request = customer.post_json<Made>("/delegations/{delegation}/requests", route(prefix))
   _ = operator.post_json<Made>("/requests/{request.id}/approve", json.object().finish())
 }
 
@@ -29,7 +28,7 @@ fn count_announcements(operator: web.Client) -> Int {
 fn main() {
   var server = start("512M")
   operator = client(operator_token)
-  account = operator.post_json<Account>("/customers", `{"name":"Ann"}`)
+  account = add_customer(operator)
   ann = client(account.token)
 
   unrelated = operator.post_json<Made>("/delegations", terms(account, "10.0.0.0/8", 24)).id
@@ -48,7 +47,7 @@ fn main() {
   })
 
   if count_announcements(operator) != announcement_count + 1 { panic("an announcement is missing") }
-  one_more = web.Request { method: "POST", body: :json(`{"prefix":"::/0"}`) }
+  one_more = web.Request { method: "POST", body: :json(route("::/0")) }
   if ann.send("/delegations/{chain[0]}/requests", one_more).status() != 409 {
     panic("the grant went over its quota")
   }

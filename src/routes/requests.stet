@@ -3,7 +3,7 @@ import json { Json }
 import server/http { Created, Reply, Response, SignedIn, Staff }
 import server/verbs { Verbs }
 import ../prefix { Prefix }
-import ../state { Decision, Paging, RouteRequest, Status, Withdrawal, database, viewer_for }
+import ../state { Decision, Origin, Paging, RouteRequest, Status, Withdrawal, database, viewer_for }
 import ./pages { Listing, listing }
 import ./writes { has_room, write_even_if_full, write_if_room }
 
@@ -22,6 +22,7 @@ data RequestView {
   customer: Text,
   delegation: Text,
   prefix: Prefix,
+  origin: Origin?,
   status: Status,
   requested_at: Moment,
   decision: Decision?,
@@ -31,17 +32,29 @@ data RequestView {
 RequestView is Json { writes_null = true }
 
 fn view(id: Str, request: RouteRequest) -> RequestView {
-  RouteRequest { customer, delegation, prefix, requested_at, decision, withdrawal, .. } = request
+  RouteRequest { customer, delegation, prefix, origin, requested_at, decision, withdrawal, .. } =
+    request
   status = request.status()
-  RequestView { id, customer, delegation, prefix, status, requested_at, decision, withdrawal }
+  RequestView {
+    id,
+    customer,
+    delegation,
+    prefix,
+    origin,
+    status,
+    requested_at,
+    decision,
+    withdrawal,
+  }
 }
 
-data NewRequest is Json { prefix: Prefix }
+data NewRequest is Json { prefix: Prefix, origin: Origin }
 
 fn add(caller: SignedIn<Text>, request: http.Request, id: Str, new: NewRequest) -> Response {
   write_if_room(request, caller, (state, tx) => {
     request_id = tx.new_id()
-    Created(view(request_id, state.ask(tx, request_id, delegation: id, new.prefix))).respond()
+    asked = state.ask(tx, request_id, delegation: id, new.prefix, new.origin)
+    Created(view(request_id, asked)).respond()
   })
 }
 

@@ -1,7 +1,7 @@
 import server/scenarios { kill, start, wait }
 import ../scenes {
-  Lending, add_customer, announced, column, created, decide, grant, operator, refusal,
-  revoke_delegation, set_up_lending, terms, with_server, withdraw_as,
+  Lending, Permitted, add_customer, announced, column, created, decide, grant, operator, refusal,
+  revoke_delegation, set_up_lending, set_up_permits, terms, with_server, withdraw_as,
 }
 
 with scenarios
@@ -20,7 +20,8 @@ test "a request lies wholly inside a delegation that the customer holds" {
 
     expect ann.ask(block, "10.1.0.1/24").status() == 400
     expect refusal(bo.ask(block, "10.1.2.0/24")) == "404 not_held"
-    by_operator = operator().post("/delegations/{block}/requests", `{"prefix":"10.1.2.0/24"}`)
+    by_operator =
+      operator().post("/delegations/{block}/requests", `{"prefix":"10.1.2.0/24","origin":64500}`)
     expect refusal(by_operator) == "404 not_held"
   })
 }
@@ -263,5 +264,48 @@ test "a withdrawal's record outlasts a revocation and a kill" {
     }
 
     expect refusal(withdraw_as(birch.client, second)) == "409 not_announced"
+  })
+}
+
+// ## Origins
+
+test "a request needs an origin that its own customer has a permit for" {
+  with_server(() => {
+    Permitted { acme, birch, top, piece, .. } = set_up_permits()
+    for rest in ["", `,"origin":null`, `,"origin":0`, `,"origin":23456`, `,"origin":"64501"`] {
+      body = `{"prefix":"198.18.16.0/22"` + rest + `}`
+      expect birch.client.post("/delegations/{piece}/requests", body).status() == 400
+    }
+
+    lenders = birch.ask(piece, "198.18.16.0/22", 64500)
+    expect refusal(lenders) == "422 origin_not_permitted"
+    expect birch.ask(piece, "198.18.16.0/22", 64999).body == lenders.body
+
+    expect birch.ask(piece, "198.18.16.0/22", 64501).json_at("origin") == "64501"
+    expect refusal(birch.ask(piece, "198.18.16.0/22", 64501)) == "409 already_requested"
+    _ = created(birch.ask(piece, "198.18.16.0/22", 64510))
+
+    expect refusal(birch.ask(piece, "198.18.16.0/25", 64999)) == "422 too_long"
+    for origin in [64510, 64999] {
+      expect refusal(acme.ask(top, "198.18.17.0/24", origin)) == "409 lent_onward"
+    }
+  })
+}
+
+test "one prefix's origins are listed in order, and withdrawn separately" {
+  with_server(() => {
+    Permitted { acme, birch, top, .. } = set_up_permits()
+    higher = acme.announce(top, "198.18.33.0/24", 64510)
+    lower = acme.announce(top, "198.18.33.0/24", 64500)
+    expect column(operator().get("/announcements"), "id") == [lower, higher]
+    first = operator().get("/announcements?limit=1")
+    second = operator().get("/announcements?limit=1&from={first.text_at("next")}")
+    expect column(first, "id") == [lower] and column(second, "id") == [higher]
+    expect second.json_at("next") == "null"
+
+    withdrawn = withdraw_as(acme.client, lower)
+    expect withdrawn.json_at("withdrawal.delegation") == "null"
+    expect column(operator().get("/announcements"), "id") == [higher]
+    expect refusal(acme.lend(top, birch, "198.18.32.0/20", 24)) == "409 in_use"
   })
 }
