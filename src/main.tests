@@ -7,7 +7,7 @@ import server/scenarios { Reply, anonymous, as_user, set_disk_fault, wait }
 import server/two_worlds
 import ./scenes {
   Account, add_customer, announced, column, created, decide, grant, operator, permit, refusal,
-  revoke_delegation, with_server, withdraw_as,
+  revoke_delegation, revoke_permit, with_server, withdraw_as,
 }
 
 with scenarios
@@ -254,11 +254,13 @@ test "a full server keeps no new reply to a withdrawal, but still knows its repe
 fn set_up_customer(name: Str) -> Customer {
   (account, borrower) = (add_customer(name), add_customer("{name}'s borrower"))
   net = "10.{access_test.names.find(name) else panic("it's one of the test's names")}"
-  _ = created(permit(account, 64510))
+  second = created(permit(account, 64510))
   block = created(grant(account, "{net}.0.0/16", 24))
   _ = decide(created(account.ask(block, "{net}.0.0/24")), "approve")
   _ = decide(created(account.ask(block, "{net}.1.0/24")), "reject")
   _ = created(account.ask(block, "{net}.2.0/24"))
+  _ = account.announce(block, "{net}.0.0/24", 64510)
+  _ = revoke_permit(second)
   _ = revoke_delegation(created(account.lend(block, borrower, "{net}.3.0/24", 24)))
 
   Customer {
@@ -268,6 +270,7 @@ fn set_up_customer(name: Str) -> Customer {
       "/customers/*",
       "POST /delegations",
       "/delegations/:id/revoke",
+      "/permits/:id/revoke",
       "/requests/:id/approve",
       "/requests/:id/reject",
       "/announcements",

@@ -59,3 +59,70 @@ spec fn State.is_permitted(self, customer: Str, origin: Origin) -> Bool {
 spec fn Permit.allows(self, customer: Str, origin: Origin) -> Bool {
   @customer == customer and @origin == origin and @revocation is none
 }
+
+// ## Revoking a permit
+
+// Revokes the permit, and withdraws its customer's open requests with its origin. Returns the
+// permit as it now is.
+pub fn State.revoke_permit(edit self, tx: Tx, id: Str) -> Permit {
+  claim succeeds == ((old @permits).row(id) is some(was) and was.revocation is none)
+  claim if succeeds {
+    (old @permits).row(id) is some(was)
+      and result == Permit { ..was, revocation: Stamp { by: tx.user_id, at: tx.now } }
+      and @permits.row(id) == result
+  }
+
+  claim if succeeds {
+    withdrawal = Withdrawal { delegation: none, permit: id, by: tx.user_id, at: tx.now }
+    withdraws_just_its_own(old @requests, @requests, result, withdrawal)
+  }
+
+  claim @permits.differs_only_at(old @permits, id)
+  claim identical(self, State { ..old self, permits: @permits, requests: @requests })
+
+  permit = error.found(@permits.get(id))
+  if not permit.is_live() { fail Refusal.permit_revoked.error() }
+
+  revoked = Permit { ..permit, revocation: stamp(tx) }
+  @permits.put(id, revoked)
+  @withdraw_origin(revoked, Withdrawal { delegation: none, permit: id, by: tx.user_id, at: tx.now })
+  revoked
+}
+
+fn State.withdraw_origin(edit self, permit: Permit, withdrawal: Withdrawal) {
+  claim identical(self, State { ..old self, requests: @requests })
+  claim withdraws_just_its_own(old @requests, @requests, permit, withdrawal)
+
+  ids = @requests.all_with_key(it => it.open_origin, (permit.customer, permit.origin)).keys()
+  for done, id in ids {
+    invariant every other: Text {
+      if ids[..done].has(other) {
+        (old @requests).row(other) is some(was)
+          and @requests.row(other) == RouteRequest { ..was, withdrawal }
+      } else {
+        @requests.row(other) == (old @requests).row(other)
+      }
+    }
+
+    _ = @requests.update(id, request => { request.withdrawal = withdrawal })
+  }
+}
+
+// Every request that depended on the permit gains this withdrawal, and nothing else changes.
+spec fn withdraws_just_its_own(
+  before: Requests,
+  after: Requests,
+  permit: Permit,
+  withdrawal: Withdrawal,
+) -> Bool {
+  every id: Text {
+    if before.row(id) is some(was)
+        and was.is_open()
+        and was.customer == permit.customer
+        and was.origin == permit.origin {
+      after.row(id) == RouteRequest { ..was, withdrawal }
+    } else {
+      after.row(id) == before.row(id)
+    }
+  }
+}

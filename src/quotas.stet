@@ -10,6 +10,9 @@ const max_live_loans = 10_000
 // about a second.
 const max_beneath_grant = 50_000
 
+// The same goes for a permit, whose requests may be under many grants.
+const max_under_permit = 50_000
+
 fn guard_quotas(before: State, after: State, edit tx: Tx) {
   State { delegations, requests, .. } = after
 
@@ -46,6 +49,18 @@ fn guard_quotas(before: State, after: State, edit tx: Tx) {
     is_revocable,
     message: "Too much depends on the provider's grant.",
   )
+
+  permits_fit = requests.all_new_values(
+    before.requests,
+    request => (request.customer, request.origin else no_origin),
+    key => requests.count_by(it => it.open_origin, key) <= max_under_permit,
+  )
+
+  tx.guard_rule(
+    "a permit's size",
+    permits_fit,
+    message: "You have too many requests with that origin.",
+  )
 }
 
 fn State.fits(self, root: Str) -> Bool {
@@ -63,10 +78,11 @@ const bytes_to_revoke_row = 5_000
 // given back. So there has to be room for a second copy of every row, with its index entries.
 const bytes_to_copy_row = 650
 
-// The memory to keep free, so that operators could revoke everything, a grant at a time.
+// The memory to keep free, so that operators could revoke everything, a grant or a permit at a
+// time.
 pub fn State.memory_to_revoke(self) -> Int {
   open_rows =
     @delegations.all_by(it => it.live_root).count() + @requests.all_by(it => it.open_root).count()
-  min(open_rows, max_beneath_grant) * bytes_to_revoke_row
+  min(open_rows, max(max_beneath_grant, max_under_permit)) * bytes_to_revoke_row
     + (@delegations.size() + @requests.size() + @permits.size()) * bytes_to_copy_row
 }

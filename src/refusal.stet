@@ -1,9 +1,10 @@
-// Why a change is refused, and what the caller is told. A case's name is the error's code.
+// Why a change is refused, and what the caller is told.
 import error { Sentence }
 
 pub table Refusal      | status: u16 | message: Sentence {
   not_held             | 404         | "You hold no delegation with that id."
   revoked              | 409         | "The delegation has been revoked."
+  permit_revoked       | 409         | "The permit has been revoked."
   outside_delegation   | 422         | "The prefix isn't wholly inside the delegation."
   too_long             | 422         | "The prefix is longer than the delegation, or one above it, allows."
   origin_not_permitted | 422         | "The customer has no live permit for that origin."
@@ -20,4 +21,8 @@ pub table Refusal      | status: u16 | message: Sentence {
   server_full          | 507         | "The server has no room for more."
 }
 
-pub fn Refusal.error(self) -> error.Error { error.new(@status, @message, code: "{self}") }
+// A case's name is the error's code, except that whatever has been revoked gets `revoked`.
+pub fn Refusal.error(self) -> error.Error {
+  named: Refusal = if self is :permit_revoked { :revoked } else { self }
+  error.new(@status, @message, code: "{named}")
+}

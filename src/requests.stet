@@ -4,8 +4,9 @@ part of state
 pub type Verdict = approved | rejected
 pub data Decision is Json { verdict: Verdict, by: Text, at: Moment }
 
-// `delegation` is the one whose revocation ended the request, or none if it was withdrawn alone.
-pub data Withdrawal { delegation: Text?, by: Text, at: Moment }
+// It names the delegation or the permit whose revocation ended the request, or neither if it was
+// withdrawn alone.
+pub data Withdrawal { delegation: Text?, permit: Text? = none, by: Text, at: Moment }
 pub Withdrawal is Json { writes_null = true }
 
 pub data RouteRequest {
@@ -43,6 +44,7 @@ pub data RequestIndexes {
   customer_status: store.Index<(Text, Text)>,
   open_under: store.Index<Text>,
   open_root: store.Index<Text>,
+  open_origin: store.Index<(Text, Int)>,  // its customer and its origin
   open_prefix: store.Index<OpenKey>,
   announced: store.Index<RouteKey>,
 }
@@ -75,6 +77,7 @@ pub RequestIndexes is store.Indexes<Text, RouteRequest> {
     if request.is_open() {
       @open_under.add(request.delegation)
       @open_root.add(request.root)
+      if request.origin is some(origin) { @open_origin.add((customer, origin)) }
 
       // It's only unique for each customer, or a refusal would tell one of another's request.
       @open_prefix.add_unique(request.open_key())

@@ -8,6 +8,7 @@ pub data Revocation is Json { delegation: Text, by: Text, at: Moment }
 // What it leaves on each request that it ends.
 fn Revocation.withdrawal(self) -> Withdrawal {
   claim result.delegation == @delegation and result.by == @by and result.at == @at
+  claim result.permit is none
 
   Withdrawal { delegation: @delegation, by: @by, at: @at }
 }

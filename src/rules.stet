@@ -110,6 +110,15 @@ pub State is saved_state.Stored {
 
     tx.guard_rule("nothing outlasts the delegation that it depends on", nothing_left)
 
+    none_unpermitted = permits.all_changes(before.permits, (_, was, now) => {
+      now is some(permit)
+        and (was == now
+          or permit.is_live()
+          or requests.count_by(it => it.open_origin, (permit.customer, permit.origin)) == 0)
+    })
+
+    tx.guard_rule("nothing outlasts the permit that it depends on", none_unpermitted)
+
     loans_spared = delegations.all_changes(before.delegations, (id, _, now) => {
       now is some(loan)
         and (loan.is_live()
@@ -120,6 +129,7 @@ pub State is saved_state.Stored {
     requests_spared = requests.all_changes(before.requests, (_, _, now) => {
       now is some(request)
         and (request.withdrawal?.delegation is none or not after.is_live(request.delegation))
+        and (request.withdrawal?.permit is none or after.has_revoked_permit_of(request))
     })
 
     tx.guard_rule("a revocation leaves unrelated things alone", loans_spared and requests_spared)
@@ -193,7 +203,16 @@ fn permit_may_follow(tx: Tx, was: Permit?, now: Permit?) -> Bool {
 }
 
 fn RouteRequest.was_withdrawn_alone(self) -> Bool {
-  @withdrawal is some(ended) and ended.delegation is none
+  @withdrawal is some(ended) and ended.delegation is none and ended.permit is none
+}
+
+// Whether the permit that the request's withdrawal names is revoked, and was one that it needed.
+fn State.has_revoked_permit_of(self, request: RouteRequest) -> Bool {
+  request.withdrawal?.permit is some(id)
+    and @permits.get(id) is some(permit)
+    and not permit.is_live()
+    and permit.customer == request.customer
+    and request.origin == permit.origin
 }
 
 // Whether this request is the only row that changed.

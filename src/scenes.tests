@@ -83,6 +83,8 @@ pub fn withdraw_as(client: TestClient, id: Str) -> Reply {
 
 pub fn revoke_delegation(id: Str) -> Reply { operator().post("/delegations/{id}/revoke", "") }
 
+pub fn revoke_permit(id: Str) -> Reply { operator().post("/permits/{id}/revoke", "") }
+
 // One field of each item on a list's page.
 pub fn column(page: Reply, field: Str) -> List<Text> {
   List.filled_by(page.int_at("items.size"), i => page.text_at("items.{i}.{field}"))

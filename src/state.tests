@@ -387,7 +387,36 @@ test "an approval checks the permit again" {
   expect state.decide(olga, "asked", :rejected).status() == :rejected
 }
 
+test "a permit is revoked only by an operator, in their own name, and stays revoked" {
+  rule = "only an operator gives a permit, or revokes it, once"
+  var state = sample()
+  expect state.broken_by("bo", (after, tx) => { _ = after.revoke_permit(tx, "bo's") }) == rule
+  expect state.broken_by("olga", (after, _) => { _ = after.revoke_permit(tx_for("bo"), "bo's") })
+    == "the record says who acted, and when"
+
+  _ = state.revoke_permit(tx_for("olga"), "bo's")
+  expect state.broken_by("olga", (after, _) => {
+    _ = after.permits.update("bo's", it => { it.revocation = none })
+  }) == rule
+}
+
+test "revoking a permit can't do too little or too much" {
+  var state = sample_with_request()
+  _ = state.add_permit(tx_for("olga"), "second", "bo", 7)
+  expect state.broken_by("olga", (after, tx) => {
+    _ = after.permits.update("bo's", it => { it.revocation = stamp(tx) })
+  }) == "nothing outlasts the permit that it depends on"
+
+  (revoked, named) = each(("ann's", "ann's"), ("second", "second"), ("second", "bo's"))
+  expect state.broken_by("olga", (after, tx) => {
+    _ = after.revoke_permit(tx, revoked)
+    withdrawal = Withdrawal { delegation: none, permit: named, by: tx.user_id, at: tx.now }
+    _ = after.requests.update("asked", it => { it.withdrawal = withdrawal })
+  }) == "a revocation leaves unrelated things alone"
+}
+
 // ## Quotas
+// test/largest_permit.stet has a permit's.
 
 // The nth single address in 10.1.0.0/16.
 fn host(n: Int) -> Text { "10.1.{n / 256}.{n % 256}/32" }

@@ -2,7 +2,7 @@
 import server/scenarios
 import ./scenes {
   Account, announced, column, created, decide, operator, permit, refusal, revoke_delegation,
-  sign_in_again, with_server_on, withdraw_as,
+  revoke_permit, sign_in_again, with_server_on, withdraw_as,
 }
 
 with scenarios
@@ -64,7 +64,9 @@ test "old data opens, and its requests stay as they were" {
     expect column(operator().get("/requests"), "status").join(" ")
       == "approved pending withdrawn pending"
     expect stored.birch.client.get("/requests/{stored.withdrawn}").json_at("withdrawal")
-      == `{"delegation":"` + stored.revoked + `","by":"olga","at":"2027-01-06T09:35:49.871Z"}`
+      == `{"delegation":"`
+        + stored.revoked
+        + `","permit":null,"by":"olga","at":"2027-01-06T09:35:49.871Z"}`
   })
 }
 
@@ -122,7 +124,7 @@ test "data from before origins opens, and its requests stay as they were" {
     expect column(listed, "status") == ["approved", "pending", "withdrawn"]
     for at in 0..3 { expect listed.json_at("items.{at}.origin") == "null" }
     expect listed.json_at("items.2.withdrawal")
-      == `{"delegation":null,"by":"olga","at":"2027-01-06T14:22:48.868Z"}`
+      == `{"delegation":null,"permit":null,"by":"olga","at":"2027-01-06T14:22:48.868Z"}`
     expect announced() == ["198.18.1.0/24"]
   })
 }
@@ -133,8 +135,11 @@ test "a request with no origin needs no permit, and its prefix can be asked for 
     (acme, top) = (sign_in_again(ids("/customers")[0]), ids("/delegations")[0])
     expect decide(pending, "approve").status() == 200
 
-    _ = created(permit(acme, 64500))
+    permit_id = created(permit(acme, 64500))
     new = acme.announce(top, "198.18.1.0/24", 64500)
     expect ids("/announcements") == [live, new, pending]
+
+    expect revoke_permit(permit_id).status() == 200
+    expect ids("/announcements") == [live, pending]
   })
 }

@@ -10,6 +10,7 @@ const operator_name: Literal = "olga.konstantinopoulou@network-operations.provid
 pub const operator_token: Literal = "olga-0123456789abcdef"
 
 pub data Made is Json { id: Text }
+pub data Page is Json { items: List<Made>, next: Text? }
 data Login is Json { id: Text, token: Text }
 
 const usual_origin = 64500
@@ -73,4 +74,18 @@ pub fn add_customer(operator: web.Client) -> Account {
   Login { id, token } = operator.post_json<Login>("/customers", field("name", "Ann"))
   permit = operator.post_json<Made>("/customers/{id}/permits", permit_for(usual_origin)).id
   Account { id, token, permit }
+}
+
+pub fn announce(customer: web.Client, operator: web.Client, delegation: Str, prefix: Str) {
+  request = customer.post_json<Made>("/delegations/{delegation}/requests", route(prefix))
+  _ = post(operator, "/requests/{request.id}/approve")
+}
+
+pub fn count_announcements(operator: web.Client) -> Int {
+  var count = 0, cursor = ""
+  loop {
+    page = operator.get_json<Page>("/announcements?limit=1000&from={cursor}")
+    count += page.items.size
+    cursor = page.next else return count
+  }
 }

@@ -1,29 +1,16 @@
 // Runs the built server at its largest: a grant with the deepest chain of loans and as many
 // announcements as its quota allows. Revoking it has to work in one call, and outlast a kill.
 import exec
-import json { Json }
+import json
 import tasks
 import web
-import ./built { Made, add_customer, client, operator_token, post, route, start, terms }
+import ./built {
+  Made, Page, add_customer, announce, client, count_announcements, operator_token, post, route,
+  start, terms,
+}
 
 const chain_size = 129  // ::/0, ::/1 and so on to ::/128
 const announcement_count = 50_000 - chain_size
-
-data Page is Json { items: List<Made>, next: Text? }
-
-fn announce(customer: web.Client, operator: web.Client, delegation: Str, prefix: Str) {
-  request = customer.post_json<Made>("/delegations/{delegation}/requests", route(prefix))
-  _ = operator.post_json<Made>("/requests/{request.id}/approve", json.object().finish())
-}
-
-fn count_announcements(operator: web.Client) -> Int {
-  var count = 0, cursor = ""
-  loop {
-    page = operator.get_json<Page>("/announcements?limit=1000&from={cursor}")
-    count += page.items.size
-    cursor = page.next else return count
-  }
-}
 
 fn main() {
   var server = start("512M")

@@ -5,19 +5,14 @@ import server/verbs { Verbs }
 import ../prefix { Length, Prefix }
 import ../state { Delegation, Paging, Revocation, Stamp, Terms, database, viewer_for }
 import ./pages { Listing, listing }
-import ./writes { write_even_if_full, write_if_room }
+import ./writes { revocation_options, write_even_if_full, write_if_room }
 
 pub fn add_routes(edit router: http.Router<Text>) {
   router.write("POST /delegations", add_grant)
   router.write("POST /delegations/:id/loans", add_loan)
   router.read("GET /delegations", list)
   router.read("GET /delegations/:id", show)
-
-  // The largest revocation that the quotas allow has to finish even on a slow, busy machine.
-  router.with(
-    http.Options { cpu: 20s },
-    group => group.write("POST /delegations/:id/revoke", revoke),
-  )
+  router.with(revocation_options, group => group.write("POST /delegations/:id/revoke", revoke))
 }
 
 type Status = live | revoked

@@ -4,12 +4,13 @@ import server/http { Created, Reply, Response, SignedIn, Staff }
 import server/verbs { Verbs }
 import ../state { Origin, Paging, Permit, Stamp, database, viewer_for }
 import ./pages { Listing, listing }
-import ./writes { write_if_room }
+import ./writes { revocation_options, write_even_if_full, write_if_room }
 
 pub fn add_routes(edit router: http.Router<Text>) {
   router.write("POST /customers/:id/permits", add)
   router.read("GET /permits", list)
   router.read("GET /permits/:id", show)
+  router.with(revocation_options, group => group.write("POST /permits/:id/revoke", revoke))
 }
 
 type Status = live | revoked
@@ -37,6 +38,12 @@ fn add(operator: Staff<Text>, request: http.Request, id: Str, new: NewPermit) ->
   write_if_room(request, operator, (state, tx) => {
     permit_id = tx.new_id()
     Created(view(permit_id, state.add_permit(tx, permit_id, customer: id, new.origin))).respond()
+  })
+}
+
+fn revoke(operator: Staff<Text>, request: http.Request, id: Str) -> Response {
+  write_even_if_full(request, operator, (state, tx) => {
+    http.json_of(200, view(id, state.revoke_permit(tx, id)))
   })
 }
 

@@ -1,7 +1,7 @@
 import server/scenarios { kill, start, wait }
 import ../scenes {
   Lending, Permitted, add_customer, announced, column, created, decide, grant, operator, refusal,
-  revoke_delegation, set_up_lending, set_up_permits, terms, with_server, withdraw_as,
+  revoke_delegation, revoke_permit, set_up_lending, set_up_permits, terms, with_server, withdraw_as,
 }
 
 with scenarios
@@ -294,7 +294,7 @@ test "a request needs an origin that its own customer has a permit for" {
 
 test "one prefix's origins are listed in order, and withdrawn separately" {
   with_server(() => {
-    Permitted { acme, birch, top, .. } = set_up_permits()
+    Permitted { acme, birch, top, q, .. } = set_up_permits()
     higher = acme.announce(top, "198.18.33.0/24", 64510)
     lower = acme.announce(top, "198.18.33.0/24", 64500)
     expect column(operator().get("/announcements"), "id") == [lower, higher]
@@ -305,7 +305,10 @@ test "one prefix's origins are listed in order, and withdrawn separately" {
 
     withdrawn = withdraw_as(acme.client, lower)
     expect withdrawn.json_at("withdrawal.delegation") == "null"
+    expect withdrawn.json_at("withdrawal.permit") == "null"
     expect column(operator().get("/announcements"), "id") == [higher]
     expect refusal(acme.lend(top, birch, "198.18.32.0/20", 24)) == "409 in_use"
+    expect revoke_permit(q).status() == 200
+    _ = created(acme.lend(top, birch, "198.18.32.0/20", 24))
   })
 }

@@ -37,3 +37,6 @@ pub fn write_even_if_full(
     change(edit state, edit tx)
   })
 }
+
+// The largest revocation that the quotas allow has to finish even on a slow, busy machine.
+pub const revocation_options = http.Options { cpu: 20s }
