@@ -13,6 +13,7 @@ import ./routes/customers
 import ./routes/delegations
 import ./routes/permits
 import ./routes/requests
+import ./routes/roas
 import ./state { customer_role, database, operator_role }
 
 fn add_routes(edit router: http.Router<Text>) {
@@ -20,6 +21,7 @@ fn add_routes(edit router: http.Router<Text>) {
   delegations.add_routes(edit router)
   permits.add_routes(edit router)
   requests.add_routes(edit router)
+  roas.add_routes(edit router)
   router.health("/healthz", () => true)
 }
 

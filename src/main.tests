@@ -274,6 +274,7 @@ fn set_up_customer(name: Str) -> Customer {
       "/requests/:id/approve",
       "/requests/:id/reject",
       "/announcements",
+      "/roas",
     ],
   }
 }

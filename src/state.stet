@@ -9,6 +9,7 @@ part privacy
 part quotas
 part requests
 part revocation
+part roas
 part rules
 part trespass
 part validity

@@ -1,8 +1,8 @@
 // Tests on the data folders of older programs, without the files that a start makes again.
 import server/scenarios
 import ./scenes {
-  Account, announced, column, created, decide, operator, permit, refusal, revoke_delegation,
-  revoke_permit, sign_in_again, with_server_on, withdraw_as,
+  Account, add_customer, announced, column, created, decide, operator, permit, refusal,
+  revoke_delegation, revoke_permit, sign_in_again, with_server_on, withdraw_as,
 }
 
 with scenarios
@@ -134,10 +134,21 @@ test "a request with no origin needs no permit, and its prefix can be asked for 
     [live, pending, _] = ids("/requests") else panic("it has three requests")
     (acme, top) = (sign_in_again(ids("/customers")[0]), ids("/delegations")[0])
     expect decide(pending, "approve").status() == 200
+    without_origin = `[{"id":"`
+      + live
+      + `","prefix":"198.18.1.0/24"},{"id":"`
+      + pending
+      + `","prefix":"198.18.2.0/24"}]`
+    expect operator().get("/roas").body == `{"roas":[],"without_origin":` + without_origin + `}`
 
     permit_id = created(permit(acme, 64500))
     new = acme.announce(top, "198.18.1.0/24", 64500)
     expect ids("/announcements") == [live, new, pending]
+    expect operator().get("/roas?origin=64500").body
+      == `{"roas":[{"asn":64500,"prefix":"198.18.1.0/24","maxLength":24}],"without_origin":[]}`
+    expect operator().get("/roas?customer={acme.id}").json_at("without_origin") == without_origin
+    birch = add_customer("Birch")
+    expect operator().get("/roas?customer={birch.id}").json_at("without_origin") == "[]"
 
     expect revoke_permit(permit_id).status() == 200
     expect ids("/announcements") == [live, pending]
