@@ -6,8 +6,8 @@ import server/request_search
 import server/scenarios { Reply, anonymous, as_user, set_disk_fault, wait }
 import server/two_worlds
 import ./scenes {
-  Account, add_customer, announced, column, created, decide, grant, operator, permit, refusal,
-  revoke_delegation, revoke_permit, with_server, withdraw_as,
+  Account, Permitted, add_customer, announced, column, created, decide, grant, operator, permit,
+  refusal, revoke_delegation, revoke_permit, set_up_permits, with_server, withdraw_as,
 }
 
 with scenarios
@@ -29,6 +29,9 @@ fn statuses() -> List<Text> {
   column(operator().get("/delegations"), "status") + column(operator().get("/requests"), "status")
 }
 
+// The id of the permit that the customer started with.
+fn first_permit(account: Account) -> Text { account.client.get("/permits").text_at("items.0.id") }
+
 // ## Races
 
 test "nothing that races a revocation outlasts it" {
@@ -47,6 +50,35 @@ test "nothing that races a revocation outlasts it" {
     expect revoked == 200 and approved is 200 | 409 and asked is 201 | 409 and lent is 201 | 409
     expect announced().is_empty() and statuses().all(status => status is "revoked" | "withdrawn")
     expect statuses().size == 4 + [asked, lent].count(status => status == 201)
+  })
+}
+
+test "nothing that races a permit's revocation outlasts it, and an export sees all of it or none" {
+  with_server(() => {
+    Network { bo, piece, pending, .. } = set_up_network()
+    (id, _) = (first_permit(bo), bo.announce(piece, "10.1.3.0/24"))
+    (revoked, approved, asked, exported) = simulate(
+      only: [],
+      () => tasks.all(
+        () => revoke_permit(id).status(),
+        () => decide(pending, "approve").status(),
+        () => bo.ask(piece, "10.1.2.0/24").status(),
+        () => operator().get("/roas").int_at("roas.size"),
+      ),
+    )
+
+    expect revoked == 200 and approved is 200 | 409 and asked is 201 | 422
+    expect exported is 0 | 2 or (exported == 3 and approved == 200)
+    expect statuses().join(" ")
+      == "live live" + " withdrawn".repeat(if asked == 201 { 4 } else { 3 })
+  })
+}
+
+test "of two equal permits at once, one is given" {
+  with_server(() => {
+    ann = add_customer("ann")
+    results = simulate(only: [], () => tasks.map([7, 7], origin => permit(ann, origin).status()))
+    expect results.sorted() == [201, 409]
   })
 }
 
@@ -162,6 +194,22 @@ test "whatever fails, a revocation is whole or absent, and is kept once acknowle
   })
 }
 
+test "whatever fails, a permit's revocation is whole or absent, and is kept once acknowledged" {
+  with_server(() => {
+    id = first_permit(set_up_network().bo)
+    reply = simulate(() => revoke_permit(id))
+
+    (after, roa_count) = (statuses().join(" "), operator().get("/roas").int_at("roas.size"))
+    if operator().get("/permits/{id}").text_at("status") == "live" {
+      expect reply.end is not :status(200)
+        and after == "live live approved pending"
+        and roa_count == 1
+    } else {
+      expect after == "live live withdrawn withdrawn" and roa_count == 0
+    }
+  })
+}
+
 test "whatever fails, an acknowledged approval is kept, and a retry is safe" {
   with_server(() => {
     pending = set_up_network().pending
@@ -234,6 +282,24 @@ test "a full server still withdraws an announcement, for an operator or its cust
   })
 }
 
+test "a full server gives no permit, but still exports everything and revokes" {
+  with_server(() => {
+    Permitted { acme, top, top_v6, p, .. } = set_up_permits()
+    for origin in [64500, 64510] {
+      _ = acme.announce(top, "198.18.1.0/24", origin)
+      _ = acme.announce(top_v6, "2001:db8::/48", origin)
+    }
+
+    runtime.simulate_memory_shortage(true)
+    expect refusal(acme.ask(top, "198.18.2.0/24")) == "507 server_full"
+    expect refusal(permit(acme, 64999)) == "507 server_full"
+    expect operator().get("/roas").int_at("roas.size") == 4
+    expect revoke_permit(p).status() == 200 and announced().size == 2
+    for id in [top, top_v6] { expect revoke_delegation(id).status() == 200 }
+    expect announced().is_empty()
+  })
+}
+
 test "a full server keeps no new reply to a withdrawal, but still knows its repeats" {
   with_server(() => {
     Network { bo, piece, live, .. } = set_up_network()
@@ -292,7 +358,7 @@ test "no sequence of requests breaks a rule" (seed: request_search.Seed) {
   request_search.run(with_server, seed, set_up_customer)
 }
 
-// ## Two worlds, which differ only in one customer's requests
+// ## Two worlds, which differ only in one customer's requests or permits
 
 test "not even its lender can tell that a customer has made a request" {
   two_worlds.run(with_server, worlds => {
@@ -414,6 +480,22 @@ test "a borrower can't tell that its lender has asked for a prefix that covers t
     _ = created(bo.ask(piece, "10.1.0.0/16"))
     _ = created(bo.lend(piece, bo, "10.1.2.0/24", 24))
     expect withdraw_as(bo.client, live).status() == 200
+    worlds.also_get(filtered_lists)
+  })
+}
+
+test "a lender can't tell that its borrower's permit was revoked, even for an origin that they share" {
+  set_time_limit(120s)
+  two_worlds.run(with_server, worlds => {
+    Network { ann, bo, top, .. } = set_up_network()
+    id = first_permit(bo)
+    _ = worlds.secretly(
+      owner: bo.client,
+      outsiders: [ann.client, anonymous()],
+      () => revoke_permit(id),
+    )
+
+    _ = ann.announce(top, "10.0.0.0/15")
     worlds.also_get(filtered_lists)
   })
 }

@@ -1,10 +1,11 @@
 // Compares the server with a slow model that's written from SPEC.md and NOTES.md, and shares no
 // code with it.
+import json
 import random { Rng }
 import server/scenarios { Reply, TestClient, kill, start }
 import ./scenes {
-  Account, add_customer, column, decide, grant, operator, revoke_delegation, with_server,
-  withdraw_as,
+  Account, add_customer_without_permit, column, decide, grant, operator, permit, revoke_delegation,
+  revoke_permit, with_server, withdraw_as,
 }
 
 // A prefix in a small space, as up to six bits after 10.0.0.0/26 or 2001:db8::/61. The first
@@ -17,11 +18,11 @@ fn Block.length(self) -> Int {
 
 fn Block.cidr(self) -> Text {
   n = Int(@bits.pad_end(6, '0').parse_digits(2) else panic("they're bits"))
-  if @is_v6 {
-    "2001:db8:0:{n / 8}:{(n % 8 * 2).hex(1)}000::/{@length()}"
-  } else {
-    "10.0.0.{n}/{@length()}"
-  }
+  if not @is_v6 { return "10.0.0.{n}/{@length()}" }
+
+  // It's spelled as the server spells it, with no zeros at the end.
+  groups = ":0:{n / 8}:{(n % 8 * 0x2000).hex(1)}"
+  "2001:db8{if n == 0 { "" } else { groups.trim_suffix(":0") }}::/{@length()}"
 }
 
 fn Block.holds(self, other: Block) -> Bool {
@@ -38,10 +39,24 @@ data Loan {
   is_named: Bool = false,
 }
 
-data Ask { id: Text, customer: Int, block: Block, loan: Int, verdict: Text = "pending" }
+data Ask {
+  id: Text,
+  customer: Int,
+  block: Block,
+  origin: Int,
+  loan: Int,
+  permit: Int,
+  verdict: Text = "pending",
+}
 
-// A revocation only marks the loan that it names. The rest is worked out when it's needed.
-type Model { loans: List<Loan> = [], asks: List<Ask> = [] }
+data Permit { id: Text, customer: Int, origin: Int, is_revoked: Bool = false }
+
+// As text, or as signed 32-bit numbers, these would sort in another order.
+const origins = [9, 64500, 4294967294]
+
+// A revocation only marks the loan or the permit that it names. The rest is worked out when it's
+// needed.
+type Model { loans: List<Loan> = [], asks: List<Ask> = [], permits: List<Permit> = [] }
 
 fn Model.chain(self, at: Int) -> List<Loan> {
   loan = @loans[at]
@@ -51,7 +66,8 @@ fn Model.chain(self, at: Int) -> List<Loan> {
 fn Model.is_live(self, at: Int) -> Bool { not @chain(at).any(loan => loan.is_named) }
 
 fn Model.status(self, ask: Ask) -> Text {
-  if ask.verdict == "rejected" or @is_live(ask.loan) { ask.verdict } else { "withdrawn" }
+  is_backed = @is_live(ask.loan) and not @permits[ask.permit].is_revoked
+  if ask.verdict == "rejected" or is_backed { ask.verdict } else { "withdrawn" }
 }
 
 fn Model.may_use(self, customer: Int, at: Int, block: Block) -> Bool {
@@ -88,10 +104,15 @@ fn Model.is_party(self, customer: Int, loan: Loan) -> Bool {
   loan.holder == customer or (loan.parent is some(parent) and @loans[parent].holder == customer)
 }
 
-fn Model.is_requested(self, customer: Int, block: Block) -> Bool {
+fn Model.live_permit(self, customer: Int, origin: Int) -> Int? {
+  @permits.find_where(it => it.customer == customer and it.origin == origin and not it.is_revoked)
+}
+
+fn Model.is_requested(self, customer: Int, block: Block, origin: Int) -> Bool {
   @asks.any(
     ask => ask.customer == customer
       and ask.block == block
+      and ask.origin == origin
       and @status(ask) is "pending" | "approved"
   )
 }
@@ -151,12 +172,28 @@ fn Model.try_loan(edit self, edit rng: Rng, people: [Account], at: Int) {
 
 fn Model.try_request(edit self, edit rng: Rng, people: [Account], at: Int) {
   (customer, block) = (@random_user(edit rng, at), random_block(edit rng, @loans[at].block))
-  reply = people[customer].ask(@loans[at].id, block.cidr())
+  origin = origins[rng.below(3)]
+  reply = people[customer].ask(@loans[at].id, block.cidr(), origin)
+  held = @live_permit(customer, origin)
   is_allowed = @may_use(customer, at, block)
-    and not @is_requested(customer, block)
+    and not @is_requested(customer, block, origin)
     and not @is_lent_onward(at, block)
-  if agrees(reply, is_allowed) {
-    @asks.push(Ask { id: reply.text_at("id"), customer, block, loan: at })
+    and held is not none
+  if agrees(reply, is_allowed) and held is some(found) {
+    @asks.push(Ask { id: reply.text_at("id"), customer, block, origin, loan: at, permit: found })
+  }
+}
+
+fn Model.try_permit(edit self, people: [Account], customer: Int, origin: Int) {
+  reply = permit(people[customer], origin)
+  if agrees(reply, @live_permit(customer, origin) is none) {
+    @permits.push(Permit { id: reply.text_at("id"), customer, origin })
+  }
+}
+
+fn Model.try_revoking_permit(edit self, at: Int) {
+  if agrees(revoke_permit(@permits[at].id), not @permits[at].is_revoked) {
+    @permits[at].is_revoked = true
   }
 }
 
@@ -192,8 +229,12 @@ fn Model.expect_same_lists(self, people: [Account]) {
   expect column(operator().get("/requests"), "status") == @asks.map(ask => @status(ask))
 
   live = @asks.filter(ask => @status(ask) == "approved")
-  expect live.all(ask => live.count(other => other.block == ask.block) == 1)
-  in_order = live.sorted_by(ask => (ask.block.is_v6, ask.block.bits[..]))
+  for ask in live {
+    rivals = live.filter(other => other.block == ask.block and other.id != ask.id)
+    expect rivals.all(other => other.customer == ask.customer and other.origin != ask.origin)
+  }
+
+  in_order = live.sorted_by(ask => (ask.block.is_v6, ask.block.bits[..], ask.origin))
   expect column(operator().get("/announcements"), "id") == in_order.map(ask => ask.id)
   expect paged_ids(operator(), "/announcements?") == in_order.map(ask => ask.id)
 
@@ -201,11 +242,35 @@ fn Model.expect_same_lists(self, people: [Account]) {
     own = @asks.filter(ask => ask.customer == customer)
     expect column(person.client.get("/requests"), "id") == own.map(ask => ask.id)
   }
+
+  expect_roas("", in_order)
+  for origin in origins {
+    expect_roas("origin={origin}", in_order.filter(ask => ask.origin == origin))
+  }
+
+  for customer, person in people {
+    own = in_order.filter(ask => ask.customer == customer)
+    expect_roas("customer={person.id}", own)
+    expect_roas("customer={person.id}&origin=9", own.filter(ask => ask.origin == 9))
+  }
+}
+
+fn expect_roas(query: Str, asks: [Ask]) {
+  roas = asks.map(ask => {
+    json.object()
+      .put("asn", ask.origin)
+      .put("prefix", ask.block.cidr())
+      .put("maxLength", ask.block.length())
+      .finish()
+  })
+
+  expect operator().get("/roas?{query}").json_at("roas") == "[{roas.join(",")}]"
 }
 
 // Every list that anyone can ask for, and every row by its id.
 fn Model.expect_same_views(self, people: [Account]) {
   expect paged_ids(operator(), "/delegations?") == @loans.map(loan => loan.id)
+  expect paged_ids(operator(), "/permits?") == @permits.map(it => it.id)
   @expect_requests(operator(), @asks)
   for at, loan in @loans {
     expect operator().get("/delegations/{loan.id}").int_at("longest_allowed")
@@ -218,6 +283,15 @@ fn Model.expect_same_views(self, people: [Account]) {
     for loan in @loans {
       expect person.client.get("/delegations/{loan.id}").status()
         == if @is_party(customer, loan) { 200 } else { 404 }
+    }
+
+    own = @permits.filter(it => it.customer == customer)
+    expect paged_ids(person.client, "/permits?") == own.map(it => it.id)
+    for given in @permits {
+      reply = person.client.get("/permits/{given.id}")
+      if agrees(reply, given.customer == customer) {
+        expect reply.text_at("status") == if given.is_revoked { "revoked" } else { "live" }
+      }
     }
 
     @expect_requests(person.client, @asks.filter(ask => ask.customer == customer))
@@ -255,17 +329,23 @@ test "the server agrees with the model" with scenarios {
   set_time_limit(120s)
   var rng = random.new(u64(each(0..40))), model = Model {}
   with_server(() => {
-    people = ["ann", "bo", "cy"].map(name => add_customer(name))
-    for _ in 0..110 {
-      match if model.loans.is_empty() { 0 } else { rng.below(22) } {
+    people = ["ann", "bo", "cy"].map(name => add_customer_without_permit(name))
+    for n in 0..8 { model.try_permit(people, n % 3, origins[n / 3]) }
+    for _ in 0..135 {
+      match if model.loans.is_empty() { 0 } else { rng.below(27) } {
         0..=1 => model.try_grant(edit rng, people)
         2..=8 => model.try_loan(edit rng, people, recent(edit rng, model.loans.size))
-        9..=14 => model.try_request(edit rng, people, recent(edit rng, model.loans.size))
-        15..=18 => if not model.asks.is_empty() {
+        9..=16 => model.try_request(edit rng, people, recent(edit rng, model.loans.size))
+        17..=20 => if not model.asks.is_empty() {
           model.try_decision(edit rng, recent(edit rng, model.asks.size))
         }
-        19..=20 => if not model.asks.is_empty() {
+        21..=22 => if not model.asks.is_empty() {
           model.try_withdrawal(edit rng, people, recent(edit rng, model.asks.size))
+        }
+        23..=24 => model.try_permit(people, rng.below(3), origins[rng.below(3)])
+        25 => {
+          model.try_revoking_permit(rng.below(model.permits.size))
+          model.expect_same_lists(people)
         }
         else => {
           model.try_revocation(rng.below(model.loans.size))
