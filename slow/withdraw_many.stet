@@ -8,7 +8,7 @@ import json
 import tasks
 import web
 import /test/built {
-  Made, add_customer, client, operator_token, post, route, start, terms, try_post,
+  Made, add_customer, client, operator_token, post, start, terms, try_announce, try_post,
 }
 
 const grant_count = 7
@@ -16,15 +16,6 @@ const kept_count = 2  // The announcements under this many grants aren't withdra
 
 // A customer with a grant of its own.
 data Holder { client: web.Client, grant: Text, net: Text }
-
-// Returns the request's id, or none if the server had no room.
-fn announce(operator: web.Client, holder: Holder, prefix: Str) -> Text? {
-  call = web.Request { method: "POST", body: :json(route(prefix)) }
-  reply = holder.client.send("/delegations/{holder.grant}/requests", call)
-  if reply.status() == 507 { return none }
-  id = json.decode<Made>(reply.require_success(call).body).id
-  if try_post(operator, "/requests/{id}/approve", json.object().finish()) { id } else { none }
-}
 
 fn main() {
   var server = start("1G")
@@ -40,7 +31,7 @@ fn main() {
   for batch in 0..50 {
     ids = tasks.map_index(grant_count * 999, max_tasks: 64, n => {
       holder = holders[n % grant_count]
-      announce(operator, holder, "{holder.net}::{batch}:{n.hex(4)}/128")
+      try_announce(holder.client, operator, holder.grant, "{holder.net}::{batch}:{n.hex(4)}/128")
     })
 
     for n, id in ids {

@@ -81,6 +81,28 @@ pub fn announce(customer: web.Client, operator: web.Client, delegation: Str, pre
   _ = post(operator, "/requests/{request.id}/approve")
 }
 
+// Returns the request's id, or none if the server had no room.
+pub fn try_announce(
+  customer: web.Client,
+  operator: web.Client,
+  delegation: Str,
+  prefix: Str,
+) -> Text? {
+  call = web.Request { method: "POST", body: :json(route(prefix)) }
+  reply = customer.send("/delegations/{delegation}/requests", call)
+  if reply.status() == 507 { return none }
+  id = json.decode<Made>(reply.require_success(call).body).id
+  if try_post(operator, "/requests/{id}/approve", json.object().finish()) { id } else { none }
+}
+
+data Roa { asn: Int }
+data Export is Json { roas: List<Roa> }
+
+pub fn count_roas(operator: web.Client) -> Int {
+  reply = operator.request("/roas", web.Request { max_body: 1 << 28, timeout: 60s })
+  json.decode<Export>(reply.body).roas.size
+}
+
 pub fn count_announcements(operator: web.Client) -> Int {
   var count = 0, cursor = ""
   loop {

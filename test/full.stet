@@ -1,16 +1,17 @@
 // Fills the built server's memory with each kind of write that adds to it. Whatever it accepted, an
 // operator has to be able to revoke, and to reject a request and replace a token too. An operator
-// and a customer each have to be able to withdraw an announcement.
+// and a customer each have to be able to withdraw an announcement, and the export has to be whole.
 import exec
 import io
 import json
 import tasks
 import web
 import ./built {
-  Account, Made, add_customer, client, field, operator_token, post, route, start, terms, try_post,
+  Account, Made, add_customer, client, count_announcements, count_roas, field, operator_token,
+  permit_for, post, route, start, terms, try_announce, try_post,
 }
 
-type Filler = customers | grants | loans | requests
+type Filler = customers | grants | loans | requests | announcements | permits
 
 // Ann's grant has this many requests before the filling starts, and the server has to take them.
 const request_count = 4_000
@@ -45,6 +46,8 @@ fn add_batch(operator: web.Client, holder: Holder, filler: Filler) -> Bool {
       :requests => {
         try_post(customer, "/delegations/{grant}/requests", route(address), address)
       }
+      :announcements => try_announce(customer, operator, grant, address) is not none
+      :permits => try_post(operator, "/customers/{account.id}/permits", permit_for(n + 1), address)
     }
   })
 
@@ -76,11 +79,21 @@ fn fill_and_revoke(filler: Filler) {
     asked += 1
   }
 
+  if count_roas(operator) != count_announcements(operator) { panic("the export is incomplete") }
   _ = post(operator, "/requests/{requests[1]}/withdraw")
   _ = post(customer, "/requests/{requests[2]}/withdraw")
   _ = post(operator, "/requests/{requests[0]}/reject")
   _ = post(operator, "/customers/{ann.account.id}/token")
-  for holder in holders { _ = post(operator, "/delegations/{holder.grant}/revoke") }
+
+  // Whichever is revoked first ends the holder's requests.
+  for holder in holders {
+    var paths: List<Url> = [
+      "/delegations/{holder.grant}/revoke",
+      "/permits/{holder.account.permit}/revoke",
+    ]
+    if filler is :announcements | :permits { paths.reverse() }
+    for path in paths { _ = post(operator, path) }
+  }
 
   if exec.stop(server, :term, 10s) is not :exited(0) { panic("the server didn't stop cleanly") }
   io.remove_tree("data")

@@ -4,8 +4,8 @@ import exec
 import tasks
 import web
 import ./built {
-  Made, Page, add_customer, announce, client, count_announcements, operator_token, permit_for, post,
-  route, start, terms,
+  Made, Page, add_customer, announce, client, count_announcements, count_roas, operator_token,
+  permit_for, post, route, start, terms,
 }
 
 fn main() {
@@ -22,6 +22,7 @@ fn main() {
     announce(acme, operator, v6, "2001:db8:{n.hex(4)}::/48")
   })
 
+  if count_roas(operator) != 50_000 { panic("the export is incomplete") }
   one_more = web.Request { method: "POST", body: :json(route("198.18.1.0/24")) }
   if acme.send("/delegations/{v4}/requests", one_more).status() != 409 {
     panic("the permit went over its quota")
