@@ -159,14 +159,16 @@ fn State.has_request_inside(self, holder: Str, delegation: Str, prefix: Prefix) 
       and own.uses_some_of(delegation, prefix)
   }
 
-  least: OpenKey = (holder, prefix.least_key(), no_origin)
-  greatest: OpenKey = (holder, prefix.greatest_key(), Int.max_value())
+  least: OpenKey = (holder, prefix.least_key())
+  greatest: OpenKey = (holder, prefix.greatest_key())
   prove every id: Text {
     if @requests.row(id) is some(own) and own.customer == holder and prefix.contains(own.prefix) {
       least <= own.open_key() <= greatest
     }
   } by {
-    if @requests.row(id) is some(own) { pieces_are_between_keys(prefix, own.prefix) }
+    if @requests.row(id) is some(own) {
+      pieces_are_between_keys(prefix, own.prefix, own.origin_key())
+    }
   }
 
   for row in @open_between(least, greatest) {

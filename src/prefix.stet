@@ -138,13 +138,13 @@ fn position_of(address: Addr) -> Position {
 // A proof knows how the store orders texts, but not Positions. A path would do, but can be four
 // times as long, and every open request has one of these in memory.
 
-const key_size = 35
+const key_size = 43
 
-// Its family, and then its first address and its length, at four bits to a letter.
-pub fn Prefix.key(self) -> Text {
+// Its family, and then its first address, its length and an origin, at four bits to a letter.
+pub fn Prefix.key(self, origin: u32) -> Text {
   claim never panics
 
-  key_of(@start(), u8(@length()))
+  key_of(@start(), u8(@length()), origin)
 }
 
 // The keys of all of its pieces are between these two. So are those of the few blocks that cover it
@@ -152,44 +152,48 @@ pub fn Prefix.key(self) -> Text {
 pub fn Prefix.least_key(self) -> Text {
   // The mask changes nothing, but a proof isn't told that a Net has no bits set past its length.
   (start, mask) = (@start(), position_of(@net.mask()))
-  key_of(Position { ..start, high: start.high & mask.high, low: start.low & mask.low }, 0)
+  key_of(Position { ..start, high: start.high & mask.high, low: start.low & mask.low }, 0, 0)
 }
 
-pub fn Prefix.greatest_key(self) -> Text { key_of(@end(), 255) }
+pub fn Prefix.greatest_key(self) -> Text { key_of(@end(), 255, u32.max_value()) }
 
-fn key_of(position: Position, length: u8) -> Text {
+fn key_of(position: Position, length: u8, origin: u32) -> Text {
   claim result.size == key_size
-    and every i in 0..key_size { result[i] == letter(position, length, i) }
+    and every i in 0..key_size { result[i] == letter(position, length, origin, i) }
   claim never panics
 
   var key = ""
-  for at in 0..key_size { key.push(letter(position, length, at)) }
+  for at in 0..key_size { key.push(letter(position, length, origin, at)) }
 
   key
 }
 
-fn letter(position: Position, length: u8, at: Length) -> u8 {
+fn letter(position: Position, length: u8, origin: u32, at: Length) -> u8 {
   bits: u64 = match at {
     0 => if position.version == 4 { 4 } else { 6 }
     1..=16 => position.high >> (64 - 4 * at)
     17..=32 => position.low >> (128 - 4 * at)
     33 => length >> 4
-    else => length
+    34 => length
+    35..=41 => origin >> (168 - 4 * at)
+    else => origin
   }
 
   'a' + u8(bits & 15)
 }
 
-pub proof fn keys_are_distinct(a: Prefix, b: Prefix) { claim (a.key() == b.key()) == (a == b) }
-
-pub proof fn pieces_are_between_keys(block: Prefix, piece: Prefix) {
-  require block.contains(piece)
-  claim block.least_key() <= piece.key() <= block.greatest_key()
-
-  more_bits_sort_later(piece.start(), u8(piece.length()), block.end())
+pub proof fn keys_are_distinct(a: Prefix, a_origin: u32, b: Prefix, b_origin: u32) {
+  claim (a.key(a_origin) == b.key(b_origin)) == (a == b and a_origin == b_origin)
 }
 
-proof fn more_bits_sort_later(a: Position, length: u8, b: Position) {
+pub proof fn pieces_are_between_keys(block: Prefix, piece: Prefix, origin: u32) {
+  require block.contains(piece)
+  claim block.least_key() <= piece.key(origin) <= block.greatest_key()
+
+  more_bits_sort_later(piece.start(), u8(piece.length()), origin, block.end())
+}
+
+proof fn more_bits_sort_later(a: Position, length: u8, origin: u32, b: Position) {
   require a.version == b.version, (a.high & b.high) == a.high, (a.low & b.low) == a.low
-  claim key_of(a, length) <= key_of(b, 255)
+  claim key_of(a, length, origin) <= key_of(b, 255, u32.max_value())
 }

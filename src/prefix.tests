@@ -62,8 +62,11 @@ test "keys sort as prefixes do, and a block's bounds have its pieces" (
   y: Addr,
   m: u8,
   n: u8,
+  i: u32,
+  j: u32,
 ) {
   (a, b) = (around(x, m), around(each(x, y), n))
-  expect (a.key() <= b.key()) == ((a.start(), a.length()) <= (b.start(), b.length()))
-  expect (a.least_key() <= b.key() <= a.greatest_key()) == (a.contains(b) or a.start() == b.start())
+  expect (a.key(i) <= b.key(j)) == ((a.start(), a.length(), i) <= (b.start(), b.length(), j))
+  expect (a.least_key() <= b.key(j) <= a.greatest_key())
+    == (a.contains(b) or a.start() == b.start())
 }

@@ -52,7 +52,7 @@ fn guard_quotas(before: State, after: State, edit tx: Tx) {
 
   permits_fit = requests.all_new_values(
     before.requests,
-    request => (request.customer, request.origin else no_origin),
+    request => (request.customer, Int(request.origin_key())),
     key => requests.count_by(it => it.open_origin, key) <= max_under_permit,
   )
 

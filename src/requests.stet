@@ -49,21 +49,19 @@ pub data RequestIndexes {
   announced: store.Index<RouteKey>,
 }
 
-// In an index, this stands for no origin, and sorts before every real one.
-const no_origin = 0
+// In an index, 0 stands for no origin, and sorts before every real one.
+fn RouteRequest.origin_key(self) -> u32 { u32(@origin else 0) }
 
-// A customer, a prefix's key and an origin. In this order, its requests inside a block are next to
-// each other.
-pub type OpenKey = (Text, Text, Int)
+// A customer, and the key of a prefix with an origin. In this order, its requests inside a block
+// are next to each other.
+pub type OpenKey = (Text, Text)
 
-fn RouteRequest.open_key(self) -> OpenKey { (@customer, @prefix.key(), @origin else no_origin) }
+fn RouteRequest.open_key(self) -> OpenKey { (@customer, @prefix.key(@origin_key())) }
 
 // A prefix's first address and its length, and an origin.
 pub type RouteKey = (Position, Int, Int)
 
-fn RouteRequest.route_key(self) -> RouteKey {
-  (@prefix.start(), @prefix.length(), @origin else no_origin)
-}
+fn RouteRequest.route_key(self) -> RouteKey { (@prefix.start(), @prefix.length(), @origin_key()) }
 
 pub RequestIndexes is store.Indexes<Text, RouteRequest> {
   fn add_keys(edit self, _id: Text, request: RouteRequest) {
@@ -133,13 +131,16 @@ fn State.has_open_request(self, customer: Str, prefix: Prefix, origin: Origin) -
 
   prove every id: Text {
     if @requests.row(id) is some(request) {
-      (request.prefix.key() == prefix.key()) == (request.prefix == prefix)
+      (request.prefix.key(request.origin_key()) == prefix.key(u32(origin)))
+        == (request.prefix == prefix and request.origin == origin)
     }
   } by {
-    if @requests.row(id) is some(request) { keys_are_distinct(request.prefix, prefix) }
+    if @requests.row(id) is some(request) {
+      keys_are_distinct(request.prefix, request.origin_key(), prefix, u32(origin))
+    }
   }
 
-  @requests.find(it => it.open_prefix, (customer, prefix.key(), origin)) is not none
+  @requests.find(it => it.open_prefix, (customer, prefix.key(u32(origin)))) is not none
 }
 
 // Only the customer's own requests count.

@@ -154,6 +154,7 @@ pub State is saved_state.Stored {
       proved require if before.is_valid() { loans_spared and requests_spared }
       proved require if before.is_valid() { nothing_left }
       proved require if before.is_valid() { ends_one }
+      proved require if before.is_valid() { origins_permitted and none_unpermitted }
     }
   }
 }

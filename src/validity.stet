@@ -3,13 +3,21 @@
 part of state
 
 spec fn State.is_valid(self) -> Bool {
-  @lends_once() and every id: Text {
+  @lends_once() and @uses_only_permitted_origins() and every id: Text {
     (if @delegations.row(id) is some(loan) and loan.is_live() {
       @covers_loan(loan) and @roots_loan(id, loan)
     })
       and (if @requests.row(id) is some(request) and request.is_open() {
         @covers_request(request) and @roots_request(request)
       })
+  }
+}
+
+spec fn State.uses_only_permitted_origins(self) -> Bool {
+  every id: Text {
+    if @requests.row(id) is some(request) and request.is_open() and request.origin is some(origin) {
+      @is_permitted(request.customer, origin)
+    }
   }
 }
 
