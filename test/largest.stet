@@ -12,6 +12,12 @@ import ./built {
 const chain_size = 129  // ::/0, ::/1 and so on to ::/128
 const announcement_count = 50_000 - chain_size
 
+// Asks for the export, and doesn't read it. That mustn't take the memory for a revocation.
+fn stall_export(operator: web.Client) {
+  _download = operator.open("/roas", web.Request { timeout: 60s }) catch _ { return }
+  _ = tasks.sleep(60s)
+}
+
 fn main() {
   var server = start("512M")
   operator = client(operator_token)
@@ -48,9 +54,17 @@ fn main() {
   _ = post(ann, "/requests/{last.id}/withdraw")
   announce(ann, operator, chain[0], "::/0")
 
-  began = Clock.monotonic()
-  _ = operator.post_json<Made>("/delegations/{chain[0]}/revoke", json.object().finish())
-  Console.print("revoked in {Clock.monotonic() - began}")
+  _ = tasks.race(
+    () => {
+      _ = tasks.map_index(48, max_tasks: 48, _ => stall_export(operator))
+    },
+    () => {
+      _ = tasks.sleep(4s)
+      began = Clock.monotonic()
+      _ = post(operator, "/delegations/{chain[0]}/revoke") catch e { panic("revoking got {e}") }
+      Console.print("revoked in {Clock.monotonic() - began}")
+    },
+  )
 
   _ = exec.stop(server, :kill, 0s)
   server = start("512M")
