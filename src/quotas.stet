@@ -78,11 +78,15 @@ const bytes_to_revoke_row = 5_000
 // given back. So there has to be room for a second copy of every row, with its index entries.
 const bytes_to_copy_row = 650
 
+// Each permit is revoked by a call of its own, whose reply may be kept for repeats.
+const bytes_to_revoke_permit = 1_200
+
 // The memory to keep free, so that operators could revoke everything, a grant or a permit at a
 // time.
 pub fn State.memory_to_revoke(self) -> Int {
   open_rows =
     @delegations.all_by(it => it.live_root).count() + @requests.all_by(it => it.open_root).count()
   min(open_rows, max(max_beneath_grant, max_under_permit)) * bytes_to_revoke_row
-    + (@delegations.size() + @requests.size() + @permits.size()) * bytes_to_copy_row
+    + (@delegations.size() + @requests.size()) * bytes_to_copy_row
+    + @permits.size() * bytes_to_revoke_permit
 }

@@ -103,11 +103,13 @@ pub fn count_roas(operator: web.Client) -> Int {
   json.decode<Export>(reply.body).roas.size
 }
 
-pub fn count_announcements(operator: web.Client) -> Int {
-  var count = 0, cursor = ""
+pub fn count_announcements(operator: web.Client) -> Int { list_all(operator, "announcements").size }
+
+pub fn list_all(operator: web.Client, name: Str) -> List<Made> {
+  var items = List<Made>(), cursor = ""
   loop {
-    page = operator.get_json<Page>("/announcements?limit=1000&from={cursor}")
-    count += page.items.size
-    cursor = page.next else return count
+    page = operator.get_json<Page>("/{name}?limit=1000&from={cursor}")
+    items += page.items
+    cursor = page.next else return items
   }
 }

@@ -7,8 +7,8 @@ import json
 import tasks
 import web
 import ./built {
-  Account, Made, add_customer, client, count_announcements, count_roas, field, operator_token,
-  permit_for, post, route, start, terms, try_announce, try_post,
+  Account, Made, add_customer, client, count_announcements, count_roas, field, list_all,
+  operator_token, permit_for, post, route, start, terms, try_announce, try_post,
 }
 
 type Filler = customers | grants | loans | requests | announcements | permits
@@ -47,7 +47,7 @@ fn add_batch(operator: web.Client, holder: Holder, filler: Filler) -> Bool {
         try_post(customer, "/delegations/{grant}/requests", route(address), address)
       }
       :announcements => try_announce(customer, operator, grant, address) is not none
-      :permits => try_post(operator, "/customers/{account.id}/permits", permit_for(n + 1), address)
+      :permits => try_post(operator, "/customers/{account.id}/permits", permit_for(n + 1))
     }
   })
 
@@ -84,6 +84,13 @@ fn fill_and_revoke(filler: Filler) {
   _ = post(customer, "/requests/{requests[2]}/withdraw")
   _ = post(operator, "/requests/{requests[0]}/reject")
   _ = post(operator, "/customers/{ann.account.id}/token")
+
+  // The permits that filled it are revoked under keys, so that their replies are kept.
+  revoked = tasks.map(list_all(operator, "permits")[holders.size..], max_tasks: 64, permit => {
+    try_post(operator, "/permits/{permit.id}/revoke", json.object().finish(), permit.id)
+  })
+
+  if revoked.has(false) { panic("a permit couldn't be revoked") }
 
   // Whichever is revoked first ends the holder's requests.
   for holder in holders {
