@@ -1,10 +1,11 @@
 # Route Announcement Approver
 
 An HTTP service for a network provider. Operators lend address blocks to customers, who may lend
-smaller pieces onward and ask to announce prefixes inside what they hold. Operators approve or
-reject those requests. An announcement can be withdrawn by itself, and revoking a delegation
-withdraws everything beneath it. It handles IPv4 and IPv6, stores its data in a folder, and contacts
-no routers.
+smaller pieces onward and ask to announce prefixes inside what they hold, from an origin (an AS
+number) that they have a permit for. Operators approve or reject those requests, and export the live
+ones as route origin authorizations (ROAs). An announcement can be withdrawn by itself, and revoking
+a delegation or a permit withdraws everything that depends on it. It handles IPv4 and IPv6, stores
+its data in a folder, and contacts no routers.
 
 ## Running it
 
@@ -20,11 +21,11 @@ no routers.
 | `DATA` | `data` | The folder for its data |
 | `STET_MEMORY` | all that there is | Its memory limit, such as `2G` |
 
-Every delegation and request stays in memory, even once it has ended, and the server keeps enough
-free to revoke them all. `512M` holds about 75,000, which is enough for one grant at its quota, and
-`1G` about 350,000. When it's full, operators can still revoke, reject and replace tokens, and
-announcements can still be withdrawn, but other writes get 507 `server_full`. Restart it with a
-higher limit.
+Every delegation, permit and request stays in memory, even once it has ended, and the server keeps
+enough free to revoke them all. `512M` holds about 65,000 announcements, which is enough for one
+grant or permit at its quota, and `1G` about 300,000. When it's full, operators can still export,
+revoke, reject and replace tokens, and announcements can still be withdrawn, but other writes get
+507 `server_full`. Restart it with a higher limit.
 
 Once it's listening, this takes one announcement from start to end:
 
@@ -35,9 +36,12 @@ Once it's listening, this takes one announcement from start to end:
     ACME=$(field token <<< "$acme")
     terms='{"holder": "'$(field id <<< "$acme")'", "prefix": "198.18.0.0/16", "max_length": 24}'
     block=$(api $OPERATOR /delegations --json "$terms" | field id)
-    request=$(api $ACME /delegations/$block/requests --json '{"prefix": "198.18.7.0/24"}' | field id)
+    api $OPERATOR /customers/$(field id <<< "$acme")/permits --json '{"origin": 64500}'
+    route='{"prefix": "198.18.7.0/24", "origin": 64500}'
+    request=$(api $ACME /delegations/$block/requests --json "$route" | field id)
     api $OPERATOR /requests/$request/approve -X POST
     api $OPERATOR /announcements
+    api $OPERATOR /roas
     api $OPERATOR /delegations/$block/revoke -X POST
     api $ACME /requests/$request
 
@@ -65,12 +69,24 @@ customer's requests. Keep the server's log (its standard error) somewhere else t
 the server, move `data` aside, unpack the backup in its place and start the server.
 
 **A restore undoes every later change, and so can a damaged journal.** Revoked delegations and
-withdrawn announcements are then live again, and replaced tokens work. The server refuses to start
-on most damage. But after a crash it takes a journal that was cut short for an unfinished write, and
-starts without the rest, logging only that some bytes "weren't complete lines". After that message
-or a restore, keep customers out until you've repeated the revocations, withdrawals and token
-replacements that were lost. The log has an `audit: attempt` line for each write, with its route and
+permits and withdrawn announcements are then live again, and replaced tokens work. The server
+refuses to start on most damage. But after a crash it takes a journal that was cut short for an
+unfinished write, and starts without the rest, logging only that some bytes "weren't complete
+lines". After that message or a restore, keep customers out until you've repeated the revocations,
+withdrawals and token replacements that were lost, and publish no export until the lost
+announcements are back too. The log has an `audit: attempt` line for each write, with its route and
 id, and an `audit: not done` line if it was refused.
+
+### Upgrading from before origins
+
+Older data opens as it is. Its requests have an `origin` of null, and need no permit. New ones need
+both, so give customers their permits as you upgrade. To give an old announcement an origin, have
+its prefix asked for again with one, approve that, and withdraw the old one. Once there's a permit,
+going back takes a backup.
+
+An announcement takes about a tenth more memory than it did. A cursor of `GET /announcements` from
+before the upgrade starts again at the first page, and a reply that was kept for an idempotency key
+is repeated as it was, without the new fields.
 
 ### Upgrading from before `lent_onward`
 
@@ -92,19 +108,33 @@ Send `Authorization: Bearer TOKEN`. Bodies and replies are JSON.
 | `POST /delegations/:id/loans` `{holder, prefix, max_length}` | its holder | Lends a smaller piece onward |
 | `POST /delegations/:id/revoke` | operator | Revokes it, with the loans, announcements and pending requests beneath it |
 | `GET /delegations`, `GET /delegations/:id` | either | A customer sees those that it holds or has lent |
-| `POST /delegations/:id/requests` `{prefix}` | its holder | Asks to announce a prefix |
+| `POST /customers/:id/permits` `{origin}` | operator | Lets the customer use an origin |
+| `POST /permits/:id/revoke` | operator | Revokes it, with that customer's announcements and pending requests from that origin |
+| `GET /permits`, `GET /permits/:id` | either | A customer sees only its own |
+| `POST /delegations/:id/requests` `{prefix, origin}` | its holder | Asks to announce a prefix from an origin |
 | `POST /requests/:id/approve`, `POST /requests/:id/reject` | operator | Decides a pending request |
 | `POST /requests/:id/withdraw` | operator, or its customer | Ends one live announcement |
 | `GET /requests?status=`, `GET /requests/:id` | either | A customer sees only its own |
-| `GET /announcements` | operator | The live announcements, in the order of their addresses |
+| `GET /announcements` | operator | The live announcements, in the order of their addresses, and then of their origins, null first |
+| `GET /roas?customer=&origin=` | operator | The live announcements as ROAs, all at once |
 | `GET /healthz` | anyone | Whether the server is ready |
 
 - A delegation is `live` or `revoked`. Its `longest_allowed` is the least `max_length` of it and all
   those above it.
 - A request is `pending`, `approved` (a live announcement), `rejected` or `withdrawn`. Nothing is
   deleted: its `decision` says who approved or rejected it and when, and its `withdrawal` says who
-  ended it and when. That has the `delegation` that was revoked, or null if the announcement was
-  withdrawn alone. A delegation has `granted` and `revocation` in the same way.
+  ended it and when. That has the `delegation` or the `permit` that was revoked, and both are null
+  if the announcement was withdrawn alone. A delegation or a permit has `granted` and `revocation`
+  in the same way.
+- An origin is a whole number from 1 to 4294967294, other than 23456 and 65535. A permit is `live`
+  or `revoked`, and asking without a live one gets 422 `origin_not_permitted`. A customer may have
+  a prefix once for each origin, so it can bring up a new route before it withdraws the old.
+- The export is `{roas, without_origin}`, as of one moment, in the order of `GET /announcements`.
+  A ROA is `{asn, prefix, maxLength}`, where `maxLength` is the prefix's own length.
+  **`without_origin` has the `{id, prefix}` of each older announcement, which routers might drop once
+  the ROAs are published.** An empty, unknown or repeated parameter gets 400.
+- Exports are sent one at a time, to keep memory free for revocations. One that has waited five
+  minutes behind slow readers gets 503 `busy`.
 - A lender keeps out of what it has lent. Asking for a prefix inside a live loan from the same
   delegation, or approving one, gets 409 `lent_onward`. Lending addresses that have a pending or
   announced prefix of that delegation's inside them gets 409 `in_use`. A prefix may cover a loan.
@@ -133,12 +163,15 @@ and trespass.stet). The server also checks these on the rows of each change, bef
   same prefix pending or announced, and a prefix that fits in a live delegation is asked for only
   under that one or a loan beneath it.
 - Nothing live or pending is left beneath a revoked delegation.
-- A request is withdrawn only if its delegation is revoked, or else by itself. Then it was a live
-  announcement, the caller is an operator or its own customer, and no other row changes.
+- Every new request has an origin, which never changes. While it's pending or announced, its own
+  customer has a live permit for that origin.
+- A request is withdrawn only if its delegation is revoked, or a permit of its customer's for its
+  origin is, or else by itself. Then it was a live announcement, the caller is an operator or its
+  own customer, and no other row changes.
 - A customer lends only a smaller piece of a live delegation that it holds, and asks only in its own
   name.
-- Only an operator grants, approves, rejects or revokes. A decision, a revocation or a withdrawal is
-  never rewritten, and no delegation or request is deleted.
+- Only an operator grants, permits, approves, rejects or revokes. A decision, a revocation or a
+  withdrawal is never rewritten, and no delegation, permit or request is deleted.
 - Each `granted`, `decision`, `revocation` and `withdrawal` has the id of the caller who made it, and
   the time of that change.
 - Each live delegation and each pending or announced request is recorded under the provider's grant
@@ -147,39 +180,46 @@ and trespass.stet). The server also checks these on the rows of each change, bef
 **For the functions that the routes call.** These proofs stop short of the handlers, which pass on
 the caller and the input, and turn the answer into JSON.
 
-- A grant, a loan, a request, a decision, a withdrawal or a revocation is accepted exactly when the
-  spec and NOTES.md allow it, and is stored as it was asked for. A quota, or a server with no room,
-  may still refuse it. Which error a refusal has is only tested.
+- A grant, a loan, a permit, a request, a decision, a withdrawal or a revocation is accepted exactly
+  when the spec and NOTES.md allow it, and is stored as it was asked for. A quota, or a server with
+  no room, may still refuse it. Which error a refusal has is only tested.
 - Revoking a delegation changes only the delegations and requests that come from it, all of which
   its grant's quota was counting.
-- A customer can fetch exactly its own requests, and the delegations that it holds or has lent. A
-  page of its lists has nothing else, and the searches behind those lists leave none out.
+- Revoking a permit withdraws exactly its customer's pending and announced requests with its origin,
+  names itself in each, and changes nothing else.
+- The export has a ROA for each live announcement that matches the filter and has an origin, with
+  just that origin, prefix and length, and has no other ROA. `without_origin` has exactly the other
+  matches. So each ROA is for addresses that some customer holds, and an origin that it may use.
+  The lists' order, and that nothing comes twice, are only tested.
+- A customer can fetch exactly its own requests and permits, and the delegations that it holds or
+  has lent. A page of its lists has nothing else, and the searches behind those lists leave none out.
 - The search behind `GET /announcements` finds exactly the approved requests that haven't been
   withdrawn. Turning a search into pages is only tested, here and in the other lists.
 - Other customers' requests, and how they ended, make no difference to what a customer is told when
-  it asks, lends, withdraws, fetches a request, or reads its account or its delegations, nor to
-  which requests the search behind its list finds (src/privacy.stet). That includes refusals, but
-  not those of a quota or a full server.
+  it asks, lends, withdraws, fetches a request, or reads its account, its delegations or its permits,
+  nor to which requests the search behind its list finds (src/privacy.stet). That includes refusals,
+  but not those of a quota or a full server.
 
 ## What's checked at run time
 
 - The quotas in NOTES.md are checked on each change, and tested at their limits. test/largest.stet
-  revokes a grant that's at its quota on the built server.
+  revokes a grant that's at its quota on the built server, and test/largest_permit.stet a permit.
 
 ## What's only tested
 
-- Sign-in, the handlers, and reading a prefix from its text. The tests compare the whole server with
-  an independent model.
+- Sign-in, the handlers, and reading a prefix or the export's filter from its text. The tests
+  compare the whole server with an independent model.
 - That a list's pages are in order, and together have each of its rows once, and that an operator's
   unfiltered lists are complete.
 - That no reply tells a lender that its borrower made a request, or that one was approved, rejected
   or withdrawn, **as long as neither their grant nor the server is full** (see below).
 - That a revocation is all or nothing, and that acknowledged changes last, through races, crashes,
   power failures and disk faults.
-- That a server whose memory is full can still withdraw announcements and revoke everything
+- That a server whose memory is full can still export, withdraw announcements and revoke everything
   (test/full.stet, and the scripts in slow/, which are run by hand). The room that it keeps comes
   from measurements, as does the advice on disk space.
-- That data from before `lent_onward` opens, and reads as it did (src/upgrade.tests).
+- That an export never shows part of a revocation, and that unread exports don't stop one.
+- That data from before `lent_onward` or origins opens, and reads as it did (src/upgrade.tests).
 
 ## What isn't hidden
 
