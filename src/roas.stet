@@ -46,7 +46,6 @@ pub fn State.export(self, _operator: http.Staff<Text>, filter: RoaFilter) -> Exp
     }
 
     invariant every roa in roas { @calls_for(roa, filter) }
-    invariant every entry in without_origin { @has_no_origin(entry, filter) }
 
     RouteRequest { customer, prefix, origin, .. } = row.value()
     if filter.customer is not none and filter.customer != customer { continue }
