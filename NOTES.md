@@ -1,7 +1,8 @@
 # Notes
 
 ## Open questions about the spec
-None.
+- **What should lowering a `max_length` do to longer prefixes that are already beneath it?** The ticket says that it gets 200, and doesn't mention them, but leaving them would break rule 2. Ending them would let one mistyped number take routes down for good. So it gets 409 `longer_in_use`, and changes nothing, until an operator has rejected or withdrawn them. Should it end them instead?
+- A live loan whose own prefix is longer than the new number is in the way too, until it's revoked. It couldn't have been made under that number, and its holder could announce nothing. Should it be left in place instead?
 
 ## What must always hold
 1. Nobody announces, or waits to announce, addresses outside a live delegation that they hold.
@@ -17,6 +18,8 @@ None.
 11. Nobody announces, or waits to announce, from an origin that they have no live permit for. Only operators give or revoke permits, and the record says for good who did, and when.
 12. Revoking a permit always fits in one step, and ends all that depends on it and nothing else.
 13. The export authorizes exactly the live announcements that have an origin.
+14. Only an operator changes a `max_length`, and `amended` says who last did, and when.
+15. A delegation keeps its id, holder, prefix, parent and `granted` for good.
 
 ## Other rules
 - A request names the delegation that it's made under, and depends on that one, even if the customer holds another that covers the prefix.
@@ -31,7 +34,9 @@ None.
 - Only an operator revokes a loan or ends a pending request. Rows are kept for ever, so a customer who could take back its pending requests could fill the server alone.
 - Withdrawing a request that's pending, rejected or withdrawn gets 409 `not_announced`. Any other customer, even its lender, gets the same 404 as for an unknown id, whatever its status.
 - A withdrawal keeps the request's `decision`, and a later revocation leaves its record alone. It frees the request's place in the grant's quota, and works when the server's memory is full. Its reply isn't kept then, so a repeat under the same idempotency key gets 409 `already_done`.
-- A delegation's terms can't be changed. Revoke it and lend the addresses again, which revives nothing.
+- Of a delegation's terms, only `max_length` can be changed. For the others, revoke it and lend the addresses again, which revives nothing.
+- A new `max_length` counts at once in the `longest_allowed` of every live loan beneath it, and leaves their own `max_length` and `amended` alone. A revoked loan keeps the `longest_allowed` that it had when it was revoked.
+- Setting a `max_length` is refused in this order: 403, 400, 507 `server_full`, 404, 409 `revoked`, 422 `bad_max_length`, 409 `longer_in_use`. Setting the number that it already has changes nothing, not even `amended`, but a full server refuses that too.
 - A customer has a prefix pending or announced at most once for each origin. Each is decided, withdrawn and counted separately. It may ask again after a rejection or a withdrawal.
 - A customer has at most one live permit for an origin. Several customers may have the same origin, and a borrower doesn't inherit its lender's permits.
 - A request, or its approval, gets 422 `origin_not_permitted` unless its customer has a live permit for its origin. That comes after every other refusal but the quotas, and is the same whoever else has the origin.
