@@ -17,6 +17,7 @@ pub data Delegation {
   parent: Text?,  // The delegation that it's a piece of, or none if the provider granted it.
   root: Text,     // The provider's grant that it comes from, which may be itself.
   granted: Stamp,
+  amended: Stamp? = none,  // The latest change to its own max_length.
   revocation: Revocation? = none,
 }
 
@@ -128,6 +129,7 @@ pub fn State.lend(edit self, tx: Tx, id: Str, parent_id: Str, terms: Terms) -> D
     parent: parent_id,
     root: parent.root,
     granted: stamp(tx),
+    amended: none,
   }
 
   @delegations.insert(id, loan)

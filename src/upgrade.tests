@@ -154,3 +154,20 @@ test "a request with no origin needs no permit, and its prefix can be asked for 
     expect ids("/announcements") == [live, pending]
   })
 }
+
+// ## From the last program that couldn't change a max_length
+
+// Acme holds 198.18.0.0/16, with a `max_length` of 22, and 2001:db8::/32, with 40. It has lent
+// Birch 198.18.16.0/20, with 24. Both have a permit for 64500.
+const before_amendments: [(Str, [u8])] = embed "data_before_amendments/"
+
+test "data from before amendments opens, with nothing amended" {
+  with_data_folder(before_amendments, () => {
+    listed = operator().get("/delegations")
+    expect listed.int_at("items.size") == 3
+    for at, max_length in [22, 40, 24] {
+      expect listed.int_at("items.{at}.max_length") == max_length
+      expect listed.json_at("items.{at}.amended") == "null"
+    }
+  })
+}

@@ -26,6 +26,7 @@ data DelegationView {
   parent: Text?,
   status: Status,
   granted: Stamp,
+  amended: Stamp?,
   revocation: Revocation?,
 }
 
@@ -41,6 +42,7 @@ fn view(id: Str, delegation: Delegation) -> DelegationView {
     parent: delegation.parent,
     status: if delegation.is_live() { :live } else { :revoked },
     granted: delegation.granted,
+    amended: delegation.amended,
     revocation: delegation.revocation,
   }
 }

@@ -16,6 +16,7 @@ test "an operator lends a block, which only they and its holder see" {
       shown = client.get("/delegations/{id}")
       expect shown.text_at("prefix") == "10.0.0.0/8" and shown.int_at("max_length") == 24
       expect shown.text_at("holder") == ann.id and shown.text_at("granted.by") == "olga"
+      expect shown.json_at("amended") == "null"
       expect client.get("/delegations").json_at("items.0") == shown.body
     }
 

@@ -1,0 +1,2 @@
+
+1456795355 3376 12 2 1969
