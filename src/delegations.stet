@@ -11,8 +11,8 @@ pub data Delegation {
   holder: Text,
   prefix: Prefix,
   max_length: Length,
-  // The least max_length of this delegation and all those above it. Terms never change, so this
-  // can't go stale.
+  // The least max_length of this delegation and all those above it. It follows any change to
+  // those for as long as this one is live.
   longest_allowed: Length,
   parent: Text?,  // The delegation that it's a piece of, or none if the provider granted it.
   root: Text,     // The provider's grant that it comes from, which may be itself.
@@ -138,12 +138,15 @@ pub fn State.lend(edit self, tx: Tx, id: Str, parent_id: Str, terms: Terms) -> D
 
 fn State.check_terms(self, parent: Str, terms: Terms) {
   Terms { holder, prefix, max_length } = terms
+  check_max_length(prefix, max_length)
+  if not @customers.has(holder) { fail Refusal.unknown_customer.error() }
+  if @has_lent_any_of(parent, prefix) { fail Refusal.already_lent.error() }
+}
+
+fn check_max_length(prefix: Prefix, max_length: Length) {
   if not (prefix.length() <= max_length <= prefix.address_length()) {
     fail Refusal.bad_max_length.error()
   }
-
-  if not @customers.has(holder) { fail Refusal.unknown_customer.error() }
-  if @has_lent_any_of(parent, prefix) { fail Refusal.already_lent.error() }
 }
 
 fn stamp(tx: Tx) -> Stamp { Stamp { by: tx.user_id, at: tx.now } }

@@ -6,8 +6,8 @@ import server/request_search
 import server/scenarios { Reply, anonymous, as_user, set_disk_fault, wait }
 import server/two_worlds
 import ./scenes {
-  Account, Permitted, add_customer, announced, column, created, decide, grant, operator, permit,
-  refusal, revoke_delegation, revoke_permit, set_up_permits, with_server, withdraw_as,
+  Account, Permitted, add_customer, amend, announced, column, created, decide, grant, operator,
+  permit, refusal, revoke_delegation, revoke_permit, set_up_permits, with_server, withdraw_as,
 }
 
 with scenarios
@@ -250,6 +250,8 @@ test "a full server adds nothing, but still repeats a reply and ends things" {
       operator().post("/customers", `{"name":"cy"}`),
       grant(ann, "11.0.0.0/8", 24),
       permit(ann, 64999),
+      amend(top, 25),
+      amend(top, 24),
       ann.lend(top, bo, "10.2.0.0/16", 24),
       bo.ask(piece, "10.1.3.0/24"),
       decide(pending, "approve"),
@@ -335,6 +337,7 @@ fn set_up_customer(name: Str) -> Customer {
     staff_only: [
       "/customers/*",
       "POST /delegations",
+      "/delegations/:id/max_length",
       "/delegations/:id/revoke",
       "/permits/:id/revoke",
       "/requests/:id/approve",

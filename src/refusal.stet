@@ -13,6 +13,7 @@ pub table Refusal      | status: u16 | message: Sentence {
   bad_max_length       | 422         | "max_length must be from the prefix's length to 32 (IPv6: 128)."
   already_lent         | 409         | "Some of those addresses are already lent."
   in_use               | 409         | "You have some of those addresses pending or announced."
+  longer_in_use        | 409         | "A longer prefix is pending, announced or lent beneath it."
   already_requested    | 409         | "You already have that prefix pending or announced."
   lent_onward          | 409         | "The prefix is inside a loan that was made from the delegation."
   already_permitted    | 409         | "The customer already has a live permit for that origin."

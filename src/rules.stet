@@ -22,7 +22,8 @@ pub State is saved_state.Stored {
       delegation_may_follow(before, tx, was, now)
     })
 
-    kept_loans = tx.keeps_rule("a holder lends, and only an operator revokes", loans_in_order)
+    kept_loans =
+      tx.keeps_rule("a holder lends, and only an operator amends or revokes", loans_in_order)
     proved require kept_loans
 
     requests_in_order =
@@ -64,6 +65,13 @@ pub State is saved_state.Stored {
     })
 
     tx.guard_rule("an open request is within its customer's live delegation", requests_covered)
+
+    // The rules above miss a row that stayed as it was while the limit above it moved.
+    limits_bind = delegations.all_changes(before.delegations, (id, was, now) => {
+      was is none or was?.longest_allowed == now?.longest_allowed or after.covers_all_under(id)
+    })
+
+    tx.guard_rule("a new max_length binds everything beneath it", limits_bind)
 
     // Only older rows may have no origin.
     origins_permitted = requests.all_changes(before.requests, (_, was, now) => {
@@ -161,14 +169,17 @@ pub State is saved_state.Stored {
 
 fn State.is_live(self, id: Str) -> Bool { @delegations.get(id) is some(found) and found.is_live() }
 
-// A delegation is added, live, by whoever has the addresses to lend. After that it can only be
-// revoked.
+// A delegation is added, live, by whoever has the addresses to lend. After that its limits on
+// length can change, until it's revoked.
 fn delegation_may_follow(before: State, tx: Tx, was: Delegation?, now: Delegation?) -> Bool {
   delegation = now else return false
   if was is some(earlier) {
     is_revoked = earlier.is_live()
       and delegation == Delegation { ..earlier, revocation: delegation.revocation }
-    return delegation == earlier or (is_revoked and is_operator(tx.role))
+    Delegation { max_length, longest_allowed, amended, .. } = delegation
+    is_amended = earlier.is_live()
+      and delegation == Delegation { ..earlier, max_length, longest_allowed, amended }
+    return delegation == earlier or ((is_revoked or is_amended) and is_operator(tx.role))
   }
 
   if not delegation.is_live() { return false }
@@ -227,7 +238,14 @@ fn changes_only(before: State, after: State, request: Str) -> Bool {
 // Whatever a change adds to the record has the caller's id and the change's time. A loan's
 // `granted.by` also decides who may see it.
 fn delegation_is_signed(tx: Tx, was: Delegation?, now: Delegation) -> Bool {
-  (was is not none or is_signature(tx, now.granted.by, now.granted.at))
+  amendment_is_signed = if was is some(earlier) and earlier.max_length != now.max_length {
+    now.amended is some(latest) and is_signature(tx, latest.by, latest.at)
+  } else {
+    now.amended == was?.amended
+  }
+
+  amendment_is_signed
+    and (was is not none or is_signature(tx, now.granted.by, now.granted.at))
     and (now.revocation == was?.revocation
       or (now.revocation is some(ended) and is_signature(tx, ended.by, ended.at)))
 }
@@ -253,7 +271,7 @@ fn State.covers_loan(self, loan: Delegation) -> Bool {
   @delegations.get(parent_id) is some(parent)
     and parent.is_live()
     and parent.prefix.contains(loan.prefix)
-    and parent.prefix.length() < loan.prefix.length()
+    and parent.prefix.length() < loan.prefix.length() <= parent.longest_allowed
     and loan.longest_allowed == min(loan.max_length, parent.longest_allowed)
 }
 
@@ -284,6 +302,12 @@ fn State.covers_request(self, request: RouteRequest) -> Bool {
     and delegation.holder == request.customer
     and delegation.prefix.contains(request.prefix)
     and request.prefix.length() <= delegation.longest_allowed
+}
+
+fn State.covers_all_under(self, id: Str) -> Bool {
+  loans = @delegations.all_with_key(it => it.live_under, id).values()
+  requests = @requests.all_with_key(it => it.open_under, id).values()
+  loans.all(loan => @covers_loan(loan)) and requests.all(request => @covers_request(request))
 }
 
 // Whether the loan has an open request of its lender's inside it.

@@ -83,6 +83,11 @@ pub fn withdraw_as(client: TestClient, id: Str) -> Reply {
 
 pub fn revoke_delegation(id: Str) -> Reply { operator().post("/delegations/{id}/revoke", "") }
 
+pub fn amend(id: Str, max_length: Int, by: Str = "olga") -> Reply {
+  body = json.object().put("max_length", max_length).finish()
+  operator(by).post("/delegations/{id}/max_length", body)
+}
+
 pub fn revoke_permit(id: Str) -> Reply { operator().post("/permits/{id}/revoke", "") }
 
 // One field of each item on a list's page.
@@ -134,4 +139,44 @@ pub fn set_up_permits() -> Permitted {
   (p, q) = (created(permit(acme, 64500)), created(permit(acme, 64510)))
   (r, s) = (created(permit(birch, 64501)), created(permit(birch, 64510)))
   Permitted { acme, birch, top, top_v6, piece, p, q, r, s }
+}
+
+// Acme holds `top`, 198.18.0.0/16, with a `max_length` of 22, and `top_v6`, 2001:db8::/32, with 40.
+// It has lent Birch `piece`, 198.18.16.0/20, with 24.
+pub data Limited { acme: Account, birch: Account, top: Text, top_v6: Text, piece: Text }
+
+pub fn set_up_limits() -> Limited {
+  (acme, birch) = (add_customer("Acme"), add_customer("Birch"))
+  top = created(grant(acme, "198.18.0.0/16", 22))
+  top_v6 = created(grant(acme, "2001:db8::/32", 40))
+  Limited { acme, birch, top, top_v6, piece: created(acme.lend(top, birch, "198.18.16.0/20", 24)) }
+}
+
+// This and the next are tried on both new and old data.
+pub fn Limited.expect_raise_to_help_holder(self) {
+  _ = @acme.announce(@top_v6, "2001:db8::/32")
+  expect refusal(@acme.ask(@top_v6, "2001:db8:1::/48")) == "422 too_long"
+  (before, roas) = (operator().get("/delegations/{@top_v6}"), operator().get("/roas").body)
+
+  reply = amend(@top_v6, 48, by: "otto")
+  expect reply.status() == 200 and reply.text_at("amended.by") == "otto"
+  expect reply.int_at("max_length") == 48 and reply.int_at("longest_allowed") == 48
+  for field in ["id", "holder", "prefix", "parent", "status", "granted", "revocation"] {
+    expect reply.json_at(field) == before.json_at(field)
+  }
+
+  expect announced() == ["2001:db8::/32"] and operator().get("/roas").body == roas
+  _ = @acme.announce(@top_v6, "2001:db8:1::/48")
+  expect refusal(@acme.ask(@top_v6, "2001:db8:1::/49")) == "422 too_long"
+}
+
+pub fn Limited.expect_raise_to_help_borrower(self) {
+  expect refusal(@birch.ask(@piece, "198.18.16.0/24")) == "422 too_long"
+  expect amend(@top, 26).status() == 200
+  _ = created(@birch.ask(@piece, "198.18.16.0/24"))
+  expect refusal(@birch.ask(@piece, "198.18.16.0/25")) == "422 too_long"
+
+  shown = operator().get("/delegations/{@piece}")
+  expect shown.int_at("max_length") == 24 and shown.int_at("longest_allowed") == 24
+  expect shown.json_at("amended") == "null"
 }

@@ -1,5 +1,6 @@
 // The stored data. The parts hold its rows and its changes, and rules.stet has what they follow.
 part access
+part amendment
 part customers
 part delegations
 part lineage

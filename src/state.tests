@@ -60,7 +60,7 @@ test "a customer can't do an operator's work" {
   expect state.broken_by("bo", (after, tx) => { _ = after.decide(tx, "asked", :approved) })
     == "a customer asks, and only an operator decides, once"
 
-  lending = "a holder lends, and only an operator revokes"
+  lending = "a holder lends, and only an operator amends or revokes"
   expect state.broken_by("ann", (after, tx) => { _ = after.revoke(tx, "piece") }) == lending
   expect state.broken_by("bo", (after, tx) => {
     _ = after.grant(tx, "new", offer("bo", "11.0.0.0/8"))
@@ -71,7 +71,7 @@ test "a customer can't act as another" {
   ann = tx_for("ann")
   expect sample().broken_by("bo", (after, _) => {
     _ = after.lend(ann, "new", "top", offer("bo", "10.2.0.0/16"))
-  }) == "a holder lends, and only an operator revokes"
+  }) == "a holder lends, and only an operator amends or revokes"
 
   expect sample().broken_by("bo", (after, _) => {
     _ = after.ask(ann, "new", "top", cidr("10.2.0.0/16"), 64500)
@@ -88,21 +88,21 @@ test "the record isn't rewritten" {
   }) == for_requests
 
   _ = state.revoke(tx_for("olga"), "piece")
-  for_loans = "a holder lends, and only an operator revokes"
+  for_loans = "a holder lends, and only an operator amends or revokes"
   expect state.broken_by("olga", (after, _) => {
     _ = after.delegations.update("piece", it => { it.revocation = none })
   }) == for_loans
 
   expect state.broken_by("olga", (after, _) => {
     _ = after.delegations.update("top", it => { it.max_length = 8 })
-  }) == for_loans
+  }) == "the record says who acted, and when"
 }
 
 test "a loan can't start out revoked" {
   expect sample().broken_by("ann", (after, tx) => {
     _ = after.lend(tx, "new", "top", offer("bo", "10.2.0.0/16"))
     _ = after.revoke(tx, "new")
-  }) == "a holder lends, and only an operator revokes"
+  }) == "a holder lends, and only an operator amends or revokes"
 }
 
 test "the record can't name someone else, or another time" {
@@ -413,6 +413,73 @@ test "revoking a permit can't do too little or too much" {
     withdrawal = Withdrawal { delegation: none, permit: named, by: tx.user_id, at: tx.now }
     _ = after.requests.update("asked", it => { it.withdrawal = withdrawal })
   }) == "a revocation leaves unrelated things alone"
+}
+
+test "only an operator changes a max_length, and only of a live delegation" {
+  rule = "a holder lends, and only an operator amends or revokes"
+  var state = sample()
+  who = each("olga", "ann", "bo")
+  expect state.broken_by(who, (after, tx) => { _ = after.set_max_length(tx, "piece", 24) })
+    == if who == "olga" { "" } else { rule }
+
+  _ = state.revoke(tx_for("olga"), "piece")
+  expect state.broken_by(who, (after, tx) => after.amend_blindly(tx, "piece", 24)) == rule
+}
+
+// Lowers the max_length of this one row, whatever is beneath it.
+fn State.amend_blindly(edit self, tx: Tx, id: Str, max_length: Length) {
+  _ = @delegations.update(id, it => {
+    it = Delegation { ..it, max_length, longest_allowed: max_length, amended: stamp(tx) }
+  })
+}
+
+test "an amendment can't change the other terms" {
+  broken = sample().broken_by("olga", (after, tx) => {
+    _ = after.set_max_length(tx, "piece", 24)
+    _ = after.delegations.update("piece", it => match each(0..4) {
+      0 => it.holder = "ann"
+      1 => it.prefix = cidr("10.2.0.0/16")
+      2 => it.parent = none
+      else => it.granted = stamp(tx)
+    })
+  })
+
+  expect broken == "a holder lends, and only an operator amends or revokes"
+}
+
+test "`amended` changes just when max_length does, and names the caller" {
+  rule = "the record says who acted, and when"
+  (by, at) = each(("otto", Moment.epoch()), ("olga", Moment.epoch() + 1s))
+  other = saved_state.fake_tx(by, at, operator_role)
+  var state = sample()
+  _ = state.set_max_length(other, "piece", 28)
+
+  expect state.broken_by("olga", (after, _) => { _ = after.set_max_length(other, "piece", 24) })
+    == rule
+  expect state.broken_by("olga", (after, tx) => after.amend_blindly(tx, "piece", 28)) == rule
+  expect state.broken_by("olga", (after, _) => {
+    _ = after.delegations.update("piece", it => { it.amended = none })
+  }) == rule
+
+  expect state.broken_by("ann", (after, tx) => {
+    lend_spare(edit after, tx)
+    after.amend_blindly(tx, "spare", 24)
+  }) == rule
+}
+
+test "a new max_length can't leave a loan's limit stale, or a request too long" {
+  id = each("top", "piece")
+  expect sample_with_request().broken_by("olga", (after, tx) => after.amend_blindly(tx, id, 23))
+    == "a new max_length binds everything beneath it"
+}
+
+test "a new max_length can't leave a loan too long" {
+  broken = sample().broken_by("olga", (after, tx) => {
+    after.amend_blindly(tx, "top", 15)
+    after.refresh_limits("piece")
+  })
+
+  expect broken == "a live loan is a piece of a live delegation"
 }
 
 // ## Quotas

@@ -1,8 +1,8 @@
 // Tests on the data folders of older programs, without the files that a start makes again.
 import server/scenarios
 import ./scenes {
-  Account, add_customer, announced, column, created, decide, operator, permit, refusal,
-  revoke_delegation, revoke_permit, sign_in_again, with_server_on, withdraw_as,
+  Account, Limited, add_customer, amend, announced, column, created, decide, operator, permit,
+  refusal, revoke_delegation, revoke_permit, sign_in_again, with_server_on, withdraw_as,
 }
 
 with scenarios
@@ -112,6 +112,13 @@ test "a lender's old requests don't stop the borrower from lending onward, even 
   })
 }
 
+test "a lender's old requests inside a loan don't stop the loan's max_length being changed" {
+  with_old_data(stored => {
+    for length in [28, 20] { expect amend(stored.piece, length).status() == 200 }
+    expect announced() == ["198.18.16.0/22"]
+  })
+}
+
 // ## From the last program that had no origins
 
 // Acme holds 198.18.0.0/16. It has 198.18.1.0/24 live and 198.18.2.0/24 pending, and Olga has
@@ -155,6 +162,12 @@ test "a request with no origin needs no permit, and its prefix can be asked for 
   })
 }
 
+test "a request with no origin is in the way of a lower max_length too" {
+  with_data_folder(before_origins, () => {
+    expect refusal(amend(ids("/delegations")[0], 23)) == "409 longer_in_use"
+  })
+}
+
 // ## From the last program that couldn't change a max_length
 
 // Acme holds 198.18.0.0/16, with a `max_length` of 22, and 2001:db8::/32, with 40. It has lent
@@ -169,5 +182,16 @@ test "data from before amendments opens, with nothing amended" {
       expect listed.int_at("items.{at}.max_length") == max_length
       expect listed.json_at("items.{at}.amended") == "null"
     }
+  })
+}
+
+test "an old delegation's max_length can be raised" {
+  with_data_folder(before_amendments, () => {
+    [acme, birch] =
+      ids("/customers").map(id => sign_in_again(id)) else panic("it has two customers")
+    [top, top_v6, piece] = ids("/delegations") else panic("it has three delegations")
+    stored = Limited { acme, birch, top, top_v6, piece }
+    stored.expect_raise_to_help_holder()
+    stored.expect_raise_to_help_borrower()
   })
 }

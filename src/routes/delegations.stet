@@ -12,7 +12,10 @@ pub fn add_routes(edit router: http.Router<Text>) {
   router.write("POST /delegations/:id/loans", add_loan)
   router.read("GET /delegations", list)
   router.read("GET /delegations/:id", show)
-  router.with(revocation_options, group => group.write("POST /delegations/:id/revoke", revoke))
+  router.with(revocation_options, group => {
+    group.write("POST /delegations/:id/revoke", revoke)
+    group.write("POST /delegations/:id/max_length", set_max_length)  // It may change as many rows.
+  })
 }
 
 type Status = live | revoked
@@ -58,6 +61,19 @@ fn add_loan(caller: SignedIn<Text>, request: http.Request, id: Str, terms: Terms
   write_if_room(request, caller, (state, tx) => {
     loan_id = tx.new_id()
     Created(view(loan_id, state.lend(tx, loan_id, parent_id: id, terms))).respond()
+  })
+}
+
+data Amendment is Json { max_length: Length }
+
+fn set_max_length(
+  operator: Staff<Text>,
+  request: http.Request,
+  id: Str,
+  new: Amendment,
+) -> Response {
+  write_if_room(request, operator, (state, tx) => {
+    http.json_of(200, view(id, state.set_max_length(tx, id, new.max_length)))
   })
 }
 

@@ -1,7 +1,8 @@
-import server/scenarios
+import time
+import server/scenarios { kill, start, wait }
 import ../scenes {
   Account, Lending, set_up_lending, withdraw_as, add_customer, announced, column, created, decide,
-  revoke_delegation, grant, operator, refusal, terms, with_server,
+  revoke_delegation, grant, operator, refusal, terms, with_server, Limited, amend, set_up_limits,
 }
 
 with scenarios
@@ -192,5 +193,136 @@ test "revoked addresses can be lent again, which revives nothing" {
     second = created(grant(ann, "10.0.0.0/8", 24))
     expect announced().is_empty()
     expect ann.ask(second, "10.1.0.0/16").text_at("status") == "pending"
+  })
+}
+
+// ## Changing a max_length
+
+test "a raised max_length counts at once, and leaves what's live alone" {
+  with_server(() => set_up_limits().expect_raise_to_help_holder())
+}
+
+test "a raised max_length reaches the loans beneath it, up to their own" {
+  with_server(() => set_up_limits().expect_raise_to_help_borrower())
+}
+
+test "a loan's max_length may be raised past its parent's, which still binds" {
+  with_server(() => {
+    Limited { acme, birch, piece, .. } = set_up_limits()
+    reply = amend(piece, 28)
+    expect reply.status() == 200
+    expect reply.int_at("max_length") == 28 and reply.int_at("longest_allowed") == 22
+    expect reply.text_at("granted.by") == acme.id and reply.text_at("amended.by") == "olga"
+    expect acme.client.get("/delegations").json_at("items.2") == reply.body
+    expect birch.client.get("/delegations").json_at("items.0") == reply.body
+    expect refusal(birch.ask(piece, "198.18.16.0/24")) == "422 too_long"
+  })
+}
+
+test "a lowered max_length counts at once, and `amended` has the latest real change" {
+  with_server(() => {
+    Limited { acme, top_v6, .. } = set_up_limits()
+    lowered = amend(top_v6, 36)
+    expect lowered.text_at("amended.by") == "olga"
+    expect refusal(acme.ask(top_v6, "2001:db8::/40")) == "422 too_long"
+    _ = created(acme.ask(top_v6, "2001:db8::/36"))
+
+    wait(1h)
+    same = amend(top_v6, 36, by: "otto")
+    expect same.status() == 200 and same.body == lowered.body
+
+    began = Moment.from_ms(Clock.now().ms())  // The record has whole milliseconds.
+    raised = amend(top_v6, 44, by: "otto")
+    expect time.parse(raised.text_at("amended.at")) is some(at) and began <= at <= Clock.now()
+    kill()
+    start([])
+    shown = operator().get("/delegations/{top_v6}")
+    expect shown.body == raised.body
+    expect shown.int_at("max_length") == 44 and shown.text_at("amended.by") == "otto"
+    expect revoke_delegation(top_v6).json_at("amended") == raised.json_at("amended")
+  })
+}
+
+test "only an operator sets a max_length, on a live delegation that it suits" {
+  with_server(() => {
+    Limited { acme, birch, top, top_v6, piece } = set_up_limits()
+    before = operator().get("/delegations").body
+    for length in [15, 33] { expect refusal(amend(top, length)) == "422 bad_max_length" }
+    for value in ["-1", "129", "24.5", `"24"`, "null"] {
+      body = `{"max_length":` + value + `}`
+      expect operator().post("/delegations/{top}/max_length", body).status() == 400
+    }
+
+    expect operator().post("/delegations/{top}/max_length", `{}`).status() == 400
+    for id in [top, piece] {
+      for client in [acme.client, birch.client] {
+        expect client.post("/delegations/{id}/max_length", `{"max_length":26}`).status() == 403
+      }
+    }
+
+    expect amend("nothing", 26).status() == 404
+    expect operator().get("/delegations").body == before
+    for length in [32, 128] { expect amend(top_v6, length).status() == 200 }
+
+    expect revoke_delegation(top).status() == 200
+    for id in [top, piece] {
+      for length in [22, 24, 26, 33] { expect refusal(amend(id, length)) == "409 revoked" }
+    }
+  })
+}
+
+test "a revoked loan stays as it was when a max_length above it changes" {
+  with_server(() => {
+    Limited { top, piece, .. } = set_up_limits()
+    revoked = revoke_delegation(piece)
+    expect amend(top, each(16, 26)).status() == 200
+    expect operator().get("/delegations/{piece}").body == revoked.body
+  })
+}
+
+test "a max_length can't be lowered past a pending or announced prefix, however far beneath it" {
+  (depth, is_approved) = (each(0..3), each(false, true))
+  with_server(() => {
+    Limited { acme, birch, top, piece, .. } = set_up_limits()
+    bottom = created(birch.lend(piece, acme, "198.18.24.0/21", 24))
+    id = created(match depth {
+      0 => acme.ask(top, "198.18.0.0/22")
+      1 => birch.ask(piece, "198.18.16.0/22")
+      else => acme.ask(bottom, "198.18.24.0/22")
+    })
+
+    if is_approved { expect decide(id, "approve").status() == 200 }
+    (delegations, requests) = (operator().get("/delegations"), operator().get("/requests"))
+    expect refusal(amend(top, 21)) == "409 longer_in_use"
+    expect refusal(amend(top, 15)) == "422 bad_max_length"
+    expect operator().get("/delegations").body == delegations.body
+    for length in [26, 22] { expect amend(top, length).status() == 200 }
+    expect operator().get("/requests").body == requests.body
+
+    ended = if is_approved { withdraw_as(operator(), id) } else { decide(id, "reject") }
+    expect ended.status() == 200 and amend(top, 21).status() == 200
+    expect refusal(acme.ask(bottom, "198.18.24.0/22")) == "422 too_long"
+    expect refusal(acme.lend(bottom, birch, "198.18.24.0/22", 24)) == "422 too_long"
+  })
+}
+
+test "a max_length can't be lowered past a live loan's own prefix" {
+  with_server(() => {
+    Limited { acme, birch, top, piece, .. } = set_up_limits()
+    bottom = created(birch.lend(piece, acme, "198.18.24.0/21", 24))
+    expect refusal(amend(top, 20)) == "409 longer_in_use"
+    expect revoke_delegation(bottom).status() == 200
+    expect amend(top, 20).status() == 200
+    expect refusal(amend(top, 19)) == "409 longer_in_use"
+  })
+}
+
+test "longer prefixes above or beside a loan don't stop its max_length being lowered" {
+  with_server(() => {
+    Limited { acme, birch, top, piece, .. } = set_up_limits()
+    _ = acme.announce(top, "198.18.0.0/22")
+    _ = birch.announce(created(acme.lend(top, birch, "198.18.32.0/22", 24)), "198.18.32.0/22")
+    expect amend(piece, 20).int_at("longest_allowed") == 20
+    expect announced() == ["198.18.0.0/22", "198.18.32.0/22"]
   })
 }
