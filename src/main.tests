@@ -6,8 +6,9 @@ import server/request_search
 import server/scenarios { Reply, anonymous, as_user, set_disk_fault, wait }
 import server/two_worlds
 import ./scenes {
-  Account, Permitted, add_customer, amend, announced, column, created, decide, grant, operator,
-  permit, refusal, revoke_delegation, revoke_permit, set_up_permits, with_server, withdraw_as,
+  Account, Limited, Permitted, add_customer, amend, announced, column, created, decide, grant,
+  operator, permit, refusal, revoke_delegation, revoke_permit, set_up_limits, set_up_permits,
+  with_server, withdraw_as,
 }
 
 with scenarios
@@ -143,6 +144,45 @@ test "of a loan and a request inside it at once, one is made" {
   })
 }
 
+test "a lower max_length and the longer prefixes that race it are never both accepted" {
+  with_server(() => {
+    Limited { acme, birch, top, piece, .. } = set_up_limits()
+    (lowered, asked, lent) = simulate(
+      only: [],
+      () => tasks.all(
+        () => amend(top, 21),
+        () => birch.ask(piece, "198.18.16.0/22"),
+        () => birch.lend(piece, acme, "198.18.20.0/22", 24),
+      ),
+    )
+
+    if lowered.status() == 200 {
+      expect refusal(asked) == "422 too_long" and refusal(lent) == "422 too_long"
+    } else {
+      expect refusal(lowered) == "409 longer_in_use"
+        and asked.status() == 201
+        and lent.status() == 201
+    }
+  })
+}
+
+test "changes to two max_lengths at once both reach a loan that races them" {
+  with_server(() => {
+    Limited { acme, birch, top, piece, .. } = set_up_limits()
+    (first, second, lent) = simulate(
+      only: [],
+      () => tasks.all(
+        () => amend(top, 26).status(),
+        () => amend(piece, 28, by: "otto").status(),
+        () => created(birch.lend(piece, acme, "198.18.20.0/22", 32)),
+      ),
+    )
+
+    expect first == 200 and second == 200
+    expect operator().get("/delegations/{lent}").int_at("longest_allowed") == 26
+  })
+}
+
 test "a token that's replaced while its request is arriving saves nothing" {
   with_server(() => {
     Network { bo, piece, .. } = set_up_network()
@@ -233,6 +273,21 @@ test "whatever fails, an acknowledged withdrawal is kept, and a retry is safe" {
 
     expect withdraw_as(keyed, live).status() == 200
     expect statuses().join(" ") == "live live withdrawn pending"
+  })
+}
+
+test "whatever fails, a new max_length is whole or absent, and is kept once acknowledged" {
+  with_server(() => {
+    top = set_up_limits().top
+    reply = simulate(() => amend(top, 26))
+
+    listed = operator().get("/delegations")
+    limits = column(listed, "longest_allowed").join(" ")
+    if listed.json_at("items.0.amended") == "null" {
+      expect reply.end is not :status(200) and limits == "22 40 22"
+    } else {
+      expect limits == "26 40 24"
+    }
   })
 }
 

@@ -4,8 +4,8 @@ import json
 import random { Rng }
 import server/scenarios { Reply, TestClient, kill, start }
 import ./scenes {
-  Account, add_customer_without_permit, column, decide, grant, operator, permit, revoke_delegation,
-  revoke_permit, with_server, withdraw_as,
+  Account, add_customer_without_permit, amend, column, decide, grant, operator, permit,
+  revoke_delegation, revoke_permit, with_server, withdraw_as,
 }
 
 // A prefix in a small space, as up to six bits after 10.0.0.0/26 or 2001:db8::/61. The first
@@ -37,6 +37,8 @@ data Loan {
   max_length: Int,
   parent: Int?,
   is_named: Bool = false,
+  amended_by: Text? = none,
+  limit_when_revoked: Int? = none,
 }
 
 data Ask {
@@ -64,6 +66,22 @@ fn Model.chain(self, at: Int) -> List<Loan> {
 }
 
 fn Model.is_live(self, at: Int) -> Bool { not @chain(at).any(loan => loan.is_named) }
+
+fn Model.longest_allowed(self, at: Int) -> Int? {
+  @loans[at].limit_when_revoked else @chain(at).map(above => above.max_length).min()
+}
+
+// Whether every open request and live loan is as short as all the delegations above it demand.
+fn Model.respects_limits(self) -> Bool {
+  for at, loan in @loans {
+    if @is_live(at) and @chain(at).any(above => loan.block.length() > above.max_length) {
+      return false
+    }
+  }
+
+  open = @asks.filter(ask => @status(ask) is "pending" | "approved")
+  open.all(ask => @chain(ask.loan).all(above => ask.block.length() <= above.max_length))
+}
 
 fn Model.status(self, ask: Ask) -> Text {
   is_backed = @is_live(ask.loan) and not @permits[ask.permit].is_revoked
@@ -221,6 +239,18 @@ fn Model.try_withdrawal(edit self, edit rng: Rng, people: [Account], at: Int) {
 
 fn Model.try_revocation(edit self, at: Int) {
   if agrees(revoke_delegation(@loans[at].id), @is_live(at)) { @loans[at].is_named = true }
+  for other in 0..@loans.size {
+    if not @is_live(other) { @loans[other].limit_when_revoked = @longest_allowed(other) }
+  }
+}
+
+fn Model.try_amendment(edit self, edit rng: Rng, at: Int) {
+  loan = copy @loans[at]
+  max_length = loan.block.length() - 1 + rng.below(8)
+  by = if rng.below(2) == 0 { "olga" } else { "otto" }
+  if max_length != loan.max_length { @loans[at] = Loan { ..loan, max_length, amended_by: by } }
+  is_allowed = @is_live(at) and (loan.block.is_v6 or max_length <= 32) and @respects_limits()
+  if not agrees(amend(loan.id, max_length, by), is_allowed) { @loans[at] = loan }
 }
 
 fn Model.expect_same_lists(self, people: [Account]) {
@@ -273,8 +303,13 @@ fn Model.expect_same_views(self, people: [Account]) {
   expect paged_ids(operator(), "/permits?") == @permits.map(it => it.id)
   @expect_requests(operator(), @asks)
   for at, loan in @loans {
-    expect operator().get("/delegations/{loan.id}").int_at("longest_allowed")
-      == @chain(at).map(above => above.max_length).min()
+    shown = operator().get("/delegations/{loan.id}")
+    expect shown.int_at("max_length") == loan.max_length
+    expect shown.int_at("longest_allowed") == @longest_allowed(at)
+    match loan.amended_by {
+      some(name) => expect shown.text_at("amended.by") == name
+      none => expect shown.json_at("amended") == "null"
+    }
   }
 
   for customer, person in people {
@@ -331,8 +366,8 @@ test "the server agrees with the model" with scenarios {
   with_server(() => {
     people = ["ann", "bo", "cy"].map(name => add_customer_without_permit(name))
     for n in 0..8 { model.try_permit(people, n % 3, origins[n / 3]) }
-    for _ in 0..135 {
-      match if model.loans.is_empty() { 0 } else { rng.below(27) } {
+    for _ in 0..155 {
+      match if model.loans.is_empty() { 0 } else { rng.below(31) } {
         0..=1 => model.try_grant(edit rng, people)
         2..=8 => model.try_loan(edit rng, people, recent(edit rng, model.loans.size))
         9..=16 => model.try_request(edit rng, people, recent(edit rng, model.loans.size))
@@ -347,6 +382,7 @@ test "the server agrees with the model" with scenarios {
           model.try_revoking_permit(rng.below(model.permits.size))
           model.expect_same_lists(people)
         }
+        26..=29 => model.try_amendment(edit rng, recent(edit rng, model.loans.size))
         else => {
           model.try_revocation(rng.below(model.loans.size))
           model.expect_same_lists(people)
