@@ -70,6 +70,13 @@ pub fn route(prefix: Str, origin: Int = usual_origin) -> Text {
 
 pub fn permit_for(origin: Int) -> Text { json.object().put("origin", origin).finish() }
 
+// Sets a delegation's max_length, and returns the reply's status.
+pub fn amend(operator: web.Client, id: Str, max_length: Int) -> Int {
+  body = json.object().put("max_length", max_length).finish()
+  call = web.Request { method: "POST", body: :json(body), timeout: 120s }
+  operator.send("/delegations/{id}/max_length", call).status() else 0
+}
+
 pub fn add_customer(operator: web.Client) -> Account {
   Login { id, token } = operator.post_json<Login>("/customers", field("name", "Ann"))
   permit = operator.post_json<Made>("/customers/{id}/permits", permit_for(usual_origin)).id

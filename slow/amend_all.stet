@@ -1,0 +1,84 @@
+// Nearly fills a server with loans, under grants whose rows are mixed together. Each grant's
+// max_length is then changed several times at once, which rewrites every row, and the grants still
+// have to be revoked, both meanwhile and afterward. The gate doesn't run it:
+//
+//     stet build && stet build slow/amend_all.stet -o tmp/amend_all && cd "$(mktemp -d)"
+//     PROGRAM=$OLDPWD/tmp/main PORT=8099 URL=http://127.0.0.1:8099 $OLDPWD/tmp/amend_all
+import exec
+import io
+import system
+import tasks
+import web
+import /test/built { Made, add_customer, amend, client, operator_token, start, terms, try_post }
+
+const borrowers_per_grant = 5
+const loans_per_borrower = 9_990  // Each grant stays just inside its quota.
+
+data Borrower { client: web.Client, loan: Text, net: Text }
+
+// In each round, every borrower makes one loan. Returns the grants, and how many rounds fitted.
+fn fill(operator: web.Client, grant_count: Size, rounds: Int) -> (List<Text>, Int) {
+  var grants = List<Text>(), borrowers = List<Borrower>()
+  holder = add_customer(operator)
+  for number in 0..grant_count {
+    grant = operator.post_json<Made>("/delegations", terms(holder, "2001:{number}::/32", 128)).id
+    grants.push(grant)
+    for piece in 0..borrowers_per_grant {
+      (account, net) = (add_customer(operator), "2001:{number}:{piece}")
+      offer = terms(account, "{net}::/48", 128)
+      loan = client(holder.token).post_json<Made>("/delegations/{grant}/loans", offer).id
+      borrowers.push(Borrower { client: client(account.token), loan, net })
+    }
+  }
+
+  for round in 0..rounds {
+    saved = tasks.map(borrowers, borrower => {
+      offer = terms(holder, "{borrower.net}::{round}:0/112", 128)
+      try_post(borrower.client, "/delegations/{borrower.loan}/loans", offer)
+    })
+
+    if saved.has(false) { return (grants, round) }
+  }
+
+  (grants, rounds)
+}
+
+fn amend_and_revoke(memory: system.Setting, grant_count: Size) {
+  // A full server would refuse the changes, so a first one just finds out how much fits.
+  var server = start(memory)
+  operator = client(operator_token)
+  (_, most) = fill(operator, grant_count, loans_per_borrower)
+  if most == loans_per_borrower { panic("it never filled") }
+  _ = exec.stop(server, :kill, 0s)
+  io.remove_tree("data")
+
+  server = start(memory)
+  (grants, _) = fill(operator, grant_count, most * 97 / 100)
+  (amended, revoked) = tasks.all(
+    () => tasks.map_index(32, max_tasks: 16, n => {
+      amend(operator, grants[n % grant_count], 112 + n / grant_count % 16)
+    }),
+    () => tasks.map(grants, max_tasks: 1, grant => {
+      _ = tasks.sleep(3s)
+      call = web.Request { method: "POST", timeout: 120s }
+      operator.send("/delegations/{grant}/revoke", call).status() else 0
+    }),
+  )
+
+  Console.print("{memory} holds {most * grant_count * borrowers_per_grant} loans")
+  if revoked.any(status => status != 200) { panic("the revocations got {revoked}") }
+
+  // A later change may find its grant revoked, or the server full.
+  if amended[..grant_count].any(it => it != 200) or amended.any(it => it is not 200 | 409 | 507) {
+    panic("the changes got {amended}")
+  }
+
+  if exec.stop(server, :term, 10s) is not :exited(0) { panic("the server didn't stop cleanly") }
+  io.remove_tree("data")
+}
+
+fn main() {
+  amend_and_revoke("64M", 1)
+  amend_and_revoke("400M", 1)
+  amend_and_revoke("1G", 7)
+}
