@@ -73,9 +73,14 @@ permits and withdrawn announcements are then live again, and replaced tokens wor
 refuses to start on most damage. But after a crash it takes a journal that was cut short for an
 unfinished write, and starts without the rest, logging only that some bytes "weren't complete
 lines". After that message or a restore, keep customers out until you've repeated the revocations,
-withdrawals and token replacements that were lost, and publish no export until the lost
-announcements are back too. The log has an `audit: attempt` line for each write, with its route and
-id, and an `audit: not done` line if it was refused.
+withdrawals, token replacements and changes to `max_length` that were lost, and publish no export
+until the lost announcements are back too. The log has an `audit: attempt` line for each write, with
+its route and id, and an `audit: not done` line if it was refused.
+
+### Upgrading from before `amended`
+
+Older data opens as it is, with `amended` null. A reply that was kept for an idempotency key is
+repeated without it. Once a `max_length` has been changed, going back takes a backup.
 
 ### Upgrading from before origins
 
@@ -106,6 +111,7 @@ Send `Authorization: Bearer TOKEN`. Bodies and replies are JSON.
 | `GET /me` | either | The caller's `id`, `name` and `role`. A borrower gives this id to its lender |
 | `POST /delegations` `{holder, prefix, max_length}` | operator | Lends a block of the provider's |
 | `POST /delegations/:id/loans` `{holder, prefix, max_length}` | its holder | Lends a smaller piece onward |
+| `POST /delegations/:id/max_length` `{max_length}` | operator | Raises or lowers the `max_length` of a live grant or loan |
 | `POST /delegations/:id/revoke` | operator | Revokes it, with the loans, announcements and pending requests beneath it |
 | `GET /delegations`, `GET /delegations/:id` | either | A customer sees those that it holds or has lent |
 | `POST /customers/:id/permits` `{origin}` | operator | Lets the customer use an origin |
@@ -120,7 +126,11 @@ Send `Authorization: Bearer TOKEN`. Bodies and replies are JSON.
 | `GET /healthz` | anyone | Whether the server is ready |
 
 - A delegation is `live` or `revoked`. Its `longest_allowed` is the least `max_length` of it and all
-  those above it.
+  those above it, and stops changing once it's revoked. Its `amended` is null, or `{by, at}` for the
+  latest change to its own `max_length`.
+- Changing a `max_length` never ends anything. **A number gets 409 `longer_in_use` if a pending
+  request, an announcement or a live loan anywhere beneath the delegation has a longer prefix.**
+  Reject, withdraw or revoke those first.
 - A request is `pending`, `approved` (a live announcement), `rejected` or `withdrawn`. Nothing is
   deleted: its `decision` says who approved or rejected it and when, and its `withdrawal` says who
   ended it and when. That has the `delegation` or the `permit` that was revoked, and both are null
@@ -156,6 +166,10 @@ and trespass.stet). The server also checks these on the rows of each change, bef
 - A pending or announced prefix is under a delegation that its customer holds. It lies inside that
   delegation and every one above it, and each of those is live and allows its length.
 - A live delegation's `longest_allowed` is exactly the least `max_length` of it and those above it.
+  A live loan's own prefix is no longer than its parent's `longest_allowed`.
+- Only an operator changes a `max_length`, and only a live delegation's. Its `amended` then has that
+  caller and that time, and never changes otherwise. A delegation keeps its id, holder, prefix,
+  parent and `granted` for good.
 - No address is lent twice. If two live delegations share one, then one was lent from the other,
   directly or through further loans.
 - No change newly puts a pending or announced prefix inside a live loan from its own delegation, or
@@ -180,9 +194,11 @@ and trespass.stet). The server also checks these on the rows of each change, bef
 **For the functions that the routes call.** These proofs stop short of the handlers, which pass on
 the caller and the input, and turn the answer into JSON.
 
-- A grant, a loan, a permit, a request, a decision, a withdrawal or a revocation is accepted exactly
-  when the spec and NOTES.md allow it, and is stored as it was asked for. A quota, or a server with
-  no room, may still refuse it. Which error a refusal has is only tested.
+- A grant, a loan, a new `max_length`, a permit, a request, a decision, a withdrawal or a revocation
+  is accepted exactly when the spec and NOTES.md allow it, and is stored as it was asked for. A
+  quota, or a server with no room, may still refuse it. Which error a refusal has is only tested.
+- Setting a `max_length` changes only that delegation's `max_length` and `amended`, and live
+  delegations' `longest_allowed`. Setting the number that it already has changes nothing.
 - Revoking a delegation changes only the delegations and requests that come from it, all of which
   its grant's quota was counting.
 - Revoking a permit withdraws exactly its customer's pending and announced requests with its origin,
@@ -204,6 +220,7 @@ the caller and the input, and turn the answer into JSON.
 
 - The quotas in NOTES.md are checked on each change, and tested at their limits. test/largest.stet
   revokes a grant that's at its quota on the built server, and test/largest_permit.stet a permit.
+  test/largest_amendment.stet changes the `max_length` of a grant whose quota is all loans.
 
 ## What's only tested
 
@@ -213,13 +230,14 @@ the caller and the input, and turn the answer into JSON.
   unfiltered lists are complete.
 - That no reply tells a lender that its borrower made a request, or that one was approved, rejected
   or withdrawn, **as long as neither their grant nor the server is full** (see below).
-- That a revocation is all or nothing, and that acknowledged changes last, through races, crashes,
-  power failures and disk faults.
+- That a revocation or a new `max_length` is all or nothing, and that acknowledged changes last,
+  through races, crashes, power failures and disk faults.
 - That a server whose memory is full can still export, withdraw announcements and revoke everything
   (test/full.stet, and the scripts in slow/, which are run by hand). The room that it keeps comes
   from measurements, as does the advice on disk space.
 - That an export never shows part of a revocation, and that unread exports don't stop one.
-- That data from before `lent_onward` or origins opens, and reads as it did (src/upgrade.tests).
+- That data from before `lent_onward`, origins or `amended` opens, and reads as it did
+  (src/upgrade.tests).
 
 ## What isn't hidden
 
@@ -228,5 +246,7 @@ the caller and the input, and turn the answer into JSON.
   changes. It isn't told their prefixes, but a lender can work one out if its loan allows no other,
   as a /24 with a `max_length` of 24 does. That's the price of revoking a grant in one step.
 - A server that's nearly full likewise shows any customer, roughly, when others add or end something.
+- A lender who sees its `longest_allowed` fall knows that nobody beneath it had a longer prefix open
+  then. Only the operator is told of a refusal.
 - Nothing hides how long a reply takes. An id also shows how many others were made before it in the
   same millisecond, or since the clock was set back, though not what they were for.
