@@ -187,7 +187,6 @@ proof fn comes_through_a_loan(state: State, id: Str, top: Str) {
   decreases state.length_of(id)
 
   parent = state.live_loan(id)?.parent else return
-  prove state.comes_from(id, id)
   comes_through_a_loan(state, parent, top)
 }
 

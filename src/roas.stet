@@ -45,6 +45,7 @@ pub fn State.export(self, _operator: http.Staff<Text>, filter: RoaFilter) -> Exp
       }
     }
 
+    // Nothing is authorized that isn't announced.
     invariant every roa in roas { @calls_for(roa, filter) }
 
     RouteRequest { customer, prefix, origin, .. } = row.value()
