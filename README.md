@@ -131,6 +131,8 @@ Send `Authorization: Bearer TOKEN`. Bodies and replies are JSON.
 - Changing a `max_length` never ends anything. **A number gets 409 `longer_in_use` if a pending
   request, an announcement or a live loan anywhere beneath the delegation has a longer prefix.**
   Reject, withdraw or revoke those first.
+- Changes to `max_length` are made one at a time, so that a burst of them can't hold up a
+  revocation. One that has waited five minutes for its turn gets 503 `busy`.
 - A request is `pending`, `approved` (a live announcement), `rejected` or `withdrawn`. Nothing is
   deleted: its `decision` says who approved or rejected it and when, and its `withdrawal` says who
   ended it and when. That has the `delegation` or the `permit` that was revoked, and both are null
@@ -235,7 +237,8 @@ the caller and the input, and turn the answer into JSON.
 - That a server whose memory is full can still export, withdraw announcements and revoke everything
   (test/full.stet, and the scripts in slow/, which are run by hand). The room that it keeps comes
   from measurements, as does the advice on disk space.
-- That an export never shows part of a revocation, and that unread exports don't stop one.
+- That an export never shows part of a revocation, and that neither unread exports nor a burst of
+  changes to `max_length` stop one.
 - That data from before `lent_onward`, origins or `amended` opens, and reads as it did
   (src/upgrade.tests).
 

@@ -9,7 +9,9 @@ import io
 import system
 import tasks
 import web
-import /test/built { Made, add_customer, amend, client, operator_token, start, terms, try_post }
+import /test/built {
+  Made, add_customer, amend, client, operator_token, revoke, start, terms, try_post,
+}
 
 const borrowers_per_grant = 5
 const loans_per_borrower = 9_990  // Each grant stays just inside its quota.
@@ -43,42 +45,53 @@ fn fill(operator: web.Client, grant_count: Size, rounds: Int) -> (List<Text>, In
   (grants, rounds)
 }
 
-fn amend_and_revoke(memory: system.Setting, grant_count: Size) {
-  // A full server would refuse the changes, so a first one just finds out how much fits.
-  var server = start(memory)
-  operator = client(operator_token)
-  (_, most) = fill(operator, grant_count, loans_per_borrower)
+// How many rounds fill a server.
+fn capacity(memory: system.Setting, grant_count: Size) -> Int {
+  server = start(memory)
+  (_, most) = fill(client(operator_token), grant_count, loans_per_borrower)
   if most == loans_per_borrower { panic("it never filled") }
   _ = exec.stop(server, :kill, 0s)
   io.remove_tree("data")
+  Console.print("{memory} holds {most * grant_count * borrowers_per_grant} loans")
+  most
+}
 
+// Each change takes memory, so those after the first `sure_to_fit` may find the server full.
+fn amend_and_revoke(memory: system.Setting, grant_count: Size, rounds: Int, sure_to_fit: Int) {
   server = start(memory)
-  (grants, _) = fill(operator, grant_count, most * 97 / 100)
+  operator = client(operator_token)
+  spare = terms(add_customer(operator), "10.0.0.0/8", 24)
+  (grants, _) = fill(operator, grant_count, rounds)
+  for at, grant in grants {
+    status = amend(operator, grant, 112)
+    if status == 200 { continue }
+    if status != 507 or at < sure_to_fit { panic("change {at} got {status}") }
+    if try_post(operator, "/delegations", spare) { panic("a change was refused, but not a grant") }
+  }
+
   (amended, revoked) = tasks.all(
-    () => tasks.map_index(32, max_tasks: 16, n => {
-      amend(operator, grants[n % grant_count], 112 + n / grant_count % 16)
+    () => tasks.map_index(32, max_tasks: 32, n => {
+      amend(operator, grants[n % grant_count], 113 + n / grant_count % 16)
     }),
     () => tasks.map(grants, max_tasks: 1, grant => {
       _ = tasks.sleep(3s)
-      call = web.Request { method: "POST", timeout: 120s }
-      operator.send("/delegations/{grant}/revoke", call).status() else 0
+      revoke(operator, grant)
     }),
   )
 
-  Console.print("{memory} holds {most * grant_count * borrowers_per_grant} loans")
   if revoked.any(status => status != 200) { panic("the revocations got {revoked}") }
 
   // A later change may find its grant revoked, or the server full.
-  if amended[..grant_count].any(it => it != 200) or amended.any(it => it is not 200 | 409 | 507) {
-    panic("the changes got {amended}")
-  }
+  if amended.any(it => it is not 200 | 409 | 507) { panic("the changes got {amended}") }
 
   if exec.stop(server, :term, 10s) is not :exited(0) { panic("the server didn't stop cleanly") }
   io.remove_tree("data")
 }
 
 fn main() {
-  amend_and_revoke("64M", 1)
-  amend_and_revoke("400M", 1)
-  amend_and_revoke("1G", 7)
+  amend_and_revoke("64M", 1, capacity("64M", 1) * 97 / 100, sure_to_fit: 1)
+  amend_and_revoke("400M", 1, capacity("400M", 1) * 97 / 100, sure_to_fit: 1)
+  most = capacity("1G", 7)
+  amend_and_revoke("1G", 7, most * 97 / 100, sure_to_fit: 1)
+  amend_and_revoke("1G", 7, most * 80 / 100, sure_to_fit: 7)
 }

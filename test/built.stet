@@ -77,6 +77,12 @@ pub fn amend(operator: web.Client, id: Str, max_length: Int) -> Int {
   operator.send("/delegations/{id}/max_length", call).status() else 0
 }
 
+// Revokes a delegation, and returns the reply's status.
+pub fn revoke(operator: web.Client, id: Str) -> Int {
+  call = web.Request { method: "POST", timeout: 120s }
+  operator.send("/delegations/{id}/revoke", call).status() else 0
+}
+
 pub fn add_customer(operator: web.Client) -> Account {
   Login { id, token } = operator.post_json<Login>("/customers", field("name", "Ann"))
   permit = operator.post_json<Made>("/customers/{id}/permits", permit_for(usual_origin)).id

@@ -1,6 +1,8 @@
 // The routes for delegations.
+import error
 import json { Json }
 import server/http { Created, Reply, Response, SignedIn, Staff }
+import server/slots
 import server/verbs { Verbs }
 import ../prefix { Length, Prefix }
 import ../state { Delegation, Paging, Revocation, Stamp, Terms, database, viewer_for }
@@ -12,10 +14,11 @@ pub fn add_routes(edit router: http.Router<Text>) {
   router.write("POST /delegations/:id/loans", add_loan)
   router.read("GET /delegations", list)
   router.read("GET /delegations/:id", show)
-  router.with(revocation_options, group => {
-    group.write("POST /delegations/:id/revoke", revoke)
-    group.write("POST /delegations/:id/max_length", set_max_length)  // It may change as many rows.
-  })
+  router.with(revocation_options, group => group.write("POST /delegations/:id/revoke", revoke))
+
+  // It may change as many rows as a revocation, and has to wait for its turn first.
+  options = http.Options { ..revocation_options, time_limit: 10m }
+  router.with(options, group => group.write("POST /delegations/:id/max_length", set_max_length))
 }
 
 type Status = live | revoked
@@ -72,9 +75,14 @@ fn set_max_length(
   id: Str,
   new: Amendment,
 ) -> Response {
-  write_if_room(request, operator, (state, tx) => {
-    http.json_of(200, view(id, state.set_max_length(tx, id, new.max_length)))
+  // Only one joins the store's queue at a time, or a revocation could run out of time behind them.
+  reply = slots.run_when_free("max_length", () => 1, 5m, () => {
+    write_if_room(request, operator, (state, tx) => {
+      http.json_of(200, view(id, state.set_max_length(tx, id, new.max_length)))
+    })
   })
+
+  reply else fail error.new(503, code: "busy")
 }
 
 fn revoke(operator: Staff<Text>, request: http.Request, id: Str) -> Response {
