@@ -158,9 +158,10 @@ Send `Authorization: Bearer TOKEN`. Bodies and replies are JSON.
 
 ## What's proved
 
-The proofs take the store's and the address library's word for what they do, and are about data
-that began empty and was changed only by this server or an earlier version of it. They assume that memory and time don't run
-out, and that sign-in is right about who is calling.
+The proofs are about data that began empty, and that only this server or an earlier version of it
+has changed. They assume that the store and the address library work, that sign-in is right about
+who is calling, and that memory and time don't run out. Memory can: REVIEWS.md has a case where that
+stops a revocation.
 
 **For every route,** including any that's added later (src/rules.stet, validity.stet, lineage.stet
 and trespass.stet). The server also checks these on the rows of each change, before it saves them.
@@ -169,21 +170,21 @@ and trespass.stet). The server also checks these on the rows of each change, bef
   delegation and every one above it, and each of those is live and allows its length.
 - A live delegation's `longest_allowed` is exactly the least `max_length` of it and those above it.
   A live loan's own prefix is no longer than its parent's `longest_allowed`.
-- Only an operator changes a `max_length`, and only a live delegation's. Its `amended` then has that
-  caller and that time, and never changes otherwise. A delegation keeps its id, holder, prefix,
-  parent and `granted` for good.
+- Only an operator changes a `max_length`, and only on a live delegation. `amended` says who last
+  did, and when.
+- A delegation keeps its id, holder, prefix, parent and `granted` for good.
 - No address is lent twice. If two live delegations share one, then one was lent from the other,
   directly or through further loans.
-- No change newly puts a pending or announced prefix inside a live loan from its own delegation, or
-  approves one that's there. So with data that began under this rule, two customers never have the
-  same prefix pending or announced, and a prefix that fits in a live delegation is asked for only
-  under that one or a loan beneath it.
+- A lender keeps out of what it has lent. No request, approval or loan leaves it newly announcing,
+  or waiting to announce, a prefix inside a live loan from the same delegation. So two customers
+  never have the same prefix pending or announced, unless the data is from before `lent_onward`.
 - Nothing live or pending is left beneath a revoked delegation.
 - Every new request has an origin, which never changes. While it's pending or announced, its own
   customer has a live permit for that origin.
-- A request is withdrawn only if its delegation is revoked, or a permit of its customer's for its
-  origin is, or else by itself. Then it was a live announcement, the caller is an operator or its
-  own customer, and no other row changes.
+- A request is withdrawn in only three ways: its delegation is revoked, its customer's permit for
+  its origin is revoked, or it's withdrawn alone.
+- Only a live announcement can be withdrawn alone, and only by an operator or its own customer.
+  That changes no other row.
 - A customer lends only a smaller piece of a live delegation that it holds, and asks only in its own
   name.
 - Only an operator grants, permits, approves, rejects or revokes. A decision, a revocation or a
@@ -191,18 +192,20 @@ and trespass.stet). The server also checks these on the rows of each change, bef
 - Each `granted`, `decision`, `revocation` and `withdrawal` has the id of the caller who made it, and
   the time of that change.
 - Each live delegation and each pending or announced request is recorded under the provider's grant
-  that it really comes from, which is what that grant's quota counts by.
+  that it really comes from. That the grant's quota counts them all is only tested.
 
 **For the functions that the routes call.** These proofs stop short of the handlers, which pass on
 the caller and the input, and turn the answer into JSON.
 
-- A grant, a loan, a new `max_length`, a permit, a request, a decision, a withdrawal or a revocation
-  is accepted exactly when the spec and NOTES.md allow it, and is stored as it was asked for. A
-  quota, or a server with no room, may still refuse it. Which error a refusal has is only tested.
+- A grant, a loan, a permit, a request, a decision, a withdrawal or a revocation is accepted exactly
+  when the spec and NOTES.md allow it, and is stored as it was asked for. A quota, or a full or busy
+  server, may still refuse it. Which error a refusal has is only tested.
+- So is a new `max_length`, with one gap. Before saving it, the server checks again that everything
+  beneath still fits. That this check lets every allowed change through is only tested.
 - Setting a `max_length` changes only that delegation's `max_length` and `amended`, and live
   delegations' `longest_allowed`. Setting the number that it already has changes nothing.
-- Revoking a delegation changes only the delegations and requests that come from it, all of which
-  its grant's quota was counting.
+- Revoking a delegation changes no delegation or request that doesn't come from it. That it leaves
+  permits and customers alone is only tested.
 - Revoking a permit withdraws exactly its customer's pending and announced requests with its origin,
   names itself in each, and changes nothing else.
 - The export has a ROA for each live announcement that matches the filter and has an origin, with
@@ -213,10 +216,10 @@ the caller and the input, and turn the answer into JSON.
   has lent. A page of its lists has nothing else, and the searches behind those lists leave none out.
 - The search behind `GET /announcements` finds exactly the approved requests that haven't been
   withdrawn. Turning a search into pages is only tested, here and in the other lists.
-- Other customers' requests, and how they ended, make no difference to what a customer is told when
-  it asks, lends, withdraws, fetches a request, or reads its account, its delegations or its permits,
-  nor to which requests the search behind its list finds (src/privacy.stet). That includes refusals,
-  but not those of a quota or a full server.
+- What a customer is told doesn't depend on other customers' requests, or on how they ended
+  (src/privacy.stet). That covers asking, lending, withdrawing, fetching a request, the search
+  behind its list of requests, and reading its account, delegations or permits. It covers refusals
+  too, except those of a quota or a full server.
 
 ## What's checked at run time
 
