@@ -1,9 +1,5 @@
 # Notes
 
-## Open questions about the spec
-- **What should lowering a `max_length` do to longer prefixes that are already beneath it?** The ticket says that it gets 200, and doesn't mention them, but leaving them would break rule 2. Ending them would let one mistyped number take routes down for good. So it gets 409 `longer_in_use`, and changes nothing, until an operator has rejected or withdrawn them. Should it end them instead?
-- A live loan whose own prefix is longer than the new number is in the way too, until it's revoked. It couldn't have been made under that number, and its holder could announce nothing. Should it be left in place instead?
-
 ## What must always hold
 1. Nobody announces, or waits to announce, addresses outside a live delegation that they hold.
 2. No pending or live prefix is longer than any delegation above it allows.
@@ -35,6 +31,7 @@
 - Withdrawing a request that's pending, rejected or withdrawn gets 409 `not_announced`. Any other customer, even its lender, gets the same 404 as for an unknown id, whatever its status.
 - A withdrawal keeps the request's `decision`, and a later revocation leaves its record alone. It frees the request's place in the grant's quota, and works when the server's memory is full. Its reply isn't kept then, so a repeat under the same idempotency key gets 409 `already_done`.
 - Of a delegation's terms, only `max_length` can be changed. For the others, revoke it and lend the addresses again, which revives nothing.
+- Lowering a `max_length` ends nothing. It gets 409 `longer_in_use` while a pending request, an announcement or a live loan beneath the delegation has a longer prefix.
 - A new `max_length` counts at once in the `longest_allowed` of every live loan beneath it, and leaves their own `max_length` and `amended` alone. A revoked loan keeps the `longest_allowed` that it had when it was revoked.
 - Setting a `max_length` is refused in this order: 403, 400, 507 `server_full`, 404, 409 `revoked`, 422 `bad_max_length`, 409 `longer_in_use`. Setting the number that it already has changes nothing, not even `amended`, but a full server refuses that too.
 - A customer has a prefix pending or announced at most once for each origin. Each is decided, withdrawn and counted separately. It may ask again after a rejection or a withdrawal.
