@@ -1,0 +1,45 @@
+// Ordinary callers are served, even many at once, on a server that holds a grant at its quota.
+import json
+import tasks
+import ./built { Page, operator_token, route }
+import ./crowds { Network, connect, exchange, expect_no_roas, head, post_anew, set_up_network }
+
+fn many_at_once(network: Network) {
+  cedar = network.cedar
+  connections = List.filled_by(200, _ => connect())
+  tasks.each_index(connections.size, n => {
+    list = head("GET /requests?limit=1000", network.borrowers[0].account.token)
+    page = exchange(connections[n], list)
+    if page.status != 200 { panic("a list got {page.status}") }
+    if json.decode<Page>(page.body).items.size != 1000 { panic("a list is incomplete") }
+
+    (line, body) = ("POST /delegations/{cedar.delegation}/requests", route("10.0.{n}.0/24"))
+    asked = exchange(connections[n], head(line, cedar.account.token, body.size) + body)
+    if asked.status != 201 { panic("a request got {asked.status}") }
+  })
+
+  network.expect_revocation()
+  expect_no_roas()
+  for connection in connections {
+    if exchange(connection, head("GET /healthz", token: none)).status != 200 {
+      panic("it's unwell")
+    }
+  }
+}
+
+fn largest_requests() {
+  if exchange(connect(), head("GET /me", operator_token, padding: 8_192)).status != 200 {
+    panic("8 KB of headers were refused")
+  }
+
+  body = `{"name":"` + `\ud83d\ude00`.repeat(200) + `"}`
+  if post_anew(operator_token, "/customers", body) != 201 { panic("the longest name was refused") }
+}
+
+fn main() {
+  network = set_up_network("512M")
+  network.with_server(() => {
+    many_at_once(network)
+    largest_requests()
+  })
+}
