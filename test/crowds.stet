@@ -7,7 +7,8 @@ import settings
 import system
 import tasks
 import ./built {
-  Account, Made, add_customer, client, count_roas, operator_token, route, start, terms, try_announce,
+  Account, Made, add_customer, client, count_roas, operator_token, route, start, terms,
+  try_announce,
 }
 
 // ## The data
@@ -48,13 +49,14 @@ pub fn set_up_network(take memory: system.Setting) -> Network {
 }
 
 // Runs `f` just after a restart, on a copy of the data.
-pub fn Network.with_server<E>(self, f: fn() fails E) {
+pub fn Network.with_server<T: Owned, E>(self, f: fn() -> T fails E) -> T {
   io.make_folders("data")
   for name in io.list_names("original") { io.copy_file("original/{name}", "data/{name}") }
   server = start(@memory)
-  f()
+  outcome = f()
   _ = exec.stop(server, :kill, 0s)
   io.remove_tree("data")
+  outcome
 }
 
 pub fn Network.expect_revocation(self) {
@@ -70,7 +72,8 @@ pub fn expect_no_roas() {
 }
 
 pub fn Network.expect_cedar_served(self, prefix: Str) {
-  status = post_anew(@cedar.account.token, "/delegations/{@cedar.delegation}/requests", route(prefix))
+  status =
+    post_anew(@cedar.account.token, "/delegations/{@cedar.delegation}/requests", route(prefix))
   if status != 201 { panic("Cedar's request for {prefix} got {status}") }
 }
 
