@@ -5,12 +5,12 @@ import server/auth
 import server/http { Created, Reply, Response, SignedIn, Staff }
 import server/verbs { Verbs }
 import ../state { Customer, CustomerName, Paging, database, viewer_for }
-import ./pages { Listing, listing }
+import ./pages { list_options, listing, send_page }
 import ./writes { write_even_if_full, write_if_room }
 
 pub fn add_routes(edit router: http.Router<Text>) {
   router.write("POST /customers", add)
-  router.read("GET /customers", list)
+  router.with(list_options, group => group.stream("GET /customers", list))
   router.write("POST /customers/:id/token", replace_token)
   router.read("GET /me", show_caller)
 }
@@ -30,8 +30,10 @@ fn add(operator: Staff<Text>, request: http.Request, new: NewCustomer) -> Respon
   })
 }
 
-fn list(operator: Staff<Text>, request: http.Request, paging: Paging) -> Listing<CustomerView> {
-  database.read(request, state => listing(state.list_customers(operator, paging), view))
+fn list(operator: Staff<Text>, edit out: http.Stream, request: http.Request, paging: Paging) {
+  send_page(edit out, request, operator.role, state => {
+    listing(state.list_customers(operator, paging), view)
+  })
 }
 
 fn replace_token(operator: Staff<Text>, request: http.Request, id: Str) -> Response {

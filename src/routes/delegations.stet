@@ -6,13 +6,13 @@ import server/slots
 import server/verbs { Verbs }
 import ../prefix { Length, Prefix }
 import ../state { Delegation, Paging, Revocation, Stamp, Terms, database, viewer_for }
-import ./pages { Listing, listing }
+import ./pages { list_options, listing, send_page }
 import ./writes { revocation_options, write_even_if_full, write_if_room }
 
 pub fn add_routes(edit router: http.Router<Text>) {
   router.write("POST /delegations", add_grant)
   router.write("POST /delegations/:id/loans", add_loan)
-  router.read("GET /delegations", list)
+  router.with(list_options, group => group.stream("GET /delegations", list))
   router.read("GET /delegations/:id", show)
   router.with(revocation_options, group => group.write("POST /delegations/:id/revoke", revoke))
 
@@ -91,8 +91,10 @@ fn revoke(operator: Staff<Text>, request: http.Request, id: Str) -> Response {
   })
 }
 
-fn list(caller: SignedIn<Text>, request: http.Request, paging: Paging) -> Listing<DelegationView> {
-  database.read(request, state => listing(state.list_delegations(viewer_for(caller), paging), view))
+fn list(caller: SignedIn<Text>, edit out: http.Stream, request: http.Request, paging: Paging) {
+  send_page(edit out, request, caller.role, state => {
+    listing(state.list_delegations(viewer_for(caller), paging), view)
+  })
 }
 
 fn show(caller: SignedIn<Text>, id: Str) -> DelegationView {

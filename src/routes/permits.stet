@@ -3,12 +3,12 @@ import json { Json }
 import server/http { Created, Reply, Response, SignedIn, Staff }
 import server/verbs { Verbs }
 import ../state { Origin, Paging, Permit, Stamp, database, viewer_for }
-import ./pages { Listing, listing }
+import ./pages { list_options, listing, send_page }
 import ./writes { revocation_options, write_even_if_full, write_if_room }
 
 pub fn add_routes(edit router: http.Router<Text>) {
   router.write("POST /customers/:id/permits", add)
-  router.read("GET /permits", list)
+  router.with(list_options, group => group.stream("GET /permits", list))
   router.read("GET /permits/:id", show)
   router.with(revocation_options, group => group.write("POST /permits/:id/revoke", revoke))
 }
@@ -47,8 +47,10 @@ fn revoke(operator: Staff<Text>, request: http.Request, id: Str) -> Response {
   })
 }
 
-fn list(caller: SignedIn<Text>, request: http.Request, paging: Paging) -> Listing<PermitView> {
-  database.read(request, state => listing(state.list_permits(viewer_for(caller), paging), view))
+fn list(caller: SignedIn<Text>, edit out: http.Stream, request: http.Request, paging: Paging) {
+  send_page(edit out, request, caller.role, state => {
+    listing(state.list_permits(viewer_for(caller), paging), view)
+  })
 }
 
 fn show(caller: SignedIn<Text>, id: Str) -> PermitView {

@@ -4,17 +4,17 @@ import server/http { Created, Reply, Response, SignedIn, Staff }
 import server/verbs { Verbs }
 import ../prefix { Prefix }
 import ../state { Decision, Origin, Paging, RouteRequest, Status, Withdrawal, database, viewer_for }
-import ./pages { Listing, listing }
+import ./pages { list_options, listing, send_page }
 import ./writes { has_room, write_even_if_full, write_if_room }
 
 pub fn add_routes(edit router: http.Router<Text>) {
   router.write("POST /delegations/:id/requests", add)
-  router.read("GET /requests", list)
+  router.with(list_options, group => group.stream("GET /requests", list))
   router.read("GET /requests/:id", show)
   router.write("POST /requests/:id/approve", approve)
   router.write("POST /requests/:id/reject", reject)
   router.write("POST /requests/:id/withdraw", withdraw)
-  router.read("GET /announcements", list_announcements)
+  router.with(list_options, group => group.stream("GET /announcements", list_announcements))
 }
 
 data RequestView {
@@ -62,11 +62,12 @@ data Filter is http.Query { status: Status? }
 
 fn list(
   caller: SignedIn<Text>,
+  edit out: http.Stream,
   request: http.Request,
   filter: Filter,
   paging: Paging,
-) -> Listing<RequestView> {
-  database.read(request, state => {
+) {
+  send_page(edit out, request, caller.role, state => {
     listing(state.list_requests(viewer_for(caller), filter.status, paging), view)
   })
 }
@@ -98,8 +99,11 @@ fn withdraw(caller: SignedIn<Text>, request: http.Request, id: Str) -> Response 
 
 fn list_announcements(
   operator: Staff<Text>,
+  edit out: http.Stream,
   request: http.Request,
   paging: Paging,
-) -> Listing<RequestView> {
-  database.read(request, state => listing(state.list_announcements(operator, paging), view))
+) {
+  send_page(edit out, request, operator.role, state => {
+    listing(state.list_announcements(operator, paging), view)
+  })
 }
