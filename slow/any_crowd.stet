@@ -1,9 +1,11 @@
-// Revokes a grant at its quota on a full server, amid each kind of crowd. The gate doesn't run it:
+// Revokes on a full server amid each kind of crowd, both at the smallest size and with a grant at
+// its quota. The gate doesn't run it:
 //
 //     stet build && stet build slow/any_crowd.stet -o tmp/any_crowd && cd "$(mktemp -d)"
 //     PROGRAM=$OLDPWD/tmp/main PORT=8099 URL=http://127.0.0.1:8099 $OLDPWD/tmp/any_crowd
 import /test/crowd_kinds { revoke_amid_every_crowd }
 
 fn main() {
+  revoke_amid_every_crowd("64M", crowd_size: 1_000, head_start: 1500ms)
   revoke_amid_every_crowd("512M", crowd_size: 8_000, head_start: 5s)
 }

@@ -9,6 +9,7 @@ import server/auth
 import server/config
 import server/http
 import server/saved_state
+import ./crowding
 import ./routes/customers
 import ./routes/delegations
 import ./routes/permits
@@ -42,7 +43,13 @@ pub fn main() {
   host = settings.host("HOST") else "127.0.0.1"
   port = settings.port("PORT") else 8080
   operators = config.tokens_from_env("OPERATOR_TOKENS")
-  http_config = http.Config { max_body: 65_536, staff_role: operator_role, logged_params: ["id"] }
+  http_config = http.Config {
+    max_body: crowding.max_body,
+    max_header_bytes: crowding.max_header_bytes,
+    max_connections: crowding.max_connections(),
+    staff_role: operator_role,
+    logged_params: ["id"],
+  }
 
   // Check the settings first, since opening the data may upgrade it, and that can't be undone.
   http_config.validate(host)

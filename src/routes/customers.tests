@@ -62,3 +62,13 @@ test "a replaced token stops working" {
     expect ann.client.get("/me").status() == 401
   })
 }
+
+test "a body may have 4,096 bytes, and headers 12,288" {
+  with_server(() => {
+    body = `{"name":"` + `\ud83d\ude00`.repeat(200) + `"}`
+    expect operator().post("/customers", body.pad_end(4_096)).status() == 201
+    expect operator().post("/customers", body.pad_end(4_097)).status() == 413
+    expect operator().with_header("x-padding", "x".repeat(12_000)).get("/me").status() == 200
+    expect operator().with_header("x-padding", "x".repeat(12_288)).get("/me").status() == 431
+  })
+}

@@ -17,7 +17,7 @@ pub fn add_routes(edit router: http.Router<Text>) {
   router.with(revocation_options, group => group.write("POST /delegations/:id/revoke", revoke))
 
   // It may change as many rows as a revocation, and has to wait for its turn first.
-  options = http.Options { ..revocation_options, time_limit: 10m }
+  options = http.Options { cpu: revocation_options.cpu, time_limit: 10m }
   router.with(options, group => group.write("POST /delegations/:id/max_length", set_max_length))
 }
 

@@ -3,12 +3,13 @@
 import server/config
 import server/http { Response }
 import server/saved_state { Author }
+import ../crowding { memory_for_connections }
 import ../refusal { Refusal }
 import ../state { State, database }
 
 // Whether the server could store more, and still revoke everything.
 pub fn has_room() -> Bool {
-  config.has_memory_for_growth(database.state().memory_to_revoke())
+  config.has_memory_for_growth(database.state().memory_to_revoke() + memory_for_connections())
 }
 
 // For a change that adds to what's stored. The store by itself would go on taking those until a
@@ -38,5 +39,6 @@ pub fn write_even_if_full(
   })
 }
 
-// The largest revocation that the quotas allow has to finish even on a slow, busy machine.
-pub const revocation_options = http.Options { cpu: 20s }
+// The largest revocation that the quotas allow has to finish even on a slow, busy machine. With
+// `:finish`, an overloaded server doesn't drop it from its queue either.
+pub const revocation_options = http.Options { cpu: 20s, slow: :finish }
