@@ -27,6 +27,27 @@ fn many_at_once(network: Network) {
   }
 }
 
+const revocation_is_over = tasks.Notify.new()
+
+// Cedar asks every 0.1 s, from a second before the revocation until a second after it.
+fn writes_during_revocation(network: Network) {
+  _ = tasks.all(
+    () => {
+      _ = tasks.sleep(1s)
+      network.expect_revocation()
+      _ = tasks.sleep(1s)
+      revocation_is_over.wake_all()
+    },
+    () => tasks.each_index(320, n => {
+      if revocation_is_over.wait(100ms * n) is :timed_out {
+        network.expect_cedar_served("10.{n / 256}.{n % 256}.0/24")
+      }
+    }),
+  )
+
+  expect_no_roas()
+}
+
 fn largest_requests() {
   if exchange(connect(), head("GET /me", operator_token, padding: 8_192)).status != 200 {
     panic("8 KB of headers were refused")
@@ -42,4 +63,6 @@ fn main() {
     many_at_once(network)
     largest_requests()
   })
+
+  network.with_server(() => writes_during_revocation(network))
 }
