@@ -372,6 +372,47 @@ test "a full server keeps no new reply to a withdrawal, but still knows its repe
   })
 }
 
+test "no write finds the server full because of the memory that a large change is using" {
+  large_change = each("revoke a loan", "revoke a permit", "set a max_length")
+  with_server(() => {
+    Network { ann, bo, top, piece, .. } = set_up_network()
+    (live, pending) = (ann.announce(top, "10.2.0.0/24"), created(ann.ask(top, "10.2.1.0/24")))
+    (keyed, bos_permit) = (ann.client.with_header("idempotency-key", "k"), first_permit(bo))
+
+    set_disk_fault(:slow(2s))
+    (changed, _, replies) = tasks.all(
+      () => match large_change {
+        "revoke a loan" => revoke_delegation(piece)
+        "revoke a permit" => revoke_permit(bos_permit)
+        else => amend(piece, 25)
+      },
+      () => {
+        wait(500ms)
+        runtime.simulate_memory_shortage(true)
+        wait(1s)
+        runtime.simulate_memory_shortage(false)
+      },
+      () => {
+        wait(1s)
+        tasks.map_index(8, n => match n {
+          0 => operator().post("/customers", `{"name":"cy"}`)
+          1 => grant(ann, "11.0.0.0/8", 24)
+          2 => permit(ann, 64999)
+          3 => ann.lend(top, bo, "10.3.0.0/16", 24)
+          4 => ann.ask(top, "10.2.2.0/24")
+          5 => decide(pending, "approve")
+          6 => amend(top, 25)
+          else => withdraw_as(keyed, live)
+        })
+      },
+    )
+
+    expect changed.status() == 200
+    expect replies.map(reply => reply.status()) == [201, 201, 201, 201, 201, 200, 200, 200]
+    expect withdraw_as(keyed, live).body == replies[7].body  // A full server wouldn't have kept it.
+  })
+}
+
 // ## Every route, with requests that the library makes up
 
 fn set_up_customer(name: Str) -> Customer {
