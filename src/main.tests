@@ -372,15 +372,18 @@ test "a full server keeps no new reply to a withdrawal, but still knows its repe
   })
 }
 
-test "no write finds the server full because of the memory that a large change is using" {
+// A withdrawal shows what the check for room said, since a full server doesn't keep its reply. The
+// store itself refuses other writes in a simulated shortage, so test/ordinary_callers.stet has
+// those.
+test "the memory that a large change is using doesn't make the server full" {
   large_change = each("revoke a loan", "revoke a permit", "set a max_length")
   with_server(() => {
     Network { ann, bo, top, piece, .. } = set_up_network()
-    (live, pending) = (ann.announce(top, "10.2.0.0/24"), created(ann.ask(top, "10.2.1.0/24")))
-    (keyed, bos_permit) = (ann.client.with_header("idempotency-key", "k"), first_permit(bo))
+    (live, bos_permit) = (ann.announce(top, "10.2.0.0/24"), first_permit(bo))
+    keyed = ann.client.with_header("idempotency-key", "k")
 
     set_disk_fault(:slow(2s))
-    (changed, _, replies) = tasks.all(
+    (changed, _, withdrawn) = tasks.all(
       () => match large_change {
         "revoke a loan" => revoke_delegation(piece)
         "revoke a permit" => revoke_permit(bos_permit)
@@ -394,22 +397,12 @@ test "no write finds the server full because of the memory that a large change i
       },
       () => {
         wait(1s)
-        tasks.map_index(8, n => match n {
-          0 => operator().post("/customers", `{"name":"cy"}`)
-          1 => grant(ann, "11.0.0.0/8", 24)
-          2 => permit(ann, 64999)
-          3 => ann.lend(top, bo, "10.3.0.0/16", 24)
-          4 => ann.ask(top, "10.2.2.0/24")
-          5 => decide(pending, "approve")
-          6 => amend(top, 25)
-          else => withdraw_as(keyed, live)
-        })
+        withdraw_as(keyed, live)
       },
     )
 
-    expect changed.status() == 200
-    expect replies.map(reply => reply.status()) == [201, 201, 201, 201, 201, 200, 200, 200]
-    expect withdraw_as(keyed, live).body == replies[7].body  // A full server wouldn't have kept it.
+    expect changed.status() == 200 and withdrawn.status() == 200
+    expect withdraw_as(keyed, live).body == withdrawn.body
   })
 }
 

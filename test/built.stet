@@ -37,7 +37,7 @@ pub fn start(memory: system.Setting) -> exec.Child {
 
 pub fn client(token: Str) -> web.Client {
   url = settings.url("URL") else panic("URL isn't set")
-  web.Client { site: web.site(url), auth: web.bearer_from_secret(copy token, url) }
+  web.Client { site: web.site(url), auth: web.bearer_from_secret(copy token, url), timeout: 60s }
 }
 
 pub fn terms(holder: Account, prefix: Str, max_length: Int) -> Text {

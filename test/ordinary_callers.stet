@@ -1,8 +1,10 @@
 // Ordinary callers are served, even many at once, on a server that holds a grant at its quota.
 import json
 import tasks
-import ./built { Page, operator_token, route }
-import ./crowds { Network, connect, exchange, expect_no_roas, head, post_anew, set_up_network }
+import ./built { Made, Page, add_customer, amend, announce, client, operator_token, route, terms }
+import ./crowds {
+  Holder, Network, connect, exchange, expect_no_roas, head, post_anew, set_up_network,
+}
 
 fn many_at_once(network: Network) {
   cedar = network.cedar
@@ -29,8 +31,8 @@ fn many_at_once(network: Network) {
 
 const revocation_is_over = tasks.Notify.new()
 
-// Cedar asks every 0.1 s, from a second before the revocation until a second after it.
-fn writes_during_revocation(network: Network) {
+// Calls `write` every 0.1 s, from a second before the revocation until a second after it.
+fn during_revocation<E>(network: Network, write: concurrent fn(Int) fails E) {
   _ = tasks.all(
     () => {
       _ = tasks.sleep(1s)
@@ -39,13 +41,20 @@ fn writes_during_revocation(network: Network) {
       revocation_is_over.wake_all()
     },
     () => tasks.each_index(320, n => {
-      if revocation_is_over.wait(100ms * n) is :timed_out {
-        network.expect_cedar_served("10.{n / 256}.{n % 256}.0/24")
-      }
+      if revocation_is_over.wait(100ms * n) is :timed_out { write(n) }
     }),
   )
+}
 
-  expect_no_roas()
+// Makes each kind of write that a full server refuses.
+fn add_everything(cedar: Holder, n: Int) {
+  (operator, lender) = (client(operator_token), client(cedar.account.token))
+  (account, place) = (add_customer(operator), "{n / 256}.{n % 256}.0/24")
+  _ = operator.post_json<Made>("/delegations", terms(account, "11.{place}", 24))
+  offer = terms(account, "10.{place}", 24)
+  loan = lender.post_json<Made>("/delegations/{cedar.delegation}/loans", offer).id
+  announce(client(account.token), operator, loan, "10.{place}")
+  if amend(operator, loan, 25) != 200 { panic("a max_length wasn't set") }
 }
 
 fn largest_requests() {
@@ -64,5 +73,10 @@ fn main() {
     largest_requests()
   })
 
-  network.with_server(() => writes_during_revocation(network))
+  network.with_server(() => {
+    during_revocation(network, n => network.expect_cedar_served("10.{n / 256}.{n % 256}.0/24"))
+    expect_no_roas()
+  })
+
+  network.with_server(() => during_revocation(network, n => add_everything(network.cedar, n)))
 }

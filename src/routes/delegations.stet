@@ -7,7 +7,7 @@ import server/verbs { Verbs }
 import ../prefix { Length, Prefix }
 import ../state { Delegation, Paging, Revocation, Stamp, Terms, database, viewer_for }
 import ./pages { list_options, listing, send_page }
-import ./writes { revocation_options, write_even_if_full, write_if_room }
+import ./writes { revocation_options, write_if_room, write_many_if_room, write_revocation }
 
 pub fn add_routes(edit router: http.Router<Text>) {
   router.write("POST /delegations", add_grant)
@@ -75,9 +75,9 @@ fn set_max_length(
   id: Str,
   new: Amendment,
 ) -> Response {
-  // Only one joins the store's queue at a time, or a revocation could run out of time behind them.
+  // Only one joins the queue of large changes, or a revocation could run out of time behind them.
   reply = slots.run_when_free("max_length", () => 1, 5m, () => {
-    write_if_room(request, operator, (state, tx) => {
+    write_many_if_room(request, operator, (state, tx) => {
       http.json_of(200, view(id, state.set_max_length(tx, id, new.max_length)))
     })
   })
@@ -86,7 +86,7 @@ fn set_max_length(
 }
 
 fn revoke(operator: Staff<Text>, request: http.Request, id: Str) -> Response {
-  write_even_if_full(request, operator, (state, tx) => {
+  write_revocation(request, operator, (state, tx) => {
     http.json_of(200, view(id, state.revoke(tx, id)))
   })
 }

@@ -4,7 +4,7 @@ import server/http { Created, Reply, Response, SignedIn, Staff }
 import server/verbs { Verbs }
 import ../state { Origin, Paging, Permit, Stamp, database, viewer_for }
 import ./pages { list_options, listing, send_page }
-import ./writes { revocation_options, write_even_if_full, write_if_room }
+import ./writes { revocation_options, write_if_room, write_revocation }
 
 pub fn add_routes(edit router: http.Router<Text>) {
   router.write("POST /customers/:id/permits", add)
@@ -42,7 +42,7 @@ fn add(operator: Staff<Text>, request: http.Request, id: Str, new: NewPermit) ->
 }
 
 fn revoke(operator: Staff<Text>, request: http.Request, id: Str) -> Response {
-  write_even_if_full(request, operator, (state, tx) => {
+  write_revocation(request, operator, (state, tx) => {
     http.json_of(200, view(id, state.revoke_permit(tx, id)))
   })
 }

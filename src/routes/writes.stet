@@ -1,25 +1,48 @@
-// The two kinds of write. package.stet has every route choose one, so that none can use up the
-// memory that a revocation needs.
+// The kinds of write. package.stet has every route choose one, so that none can use up the memory
+// that a revocation needs.
+import error
 import server/config
 import server/http { Response }
 import server/saved_state { Author }
+import server/slots
 import ../crowding { memory_for_connections }
 import ../refusal { Refusal }
 import ../state { State, database }
 
-// Whether the server could store more, and still revoke everything.
-pub fn has_room() -> Bool {
+type Change = saved_state.Edit<State, Response>
+
+// Whether the server could store more, and still revoke everything. A large change uses some of the
+// room while it runs, so a no only counts once that has ended.
+pub fn has_room() -> Bool { has_room_now() or between_large_changes(has_room_now) }
+
+fn has_room_now() -> Bool {
   config.has_memory_for_growth(database.state().memory_to_revoke() + memory_for_connections())
+}
+
+// Callers take turns, so a flood of one customer's writes doesn't hold up an operator.
+fn between_large_changes<T>(f: fn() -> T fails error.Error) -> T {
+  slots.run_when_free("large change", () => 1, forever, f) else fail error.new(503, code: "busy")
 }
 
 // For a change that adds to what's stored. The store by itself would go on taking those until a
 // large change no longer fit.
-pub fn write_if_room(
+pub fn write_if_room(request: http.Request, caller: any Author, change: Change) -> Response {
+  write_unless_full(request, caller, is_full: not has_room(), change)
+}
+
+// The same, for one that may rewrite as many rows as a revocation.
+pub fn write_many_if_room(request: http.Request, caller: any Author, change: Change) -> Response {
+  between_large_changes(
+    () => write_unless_full(request, caller, is_full: not has_room_now(), change)
+  )
+}
+
+fn write_unless_full(
   request: http.Request,
   caller: any Author,
-  change: saved_state.Edit<State, Response>,
+  is_full: Bool,
+  change: Change,
 ) -> Response {
-  is_full = not has_room()
   database.write(request, caller, (state, tx) => {
     // It's refused in here so that a repeat of a write that was saved still gets its reply.
     if is_full { fail Refusal.server_full.error() }
@@ -27,16 +50,16 @@ pub fn write_if_room(
   })
 }
 
-// For a change that ends something, such as a delegation, a request or a token.
-pub fn write_even_if_full(
-  request: http.Request,
-  caller: any Author,
-  change: saved_state.Edit<State, Response>,
-) -> Response {
+// For a change that ends one thing, such as a request or a token.
+pub fn write_even_if_full(request: http.Request, caller: any Author, change: Change) -> Response {
   database.write(request, caller, (state, tx) => {
     tx.allow_when_full()
     change(edit state, edit tx)
   })
+}
+
+pub fn write_revocation(request: http.Request, caller: any Author, change: Change) -> Response {
+  between_large_changes(() => write_even_if_full(request, caller, change))
 }
 
 // The largest revocation that the quotas allow has to finish even on a slow, busy machine. With
