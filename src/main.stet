@@ -10,6 +10,7 @@ import server/config
 import server/http
 import server/saved_state
 import ./crowding
+import ./leftovers { Ledger, Leftovers }
 import ./routes/customers
 import ./routes/delegations
 import ./routes/permits
@@ -53,7 +54,7 @@ pub fn main() {
 
   // Check the settings first, since opening the data may upgrade it, and that can't be undone.
   http_config.validate(host)
-  with saved_state.Store = database.open() {
+  with saved_state.Store = database.open(), Leftovers = Ledger.new() {
     cores.each(config.core_count(port), _ => {
       http.serve(
         host,

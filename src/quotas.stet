@@ -87,6 +87,11 @@ pub fn State.memory_to_revoke(self) -> Int {
   open_rows =
     @delegations.all_by(it => it.live_root).count() + @requests.all_by(it => it.open_root).count()
   min(open_rows, max(max_beneath_grant, max_under_permit)) * bytes_to_revoke_row
-    + (@delegations.size() + @requests.size()) * bytes_to_copy_row
+    + @memory_for_leftovers()
+}
+
+// The part of that which revocations may not give back.
+pub fn State.memory_for_leftovers(self) -> Int {
+  (@delegations.size() + @requests.size()) * bytes_to_copy_row
     + @permits.size() * bytes_to_revoke_permit
 }

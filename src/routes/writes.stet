@@ -1,11 +1,13 @@
 // The kinds of write. package.stet has every route choose one, so that none can use up the memory
 // that a revocation needs.
 import error
+import runtime
 import server/config
 import server/http { Response }
 import server/saved_state { Author }
 import server/slots
 import ../crowding { memory_for_connections }
+import ../leftovers { Leftovers }
 import ../refusal { Refusal }
 import ../state { State, database }
 
@@ -13,11 +15,22 @@ type Change = saved_state.Edit<State, Response>
 
 // Whether the server could store more, and still revoke everything. A large change uses some of the
 // room while it runs, so a no only counts once that has ended.
-pub fn has_room() -> Bool { has_room_now() or between_large_changes(has_room_now) }
-
-fn has_room_now() -> Bool {
-  config.has_memory_for_growth(database.state().memory_to_revoke() + memory_for_connections())
+pub fn has_room() -> Bool {
+  config.has_memory_for_growth(memory_to_keep()) or between_large_changes(has_room_at_rest)
 }
+
+fn memory_to_keep() -> Int {
+  database.state().memory_to_revoke() + memory_for_connections()
+}
+
+// Leftovers are only estimated, so they may stand in for no more than half of the room for them.
+fn has_room_at_rest() -> Bool {
+  leftovers =
+    min(Leftovers.still_held(memory_in_use()), database.state().memory_for_leftovers() / 2)
+  config.has_memory_for_growth(memory_to_keep() - leftovers)
+}
+
+fn memory_in_use() -> Size { runtime.read(:memory_long_lived) else 0 }
 
 // Callers take turns, so a flood of one customer's writes doesn't hold up an operator.
 fn between_large_changes<T>(f: fn() -> T fails error.Error) -> T {
@@ -33,7 +46,7 @@ pub fn write_if_room(request: http.Request, caller: any Author, change: Change) 
 // The same, for one that may rewrite as many rows as a revocation.
 pub fn write_many_if_room(request: http.Request, caller: any Author, change: Change) -> Response {
   between_large_changes(
-    () => write_unless_full(request, caller, is_full: not has_room_now(), change)
+    () => write_unless_full(request, caller, is_full: not has_room_at_rest(), change)
   )
 }
 
@@ -59,7 +72,12 @@ pub fn write_even_if_full(request: http.Request, caller: any Author, change: Cha
 }
 
 pub fn write_revocation(request: http.Request, caller: any Author, change: Change) -> Response {
-  between_large_changes(() => write_even_if_full(request, caller, change))
+  between_large_changes(() => {
+    before = memory_in_use()
+    response = write_even_if_full(request, caller, change)
+    Leftovers.record(before, after: memory_in_use())
+    response
+  })
 }
 
 // The largest revocation that the quotas allow has to finish even on a slow, busy machine. With
