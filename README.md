@@ -152,7 +152,10 @@ Send `Authorization: Bearer TOKEN`. Bodies and replies are JSON.
   announced prefix of that delegation's inside them gets 409 `in_use`. A prefix may cover a loan.
 - A list is `{items, next}`. Pass `next` as `?from=` for the following page, and `?limit=` for up to
   1,000 items in place of 100.
-- A write that's repeated with the same `Idempotency-Key` header is done only once.
+- A write that's repeated with the same `Idempotency-Key` header is done only once. A caller may use
+  100,000 keys in a day, since they stay in memory, and a new one then gets 429 `too_many`. **If a
+  revocation gets that, send it again with no key.** That's safe to repeat: it gets 409 `revoked`
+  once it's done.
 - An error is `{error, message}`. Malformed input gets 400, and src/refusal.stet lists the refusals,
   such as 422 `outside_delegation`, 422 `too_long` and 409 `already_lent`.
 

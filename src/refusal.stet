@@ -19,6 +19,7 @@ pub table Refusal      | status: u16 | message: Sentence {
   already_permitted    | 409         | "The customer already has a live permit for that origin."
   not_pending          | 409         | "The request is no longer pending."
   not_announced        | 409         | "The request isn't a live announcement."
+  too_many             | 429         | "You've used a day's keys. Revoke with no Idempotency-Key header."
   server_full          | 507         | "The server has no room for more."
 }
 

@@ -24,6 +24,7 @@ fn main() {
     Refusal { error, message } = json.decode<Refusal>(reply.body)
     if reply.status != 429 or error != "too_many" { panic("it got {reply.status} {error}") }
     if not message.contains("with no Idempotency-Key") { panic("it's only told: {message}") }
+    if reply.header("retry-after") is none { panic("it isn't told when a key comes free") }
     _ = post(operator, path)
   }
 

@@ -4,6 +4,7 @@ import error
 import runtime
 import server/config
 import server/http { Response }
+import server/rules
 import server/saved_state { Author }
 import server/slots
 import ../crowding { memory_for_connections }
@@ -74,7 +75,13 @@ pub fn write_even_if_full(request: http.Request, caller: any Author, change: Cha
 pub fn write_revocation(request: http.Request, caller: any Author, change: Change) -> Response {
   between_large_changes(() => {
     before = memory_in_use()
-    response = write_even_if_full(request, caller, change)
+    response = write_even_if_full(request, caller, change) catch e {
+      if e.code != rules.many_keys { fail e }
+
+      // The limit stays, since a full server's keys would otherwise take the room for revocations.
+      fail error.with_retry_after(Refusal.too_many.error(), e.wait())
+    }
+
     Leftovers.record(before, after: memory_in_use())
     response
   })
