@@ -1,4 +1,5 @@
 import time
+import server/scenarios { Checkpoint, checkpoint, kill, start, wait }
 import server/scenarios { kill, start, wait }
 import ../scenes {
   Account, Lending, set_up_lending, withdraw_as, add_customer, announced, column, created, decide,
@@ -324,5 +325,26 @@ test "longer prefixes above or beside a loan don't stop its max_length being low
     _ = birch.announce(created(acme.lend(top, birch, "198.18.32.0/22", 24)), "198.18.32.0/22")
     expect amend(piece, 20).int_at("longest_allowed") == 20
     expect announced() == ["198.18.0.0/22", "198.18.32.0/22"]
+  })
+}
+
+// The lines that README.md says to search for, without their times.
+fn saved_max_lengths(since: Checkpoint) -> List<Text> {
+  since.log_lines().filter_map(line => {
+    entry = try line.cut(' ').1
+    copy try entry.strip_prefix("max_length saved: ")
+  })
+}
+
+test "the log has each max_length that was saved, and none that was refused" {
+  with_server(() => {
+    top = created(grant(add_customer("Acme"), "198.18.0.0/16", 24))
+    since = checkpoint()
+    expect amend(top, 21).status() == 200 and amend(top, 40).status() == 422
+    expect amend(top, 27, by: "otto").status() == 200
+    kill()
+
+    expect saved_max_lengths(since) == ["21 on {top} by olga", "27 on {top} by otto"]
+    expect not since.was_logged("0123456789abcdef")  // Both operators' tokens end with that.
   })
 }
