@@ -1,3 +1,5 @@
+import json
+import random
 import time
 import server/scenarios { Checkpoint, checkpoint, kill, start, wait }
 import server/scenarios { kill, start, wait }
@@ -346,5 +348,52 @@ test "the log has each max_length that was saved, and none that was refused" {
 
     expect saved_max_lengths(since) == ["21 on {top} by olga", "27 on {top} by otto"]
     expect not since.was_logged("0123456789abcdef")  // Both operators' tokens end with that.
+  })
+}
+
+test "however a max_length is set or refused, the log has just what was stored" {
+  var rng = random.new(u64(each(0..4))), expected = List<Text>()
+  with_server(() => {
+    Limited { acme, birch, top, piece, .. } = set_up_limits()
+    _ = birch.announce(piece, "198.18.16.0/22")
+    revoked = created(acme.lend(top, birch, "198.18.32.0/20", 24))
+    _ = revoke_delegation(revoked)
+
+    since = checkpoint()
+    for _ in 0..60 {
+      id = [top, top, piece, piece, revoked][rng.below(5)]
+      number = [21, 22, 23, 24, 40][rng.below(5)]
+      caller = [operator(), operator("otto"), acme.client][rng.below(3)].with_header(
+        "idempotency-key",
+        "{id}-{number}-{rng.below(2)}",
+      )
+
+      before = operator().get("/delegations/{id}").int_at("max_length")
+      _ = caller.post(
+        "/delegations/{id}/max_length",
+        json.object().put("max_length", number).finish(),
+      )
+      now = operator().get("/delegations/{id}")
+      if now.int_at("max_length") != before {
+        expected.push("{now.int_at("max_length")} on {id} by {now.text_at("amended.by")}")
+      }
+
+      expect saved_max_lengths(since) == expected
+    }
+
+    expect expected.size > 3
+  })
+}
+
+test "whatever fails, a max_length is logged if it was acknowledged, and only if it was saved" {
+  with_server(() => {
+    (top, since) = (set_up_limits().top, checkpoint())
+    reply = simulate(() => amend(top, 26))
+    if saved_max_lengths(since).is_empty() {
+      expect reply.end is not :status(200)
+    } else {
+      expect saved_max_lengths(since) == ["26 on {top} by olga"]
+      expect operator().get("/delegations/{top}").int_at("max_length") == 26
+    }
   })
 }
