@@ -74,8 +74,18 @@ refuses to start on most damage. But after a crash it takes a journal that was c
 unfinished write, and starts without the rest, logging only that some bytes "weren't complete
 lines". After that message or a restore, keep customers out until you've repeated the revocations,
 withdrawals, token replacements and changes to `max_length` that were lost, and publish no export
-until the lost announcements are back too. The log has an `audit: attempt` line for each write, with
-its route and id, and an `audit: not done` line if it was refused.
+until the lost announcements are back too. These find them in the log:
+
+    grep 'max_length saved:' server.log
+    grep -oE '(attempt|not done) [0-9][^;]*' server.log
+
+The first lists the changes to `max_length` that were saved, oldest first, as in `max_length saved:
+21 on ID by olga`. Set each delegation to its last number. A refusal has no such line, nor has
+setting the number that it already had. A crash can lose the line of a change that got no reply.
+
+The second lists an `attempt` for each write, with its number, route, caller and id, and a `not done`
+with the same number if it was refused. An attempt alone doesn't show that it was saved. A busy
+server puts several of these on one line, with `;` between, so don't search for `audit: attempt`.
 
 ### Upgrading from before `amended`
 

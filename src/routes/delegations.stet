@@ -78,7 +78,13 @@ fn set_max_length(
   // Only one joins the queue of large changes, or a revocation could run out of time behind them.
   reply = slots.run_when_free("max_length", () => 1, 5m, () => {
     write_many_if_room(request, operator, (state, tx) => {
-      http.json_of(200, view(id, state.set_max_length(tx, id, new.max_length)))
+      was = state.delegation(viewer_for(http.caller_of_staff(operator)), id).max_length
+      amended = state.set_max_length(tx, id, new.max_length)
+      if amended.max_length != was {
+        tx.log_after_commit("max_length saved: {amended.max_length} on {id} by {tx.user_id}")
+      }
+
+      http.json_of(200, view(id, amended))
     })
   })
 

@@ -330,12 +330,9 @@ test "longer prefixes above or beside a loan don't stop its max_length being low
   })
 }
 
-// The lines that README.md says to search for, without their times.
+// The lines that README.md says to search for. In a scene, they have no times.
 fn saved_max_lengths(since: Checkpoint) -> List<Text> {
-  since.log_lines().filter_map(line => {
-    entry = try line.cut(' ').1
-    copy try entry.strip_prefix("max_length saved: ")
-  })
+  since.log_lines().filter_map(line => copy try line.strip_prefix("max_length saved: "))
 }
 
 test "the log has each max_length that was saved, and none that was refused" {
