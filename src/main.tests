@@ -1,9 +1,10 @@
 // Tests of the whole server: races, crashes, and keeping customers apart.
+import json
 import runtime
 import tasks
 import server/access_test { Customer }
 import server/request_search
-import server/scenarios { Reply, anonymous, as_user, set_disk_fault, wait }
+import server/scenarios { Reply, anonymous, as_user, checkpoint, set_disk_fault, wait }
 import server/two_worlds
 import ./scenes {
   Account, Limited, Permitted, add_customer, amend, announced, column, created, decide, grant,
@@ -180,6 +181,32 @@ test "changes to two max_lengths at once both reach a loan that races them" {
 
     expect first == 200 and second == 200
     expect operator().get("/delegations/{lent}").int_at("longest_allowed") == 26
+  })
+}
+
+test "a max_length that has waited five minutes for its turn gets 503, and isn't set" {
+  with_server(() => {
+    path: Text = "/delegations/{set_up_limits().top_v6}"
+    patient = operator().with_timeout(10m)
+
+    // Each takes at least one sync, so they can't all begin in time.
+    set_disk_fault(:slow(28s))
+    since = checkpoint()
+    replies = tasks.map_index(12, n => {
+      reply = patient.post("{path}/max_length", json.object().put("max_length", 41 + n).finish())
+      if reply.status() != 200 {
+        expect refusal(reply) == "503 busy" and (checkpoint().at - since.at) / 1000 == 300
+      }
+
+      reply
+    })
+
+    expect replies.any(reply => reply.status() == 503)
+    for n, reply in replies {
+      expect since.was_logged("max_length saved: {41 + n} ") == (reply.status() == 200)
+    }
+
+    expect replies.any(reply => reply.body == operator().get(path).body)
   })
 }
 
