@@ -210,11 +210,10 @@ and trespass.stet). The server also checks these on the rows of each change, bef
 **For the functions that the routes call.** These proofs stop short of the handlers, which pass on
 the caller and the input, and turn the answer into JSON.
 
-- A grant, a loan, a permit, a request, a decision, a withdrawal or a revocation is accepted exactly
-  when the spec and NOTES.md allow it, and is stored as it was asked for. A quota, or a full or busy
-  server, may still refuse it. Which error a refusal has is only tested.
-- So is a new `max_length`, with one gap. Before saving it, the server checks again that everything
-  beneath still fits. That this check lets every allowed change through is only tested.
+- A grant, a loan, a permit, a request, a decision, a withdrawal, a revocation or a new `max_length`
+  is accepted exactly when the spec and NOTES.md allow it, and is stored as it was asked for. The
+  checks before saving let each of those through. A quota, or a full or busy server, may still
+  refuse it. Which error a refusal has is only tested.
 - Setting a `max_length` changes only that delegation's `max_length` and `amended`, and live
   delegations' `longest_allowed`. Setting the number that it already has changes nothing.
 - Revoking a delegation changes no delegation or request that doesn't come from it. That it leaves

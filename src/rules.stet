@@ -156,6 +156,7 @@ pub State is saved_state.Stored {
       proved require if before.is_valid() { after.is_valid() }
       proved require if before.is_valid() { adds_no_trespass(before, after) }
       proved require if before.is_valid() { loans_covered and requests_covered }
+      proved require if before.is_valid() { limits_bind }
       proved require if before.is_valid() { lent_once }
       proved require if before.is_valid() { requests_unlent and loans_unused }
       proved require if before.is_valid() { loans_rooted and requests_rooted }
