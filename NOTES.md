@@ -1,5 +1,8 @@
 # Notes
 
+## Open questions about the spec
+- **Should a full server refuse to replace a token under an idempotency key?** It accepts that today, and each key takes about 270 bytes of the room that's kept for revocations. An operator's 100,000 in a day left enough at `512M`, but not at `64M`, which breaks rule 8.
+
 ## What must always hold
 1. Nobody announces, or waits to announce, addresses outside a live delegation that they hold.
 2. No pending or live prefix is longer than any delegation above it allows.
@@ -16,6 +19,8 @@
 13. The export authorizes exactly the live announcements that have an origin.
 14. Only an operator changes a `max_length`, and `amended` says who last did, and when.
 15. A delegation keeps its id, holder, prefix, parent and `granted` for good.
+16. Whatever the server has accepted, an operator can revoke, however slowly other callers send or read, and however many connections they hold.
+17. A revocation alone never makes anyone's write get 507 `server_full`.
 
 ## Other rules
 - A request names the delegation that it's made under, and depends on that one, even if the customer holds another that covers the prefix.
@@ -41,6 +46,7 @@
 - Revoking a permit withdraws its customer's pending and announced requests with that origin, under every grant, and keeps their decisions. Permitting the origin again makes a new permit, and revives nothing. Revoking a delegation leaves permits alone.
 - The export refuses a parameter that's unknown, empty or given twice with 400, before it looks for the customer. A valid origin that nobody uses gives empty lists.
 - Deciding a request that isn't pending, or revoking a delegation or a permit that's already revoked, gets 409.
+- If revocations leave more memory behind than README.md allows for, rule 8 comes before rule 17, and the server is full until it's restarted.
 - A customer may have 10,000 pending requests and 10,000 live loans to others or itself. Past that, it gets 409.
 - A permit may have 50,000 pending and announced requests, so that it can always be revoked in one step. Past that, a request gets 409.
 - One grant of the provider's may have 50,000 live delegations, announcements and pending requests in all, so that it can always be revoked in one step. Past that, a loan or a request gets 409. Everyone under the grant shares this limit, and README.md says what that gives away. A revocation in one step matters more, and an operator can revoke a borrower who fills it.

@@ -25,7 +25,8 @@ Every delegation, permit and request stays in memory, even once it has ended, an
 enough free to revoke them all. `512M` holds about 65,000 announcements, which is enough for one
 grant or permit at its quota, and `1G` about 300,000. When it's full, operators can still export,
 revoke, reject and replace tokens, and announcements can still be withdrawn, but other writes get
-507 `server_full`. Restart it with a higher limit.
+507 `server_full`. Restart it with a higher limit. Other writes may wait for a revocation, but it
+doesn't make the server full.
 
 Once it's listening, this takes one announcement from start to end:
 
@@ -44,6 +45,33 @@ Once it's listening, this takes one announcement from start to end:
     api $OPERATOR /roas
     api $OPERATOR /delegations/$block/revoke -X POST
     api $ACME /requests/$request
+
+### Limits on callers
+
+These keep callers from taking the memory that a revocation needs, however many connections they
+hold and however slow they are. They were tested from `64M` up.
+
+| Limit | At `512M` | At other sizes | Past it |
+|-|-|-|-|
+| A request's first line and headers | 12,288 bytes, and 100 headers | The same | 431 |
+| Its body | 4,096 bytes | The same | 413 |
+| Time to send the headers | 60 s | The same | It's cut off |
+| Silence in a body, or in reading a reply | 60 s | The same | It's cut off |
+| Silence between requests | 300 s | The same | The connection is closed |
+| Connections | 512 | One for each MiB and at least 256, as `ulimit -Hn` allows | An idle or slow one is closed to let a new one in |
+| Requests at once | 77, and 192 lists, exports and changes to `max_length` | They follow from the connections | It waits, and gets 503 after 30 s, or at once if many are waiting |
+| Lists being sent to one customer, or to the operators | 4 | One for each 128 MiB, and at least 2 | It waits, and gets 503 `busy` after 30 s |
+| Lists being sent to all customers | 16 | Four times that | The same |
+| Time for a page of a list, with that wait | 60 s | The same | It's cut off |
+
+**These are still left to a proxy:**
+- **Limiting each address's connections and requests.** During a flood of connections, a new one may
+  be closed if it's silent for even 10 ms. An operator who sends its request as soon as it connects
+  gets through, but a slow link may need another try. Nothing here stops a flood that uses up the
+  network or the processors.
+- **Buffering requests and replies.** Four customers who read slowly can keep other customers from
+  getting lists, though not operators. The system's memory for sockets isn't in `STET_MEMORY`.
+- **TLS.** Have the proxy open fewer connections to the server than its limit.
 
 ### Disk space
 
@@ -143,6 +171,8 @@ Send `Authorization: Bearer TOKEN`. Bodies and replies are JSON.
   Reject, withdraw or revoke those first.
 - Changes to `max_length` are made one at a time, so that a burst of them can't hold up a
   revocation. One that has waited five minutes for its turn gets 503 `busy`.
+- Revocations are made one at a time too. A write that's still waiting for one after 30 s may get
+  503 `busy`, and then saves nothing.
 - A request is `pending`, `approved` (a live announcement), `rejected` or `withdrawn`. Nothing is
   deleted: its `decision` says who approved or rejected it and when, and its `withdrawal` says who
   ended it and when. That has the `delegation` or the `permit` that was revoked, and both are null
@@ -173,8 +203,7 @@ Send `Authorization: Bearer TOKEN`. Bodies and replies are JSON.
 
 The proofs are about data that began empty, and that only this server or an earlier version of it
 has changed. They assume that the store and the address library work, that sign-in is right about
-who is calling, and that memory and time don't run out. Memory can: REVIEWS.md has a case where that
-stops a revocation.
+who is calling, and that memory and time don't run out.
 
 **For every route,** including any that's added later (src/rules.stet, validity.stet, lineage.stet
 and trespass.stet). The server also checks these on the rows of each change, before it saves them.
@@ -252,6 +281,14 @@ the caller and the input, and turn the answer into JSON.
 - That a server whose memory is full can still export, withdraw announcements and revoke everything
   (test/full.stet, and the scripts in slow/, which are run by hand). The room that it keeps comes
   from measurements, as does the advice on disk space.
+- That slow callers and crowds of connections don't stop a revocation, even on a full server, and
+  that ordinary callers are still served (test/any_crowd.stet, slow_senders.stet, slow_readers.stet
+  and ordinary_callers.stet).
+- That a revocation doesn't make the server full (test/ordinary_callers.stet and
+  slow/revoke_all.stet). The memory that revocations don't give back is let off up to 325 bytes for
+  each stored delegation and request, and 600 for each permit. Any more counts until a restart, so
+  that revoking still fits.
+- That the log has each saved `max_length`, and no refused one.
 - That an export never shows part of a revocation, and that neither unread exports nor a burst of
   changes to `max_length` stop one.
 - That data from before `lent_onward`, origins or `amended` opens, and reads as it did

@@ -1,5 +1,8 @@
 # Reviews
 
+The three bugs below have since been fixed, and the log now has each saved `max_length`. README.md
+gives the limit on idempotency keys, and NOTES.md has the owner's rule on lowering a `max_length`.
+
 ## 2027-01-07, at 8b1835f
 
 ### Bugs
