@@ -28,6 +28,11 @@ revoke, reject and replace tokens, and announcements can still be withdrawn, but
 507 `server_full`. Restart it with a higher limit. Other writes may wait for a revocation, but it
 doesn't make the server full.
 
+**On a full server, replace tokens with no `Idempotency-Key` header.** It accepts a key there, since
+a leaked token must always be replaceable, but each takes about 270 bytes of the memory that's kept
+for revocations. After 200,000 of them on a full `64M` server, a revocation got 503, even after a
+restart. The cure is to restart with a higher limit: at `512M`, that revocation got 200.
+
 Once it's listening, this takes one announcement from start to end:
 
     api() { curl -s -H "Authorization: Bearer $1" "127.0.0.1:8080$2" "${@:3}"; echo; }
@@ -79,7 +84,8 @@ hold and however slow they are. They were tested from `64M` up.
 on that. The server keeps memory for revocations, but only about 1 MB of disk. Revoking a grant at
 its quota writes about 20 MB at once, revoking everything can double the folder, and the journal
 needs room for a second copy whenever it's rewritten. A disk of twice the memory limit is a good
-start.
+start. Changing the `max_length` of a grant with 50,000 loans writes about 12 MB each time, so allow
+more for a run of those: 40 in a row took a folder from 15 MB to 422 MB.
 
 A revocation that doesn't fit gets 507 `full`, and **everything under it stays live.** Free some
 space, and send it again.
@@ -168,7 +174,8 @@ Send `Authorization: Bearer TOKEN`. Bodies and replies are JSON.
   latest change to its own `max_length`.
 - Changing a `max_length` never ends anything. **A number gets 409 `longer_in_use` if a pending
   request, an announcement or a live loan anywhere beneath the delegation has a longer prefix.**
-  Reject, withdraw or revoke those first.
+  Reject, withdraw or revoke those first. A customer who keeps asking can keep the number from being
+  lowered.
 - Changes to `max_length` are made one at a time, so that a burst of them can't hold up a
   revocation. One that has waited five minutes for its turn gets 503 `busy`.
 - Revocations are made one at a time too. A write that's still waiting for one after 30 s may get
@@ -240,7 +247,7 @@ and trespass.stet). The server also checks these on the rows of each change, bef
 the caller and the input, and turn the answer into JSON.
 
 - A grant, a loan, a permit, a request, a decision, a withdrawal, a revocation or a new `max_length`
-  is accepted exactly when the spec and NOTES.md allow it, and is stored as it was asked for. The
+  is accepted exactly when the spec, this page and NOTES.md allow it, and is stored as asked. The
   checks before saving let each of those through. A quota, or a full or busy server, may still
   refuse it. Which error a refusal has is only tested.
 - Setting a `max_length` changes only that delegation's `max_length` and `amended`, and live

@@ -1,5 +1,5 @@
-// Compares the server with a slow model that's written from SPEC.md and NOTES.md, and shares no
-// code with it.
+// Compares the server with a slow model that's written from SPEC.md, README.md and NOTES.md, and
+// shares no code with it.
 import json
 import random { Rng }
 import server/scenarios { Reply, TestClient, kill, start }
