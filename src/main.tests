@@ -9,7 +9,7 @@ import server/two_worlds
 import ./scenes {
   Account, Limited, Permitted, add_customer, amend, announced, column, created, decide, grant,
   operator, permit, refusal, revoke_delegation, revoke_permit, set_up_limits, set_up_permits,
-  with_server, withdraw_as,
+  with_key, with_server, withdraw_as,
 }
 
 with scenarios
@@ -280,7 +280,7 @@ test "whatever fails, a permit's revocation is whole or absent, and is kept once
 test "whatever fails, an acknowledged approval is kept, and a retry is safe" {
   with_server(() => {
     pending = set_up_network().pending
-    keyed = operator().with_header("idempotency-key", "k")
+    keyed = with_key(operator())
     reply = simulate(() => keyed.post("/requests/{pending}/approve", ""))
     if reply.end is :status(200) {
       expect operator().get("/requests/{pending}").body == reply.body
@@ -294,7 +294,7 @@ test "whatever fails, an acknowledged approval is kept, and a retry is safe" {
 test "whatever fails, an acknowledged withdrawal is kept, and a retry is safe" {
   with_server(() => {
     Network { bo, live, .. } = set_up_network()
-    keyed = bo.client.with_header("idempotency-key", "k")
+    keyed = with_key(bo.client)
     reply = simulate(() => withdraw_as(keyed, live))
     if reply.end is :status(200) { expect operator().get("/requests/{live}").body == reply.body }
 
@@ -324,7 +324,7 @@ test "whatever fails, a new max_length is whole or absent, and is kept once ackn
 test "a full server adds nothing, but still repeats a reply and ends things" {
   with_server(() => {
     Network { ann, bo, top, piece, pending, .. } = set_up_network()
-    keyed = Account { ..bo, client: bo.client.with_header("idempotency-key", "k") }
+    keyed = bo.with_key()
     asked = created(keyed.ask(piece, "10.1.2.0/24"))
 
     runtime.simulate_memory_shortage(true)
@@ -388,8 +388,7 @@ test "a full server keeps no new reply to a withdrawal, but still knows its repe
   with_server(() => {
     Network { bo, piece, live, .. } = set_up_network()
     second = bo.announce(piece, "10.1.2.0/24")
-    (early, late) =
-      (bo.client.with_header("idempotency-key", "a"), bo.client.with_header("idempotency-key", "b"))
+    (early, late) = (with_key(bo.client, "a"), with_key(bo.client, "b"))
     first_reply = withdraw_as(early, live)
 
     runtime.simulate_memory_shortage(true)
@@ -407,7 +406,7 @@ test "the memory that a large change is using doesn't make the server full" {
   with_server(() => {
     Network { ann, bo, top, piece, .. } = set_up_network()
     (live, bos_permit) = (ann.announce(top, "10.2.0.0/24"), first_permit(bo))
-    keyed = ann.client.with_header("idempotency-key", "k")
+    keyed = with_key(ann.client)
 
     set_disk_fault(:slow(2s))
     (changed, _, withdrawn) = tasks.all(
@@ -440,7 +439,7 @@ fn set_up_customer(name: Str) -> Customer {
   net = "10.{access_test.names.find(name) else panic("it's one of the test's names")}"
   second = created(permit(account, 64510))
   block = created(grant(account, "{net}.0.0/16", 24))
-  _ = decide(created(account.ask(block, "{net}.0.0/24")), "approve")
+  _ = account.announce(block, "{net}.0.0/24")
   _ = decide(created(account.ask(block, "{net}.1.0/24")), "reject")
   _ = created(account.ask(block, "{net}.2.0/24"))
   _ = account.announce(block, "{net}.0.0/24", 64510)
@@ -572,7 +571,7 @@ test "a lender can't tell that requests were withdrawn further down" {
     Network { ann, bo, top, piece, .. } = set_up_network()
     cy = add_customer("cy")
     below = created(bo.lend(piece, cy, "10.1.16.0/20", 24))
-    _ = decide(created(cy.ask(below, "10.1.16.0/24")), "approve")
+    _ = cy.announce(below, "10.1.16.0/24")
     _ = created(cy.ask(below, "10.1.17.0/24"))
     _ = worlds.secretly(
       owner: cy.client,
@@ -622,10 +621,8 @@ test "a lender can't tell that its borrower's permit was revoked, even for an or
 test "another customer's idempotency key or cursor shows nothing of theirs" {
   with_server(() => {
     Network { ann, bo, top, piece, .. } = set_up_network()
-    keyed_ann = Account { ..ann, client: ann.client.with_header("idempotency-key", "k") }
-    keyed_bo = Account { ..bo, client: bo.client.with_header("idempotency-key", "k") }
-    _ = created(keyed_bo.ask(piece, "10.1.2.0/24"))
-    expect refusal(keyed_ann.ask(piece, "10.1.2.0/24")) == "404 not_held"
+    _ = created(bo.with_key().ask(piece, "10.1.2.0/24"))
+    expect refusal(ann.with_key().ask(piece, "10.1.2.0/24")) == "404 not_held"
 
     own = created(ann.ask(top, "10.2.2.0/24"))
     cursor = bo.client.get("/requests?limit=1").text_at("next")

@@ -18,7 +18,14 @@ pub fn operator(name: Str = "olga") -> TestClient {
   as_user(name).with_header("authorization", "Bearer {token_of(name)}")
 }
 
+// The same caller, whose calls now carry an idempotency key.
+pub fn with_key(client: TestClient, key: Str = "k") -> TestClient {
+  client.with_header("idempotency-key", key)
+}
+
 pub data Account { id: Text, client: TestClient }
+
+pub fn Account.with_key(self) -> Account { Account { ..self, client: with_key(@client) } }
 
 // Tests that aren't about origins all use this one.
 const usual_origin = 64500

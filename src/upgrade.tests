@@ -16,7 +16,7 @@ fn with_data_folder(folder: [(Str, [u8])], scene: fn()) {
 
 // Acme holds `top`, 198.18.0.0/16. It has lent Birch `piece`, 198.18.16.0/20, and itself `kept`,
 // 198.18.64.0/20. Its requests are all under `top`, and inside those loans.
-data OldData {
+data BeforeLentOnward {
   acme: Account,
   birch: Account,
   top: Text,
@@ -29,14 +29,14 @@ data OldData {
   withdrawn: Text,
 }
 
-const old_files: [(Str, [u8])] = embed "old_data/"
+const before_lent_onward: [(Str, [u8])] = embed "data_before_lent_onward/"
 
-fn with_old_data(scene: fn(OldData)) {
-  with_data_folder(old_files, () => {
+fn with_data_before_lent_onward(scene: fn(BeforeLentOnward)) {
+  with_data_folder(before_lent_onward, () => {
     [acme, birch] = ids("/customers") else panic("it has two customers")
     [top, piece, revoked, kept] = ids("/delegations") else panic("it has four delegations")
     [live, pending, withdrawn, _] = ids("/requests") else panic("it has four requests")
-    scene(OldData {
+    scene(BeforeLentOnward {
       acme: sign_in_with_permit(acme),
       birch: sign_in_with_permit(birch),
       top,
@@ -58,8 +58,8 @@ fn sign_in_with_permit(id: Str) -> Account {
 
 fn ids(path: Str) -> List<Text> { column(operator().get(path), "id") }
 
-test "old data opens, and its requests stay as they were" {
-  with_old_data(stored => {
+test "data from before `lent_onward` opens, and its requests stay as they were" {
+  with_data_before_lent_onward(stored => {
     expect announced() == ["198.18.16.0/22"]
     expect column(operator().get("/requests"), "status").join(" ")
       == "approved pending withdrawn pending"
@@ -72,8 +72,8 @@ test "old data opens, and its requests stay as they were" {
 
 test "a lender's old requests inside a loan can only be ended, and hinder nobody" {
   (step_count, revokes_top) = (each(0..=5), each(false, true))
-  with_old_data(stored => {
-    OldData { acme, birch, top, piece, live, pending, .. } = stored
+  with_data_before_lent_onward(stored => {
+    BeforeLentOnward { acme, birch, top, piece, live, pending, .. } = stored
     for step in 0..step_count {
       match step {
         0 => expect refusal(decide(pending, "approve")) == "409 lent_onward"
@@ -94,15 +94,15 @@ test "a lender's old requests inside a loan can only be ended, and hinder nobody
 }
 
 test "a lender's old request can be approved once the loan is revoked" {
-  with_old_data(stored => {
+  with_data_before_lent_onward(stored => {
     expect revoke_delegation(stored.piece).status() == 200
     expect decide(stored.pending, "approve").status() == 200
   })
 }
 
 test "a lender's old requests don't stop the borrower from lending onward, even if it's the lender" {
-  with_old_data(stored => {
-    OldData { acme, birch, piece, kept, .. } = stored
+  with_data_before_lent_onward(stored => {
+    BeforeLentOnward { acme, birch, piece, kept, .. } = stored
     _ = created(birch.lend(piece, acme, "198.18.16.0/21", 22))
 
     // The old request, for 198.18.65.0/24, doesn't hide one that's really in the way.
@@ -113,7 +113,7 @@ test "a lender's old requests don't stop the borrower from lending onward, even 
 }
 
 test "a lender's old requests inside a loan don't stop the loan's max_length being changed" {
-  with_old_data(stored => {
+  with_data_before_lent_onward(stored => {
     for length in [28, 20] { expect amend(stored.piece, length).status() == 200 }
     expect announced() == ["198.18.16.0/22"]
   })

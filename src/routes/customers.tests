@@ -1,5 +1,5 @@
 import server/scenarios { anonymous, as_user, count_writes_containing }
-import ../scenes { add_customer, operator, with_server }
+import ../scenes { add_customer, operator, with_key, with_server }
 
 with scenarios
 
@@ -23,7 +23,7 @@ test "a customer needs a name" {
 
 test "a token is never written to the disk" {
   with_server(() => {
-    keyed = operator().with_header("idempotency-key", "k")
+    keyed = with_key(operator())
     token = keyed.post("/customers", `{"name":"Acme Networks"}`).text_at("token")
     expect count_writes_containing("Acme Networks") > 0
     expect count_writes_containing(token) == 0

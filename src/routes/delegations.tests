@@ -2,10 +2,10 @@ import json
 import random
 import time
 import server/scenarios { Checkpoint, checkpoint, kill, start, wait }
-import server/scenarios { kill, start, wait }
 import ../scenes {
   Account, Lending, set_up_lending, withdraw_as, add_customer, announced, column, created, decide,
-  revoke_delegation, grant, operator, refusal, terms, with_server, Limited, amend, set_up_limits,
+  revoke_delegation, grant, operator, refusal, terms, with_key, with_server, Limited, amend,
+  set_up_limits,
 }
 
 with scenarios
@@ -145,15 +145,14 @@ test "revoking withdraws all that's beneath a delegation, and nothing else" {
     bottom = created(bo.lend(middle, cy, "10.1.0.0/20", 24))
     beside = created(ann.lend(top, bo, "10.2.0.0/16", 24))
 
-    _ = decide(created(bo.ask(middle, "10.1.0.0/16")), "approve")
-    live = created(cy.ask(bottom, "10.1.0.0/24"))
-    _ = decide(live, "approve")
+    _ = bo.announce(middle, "10.1.0.0/16")
+    live = cy.announce(bottom, "10.1.0.0/24")
     _ = created(cy.ask(bottom, "10.1.1.0/24"))
     _ = decide(created(cy.ask(bottom, "10.1.2.0/24")), "reject")
 
     // These don't depend on `middle`, though the first covers its addresses.
-    _ = decide(created(ann.ask(top, "10.0.0.0/15")), "approve")
-    _ = decide(created(bo.ask(beside, "10.2.0.0/16")), "approve")
+    _ = ann.announce(top, "10.0.0.0/15")
+    _ = bo.announce(beside, "10.2.0.0/16")
     _ = created(bo.ask(beside, "10.2.1.0/24"))
 
     expect revoke_delegation(middle).text_at("status") == "revoked"
@@ -190,7 +189,7 @@ test "revoked addresses can be lent again, which revives nothing" {
   with_server(() => {
     ann = add_customer("ann")
     first = created(grant(ann, "10.0.0.0/8", 24))
-    _ = decide(created(ann.ask(first, "10.1.0.0/16")), "approve")
+    _ = ann.announce(first, "10.1.0.0/16")
     _ = revoke_delegation(first)
 
     second = created(grant(ann, "10.0.0.0/8", 24))
@@ -360,10 +359,8 @@ test "however a max_length is set or refused, the log has just what was stored" 
     for _ in 0..60 {
       id = [top, top, piece, piece, revoked][rng.below(5)]
       number = [21, 22, 23, 24, 40][rng.below(5)]
-      caller = [operator(), operator("otto"), acme.client][rng.below(3)].with_header(
-        "idempotency-key",
-        "{id}-{number}-{rng.below(2)}",
-      )
+      client = [operator(), operator("otto"), acme.client][rng.below(3)]
+      caller = with_key(client, "{id}-{number}-{rng.below(2)}")
 
       before = operator().get("/delegations/{id}").int_at("max_length")
       _ = caller.post(

@@ -114,7 +114,7 @@ test "a rejected prefix can be asked for again, and an announced one can't" {
     ann = add_customer("ann")
     block = created(grant(ann, "10.0.0.0/8", 24))
     _ = decide(created(ann.ask(block, "10.1.0.0/16")), "reject")
-    _ = decide(created(ann.ask(block, "10.1.0.0/16")), "approve")
+    _ = ann.announce(block, "10.1.0.0/16")
     expect refusal(ann.ask(block, "10.1.0.0/16")) == "409 already_requested"
   })
 }
@@ -123,10 +123,8 @@ test "operators read the approved prefixes in the order of their addresses" {
   with_server(() => {
     ann = add_customer("ann")
     (v4, v6) = (created(grant(ann, "10.0.0.0/8", 24)), created(grant(ann, "::/0", 48)))
-    _ = decide(created(ann.ask(v6, "::/8")), "approve")
-    for prefix in ["10.10.0.0/24", "10.10.0.0/16", "10.9.0.0/16"] {
-      _ = decide(created(ann.ask(v4, prefix)), "approve")
-    }
+    _ = ann.announce(v6, "::/8")
+    for prefix in ["10.10.0.0/24", "10.10.0.0/16", "10.9.0.0/16"] { _ = ann.announce(v4, prefix) }
 
     _ = decide(created(ann.ask(v4, "10.1.0.0/16")), "reject")
     _ = created(ann.ask(v4, "10.2.0.0/16"))
