@@ -6,10 +6,10 @@ import server/access_test { Customer }
 import server/request_search
 import server/scenarios { Reply, anonymous, as_user, checkpoint, set_disk_fault, wait }
 import server/two_worlds
+import ./sample { Sample, set_up_sample, strict_grants, two_origins_each }
 import ./scenes {
-  Account, Limited, Permitted, add_customer, amend, announced, column, created, decide, grant,
-  operator, permit, refusal, revoke_delegation, revoke_permit, set_up_limits, set_up_permits,
-  with_key, with_server, withdraw_as,
+  Account, add_customer, amend, announced, column, created, decide, grant, operator, permit,
+  refusal, revoke_delegation, revoke_permit, with_key, with_server, withdraw_as,
 }
 
 with scenarios
@@ -147,7 +147,7 @@ test "of a loan and a request inside it at once, one is made" {
 
 test "a lower max_length and the longer prefixes that race it are never both accepted" {
   with_server(() => {
-    Limited { acme, birch, top, piece, .. } = set_up_limits()
+    Sample { acme, birch, top, piece, .. } = set_up_sample(strict_grants)
     (lowered, asked, lent) = simulate(
       only: [],
       () => tasks.all(
@@ -169,7 +169,7 @@ test "a lower max_length and the longer prefixes that race it are never both acc
 
 test "changes to two max_lengths at once both reach a loan that races them" {
   with_server(() => {
-    Limited { acme, birch, top, piece, .. } = set_up_limits()
+    Sample { acme, birch, top, piece, .. } = set_up_sample(strict_grants)
     (first, second, lent) = simulate(
       only: [],
       () => tasks.all(
@@ -186,7 +186,7 @@ test "changes to two max_lengths at once both reach a loan that races them" {
 
 test "a max_length that has waited five minutes for its turn gets 503, and isn't set" {
   with_server(() => {
-    path: Text = "/delegations/{set_up_limits().top_v6}"
+    path: Text = "/delegations/{set_up_sample(strict_grants).top_v6}"
     patient = operator().with_timeout(10m)
 
     // Each takes at least one sync, so they can't all begin in time.
@@ -305,7 +305,7 @@ test "whatever fails, an acknowledged withdrawal is kept, and a retry is safe" {
 
 test "whatever fails, a new max_length is whole or absent, and is kept once acknowledged" {
   with_server(() => {
-    top = set_up_limits().top
+    top = set_up_sample(strict_grants).top
     reply = simulate(() => amend(top, 26))
 
     listed = operator().get("/delegations")
@@ -368,7 +368,7 @@ test "a full server still withdraws an announcement, for an operator or its cust
 
 test "a full server gives no permit, but still exports everything and revokes" {
   with_server(() => {
-    Permitted { acme, top, top_v6, p, .. } = set_up_permits()
+    Sample { acme, top, top_v6, .. } = set_up_sample(two_origins_each)
     for origin in [64500, 64510] {
       _ = acme.announce(top, "198.18.1.0/24", origin)
       _ = acme.announce(top_v6, "2001:db8::/48", origin)
@@ -378,7 +378,7 @@ test "a full server gives no permit, but still exports everything and revokes" {
     expect refusal(acme.ask(top, "198.18.2.0/24")) == "507 server_full"
     expect refusal(permit(acme, 64999)) == "507 server_full"
     expect operator().get("/roas").int_at("roas.size") == 4
-    expect revoke_permit(p).status() == 200 and announced().size == 2
+    expect revoke_permit(acme.permits[64500]).status() == 200 and announced().size == 2
     for id in [top, top_v6] { expect revoke_delegation(id).status() == 200 }
     expect announced().is_empty()
   })

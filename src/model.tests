@@ -4,8 +4,8 @@ import json
 import random { Rng }
 import server/scenarios { Reply, TestClient, kill, start }
 import ./scenes {
-  Account, add_customer_without_permit, amend, column, decide, grant, operator, permit,
-  revoke_delegation, revoke_permit, with_server, withdraw_as,
+  Account, add_customer, amend, column, decide, grant, operator, permit, revoke_delegation,
+  revoke_permit, with_server, withdraw_as,
 }
 
 // A prefix in a small space, as up to six bits after 10.0.0.0/26 or 2001:db8::/61. The first
@@ -364,7 +364,7 @@ test "the server agrees with the model" with scenarios {
   set_time_limit(120s)
   var rng = random.new(u64(each(0..40))), model = Model {}
   with_server(() => {
-    people = ["ann", "bo", "cy"].map(name => add_customer_without_permit(name))
+    people = ["ann", "bo", "cy"].map(name => add_customer(name, origins: []))
     for n in 0..8 { model.try_permit(people, n % 3, origins[n / 3]) }
     for _ in 0..155 {
       match if model.loans.is_empty() { 0 } else { rng.below(31) } {

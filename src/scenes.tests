@@ -23,24 +23,21 @@ pub fn with_key(client: TestClient, key: Str = "k") -> TestClient {
   client.with_header("idempotency-key", key)
 }
 
-pub data Account { id: Text, client: TestClient }
+// `permits` has the id of each permit that the customer was added with, by its origin.
+pub data Account { id: Text, client: TestClient, permits: Map<Int, Text> = Map() }
 
 pub fn Account.with_key(self) -> Account { Account { ..self, client: with_key(@client) } }
 
 // Tests that aren't about origins all use this one.
-const usual_origin = 64500
+pub const usual_origin = 64500
 
-// The customer has a permit for the usual origin.
-pub fn add_customer(name: Str) -> Account {
-  account = add_customer_without_permit(name)
-  _ = created(permit(account, usual_origin))
-  account
-}
-
-pub fn add_customer_without_permit(name: Str) -> Account {
+// The customer gets a permit for each of the origins.
+pub fn add_customer(name: Str, origins: [Int] = [usual_origin]) -> Account {
   reply = operator().post("/customers", json.object().put("name", name).finish())
-  expect reply.status() == 201
-  Account { id: reply.text_at("id"), client: as_user(name).with_login(reply) }
+  var account = Account { id: created(reply), client: as_user(name).with_login(reply) }
+  for origin in origins { account.permits[origin] = created(permit(account, origin)) }
+
+  account
 }
 
 pub fn permit(customer: Account, origin: Int) -> Reply {
@@ -112,78 +109,3 @@ pub fn created(reply: Reply) -> Text {
 
 // A refusal's status and code, as in "409 already_lent".
 pub fn refusal(reply: Reply) -> Text { "{reply.status()} {reply.text_at("error")}" }
-
-// Acme holds `top`, 198.18.0.0/16, and has lent Birch `piece`, 198.18.16.0/20, with a `max_length`
-// of 22.
-pub data Lending { acme: Account, birch: Account, top: Text, piece: Text }
-
-pub fn set_up_lending() -> Lending {
-  (acme, birch) = (add_customer("Acme"), add_customer("Birch"))
-  top = created(grant(acme, "198.18.0.0/16", 24))
-  Lending { acme, birch, top, piece: created(acme.lend(top, birch, "198.18.16.0/20", 22)) }
-}
-
-// Acme holds `top`, 198.18.0.0/16, and `top_v6`, 2001:db8::/32. It has lent Birch `piece`,
-// 198.18.16.0/20. Its permits are `p` for 64500 and `q` for 64510, and Birch's are `r` for 64501
-// and `s` for 64510.
-pub data Permitted {
-  acme: Account,
-  birch: Account,
-  top: Text,
-  top_v6: Text,
-  piece: Text,
-  p: Text,
-  q: Text,
-  r: Text,
-  s: Text,
-}
-
-pub fn set_up_permits() -> Permitted {
-  (acme, birch) = (add_customer_without_permit("Acme"), add_customer_without_permit("Birch"))
-  top = created(grant(acme, "198.18.0.0/16", 24))
-  top_v6 = created(grant(acme, "2001:db8::/32", 48))
-  piece = created(acme.lend(top, birch, "198.18.16.0/20", 24))
-  (p, q) = (created(permit(acme, 64500)), created(permit(acme, 64510)))
-  (r, s) = (created(permit(birch, 64501)), created(permit(birch, 64510)))
-  Permitted { acme, birch, top, top_v6, piece, p, q, r, s }
-}
-
-// Acme holds `top`, 198.18.0.0/16, with a `max_length` of 22, and `top_v6`, 2001:db8::/32, with 40.
-// It has lent Birch `piece`, 198.18.16.0/20, with 24.
-pub data Limited { acme: Account, birch: Account, top: Text, top_v6: Text, piece: Text }
-
-pub fn set_up_limits() -> Limited {
-  (acme, birch) = (add_customer("Acme"), add_customer("Birch"))
-  top = created(grant(acme, "198.18.0.0/16", 22))
-  top_v6 = created(grant(acme, "2001:db8::/32", 40))
-  Limited { acme, birch, top, top_v6, piece: created(acme.lend(top, birch, "198.18.16.0/20", 24)) }
-}
-
-// This and the next are tried on both new and old data.
-pub fn Limited.expect_raise_to_help_holder(self) {
-  _ = @acme.announce(@top_v6, "2001:db8::/32")
-  expect refusal(@acme.ask(@top_v6, "2001:db8:1::/48")) == "422 too_long"
-  (before, roas) = (operator().get("/delegations/{@top_v6}"), operator().get("/roas").body)
-
-  reply = amend(@top_v6, 48, by: "otto")
-  expect reply.status() == 200 and reply.text_at("amended.by") == "otto"
-  expect reply.int_at("max_length") == 48 and reply.int_at("longest_allowed") == 48
-  for field in ["id", "holder", "prefix", "parent", "status", "granted", "revocation"] {
-    expect reply.json_at(field) == before.json_at(field)
-  }
-
-  expect announced() == ["2001:db8::/32"] and operator().get("/roas").body == roas
-  _ = @acme.announce(@top_v6, "2001:db8:1::/48")
-  expect refusal(@acme.ask(@top_v6, "2001:db8:1::/49")) == "422 too_long"
-}
-
-pub fn Limited.expect_raise_to_help_borrower(self) {
-  expect refusal(@birch.ask(@piece, "198.18.16.0/24")) == "422 too_long"
-  expect amend(@top, 26).status() == 200
-  _ = created(@birch.ask(@piece, "198.18.16.0/24"))
-  expect refusal(@birch.ask(@piece, "198.18.16.0/25")) == "422 too_long"
-
-  shown = operator().get("/delegations/{@piece}")
-  expect shown.int_at("max_length") == 24 and shown.int_at("longest_allowed") == 24
-  expect shown.json_at("amended") == "null"
-}

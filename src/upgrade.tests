@@ -1,8 +1,9 @@
 // Tests on the data folders of older programs, without the files that a start makes again.
 import server/scenarios
+import ./sample { Sample }
 import ./scenes {
-  Account, Limited, add_customer, amend, announced, column, created, decide, operator, permit,
-  refusal, revoke_delegation, revoke_permit, sign_in_again, with_server_on, withdraw_as,
+  Account, add_customer, amend, announced, column, created, decide, operator, permit, refusal,
+  revoke_delegation, revoke_permit, sign_in_again, with_server_on, withdraw_as,
 }
 
 with scenarios
@@ -170,8 +171,7 @@ test "a request with no origin is in the way of a lower max_length too" {
 
 // ## From the last program that couldn't change a max_length
 
-// Acme holds 198.18.0.0/16, with a `max_length` of 22, and 2001:db8::/32, with 40. It has lent
-// Birch 198.18.16.0/20, with 24. Both have a permit for 64500.
+// It has the sample, as `strict_grants` sets it up.
 const before_amendments: [(Str, [u8])] = embed "data_before_amendments/"
 
 test "data from before amendments opens, with nothing amended" {
@@ -190,7 +190,7 @@ test "an old delegation's max_length can be raised" {
     [acme, birch] =
       ids("/customers").map(id => sign_in_again(id)) else panic("it has two customers")
     [top, top_v6, piece] = ids("/delegations") else panic("it has three delegations")
-    stored = Limited { acme, birch, top, top_v6, piece }
+    stored = Sample { acme, birch, top, top_v6, piece }
     stored.expect_raise_to_help_holder()
     stored.expect_raise_to_help_borrower()
   })

@@ -2,10 +2,10 @@ import json
 import random
 import time
 import server/scenarios { Checkpoint, checkpoint, kill, start, wait }
+import ../sample { Sample, set_up_sample, strict_grants, strict_loan }
 import ../scenes {
-  Account, Lending, set_up_lending, withdraw_as, add_customer, announced, column, created, decide,
-  revoke_delegation, grant, operator, refusal, terms, with_key, with_server, Limited, amend,
-  set_up_limits,
+  Account, add_customer, amend, announced, column, created, decide, grant, operator, refusal,
+  revoke_delegation, terms, with_key, with_server, withdraw_as,
 }
 
 with scenarios
@@ -94,7 +94,7 @@ test "a loan is a smaller, unlent piece of what the lender holds" {
 
 test "a lender can't lend addresses that it has pending or announced" {
   with_server(() => {
-    Lending { acme, birch, top, .. } = set_up_lending()
+    Sample { acme, birch, top, .. } = set_up_sample(strict_loan)
     _ = acme.announce(top, "198.18.0.0/16")
     id = created(acme.ask(top, "198.18.33.0/24"))
     for is_approved in [false, true] {
@@ -201,16 +201,16 @@ test "revoked addresses can be lent again, which revives nothing" {
 // ## Changing a max_length
 
 test "a raised max_length counts at once, and leaves what's live alone" {
-  with_server(() => set_up_limits().expect_raise_to_help_holder())
+  with_server(() => set_up_sample(strict_grants).expect_raise_to_help_holder())
 }
 
 test "a raised max_length reaches the loans beneath it, up to their own" {
-  with_server(() => set_up_limits().expect_raise_to_help_borrower())
+  with_server(() => set_up_sample(strict_grants).expect_raise_to_help_borrower())
 }
 
 test "a loan's max_length may be raised past its parent's, which still binds" {
   with_server(() => {
-    Limited { acme, birch, piece, .. } = set_up_limits()
+    Sample { acme, birch, piece, .. } = set_up_sample(strict_grants)
     reply = amend(piece, 28)
     expect reply.status() == 200
     expect reply.int_at("max_length") == 28 and reply.int_at("longest_allowed") == 22
@@ -223,7 +223,7 @@ test "a loan's max_length may be raised past its parent's, which still binds" {
 
 test "a lowered max_length counts at once, and `amended` has the latest real change" {
   with_server(() => {
-    Limited { acme, top_v6, .. } = set_up_limits()
+    Sample { acme, top_v6, .. } = set_up_sample(strict_grants)
     lowered = amend(top_v6, 36)
     expect lowered.text_at("amended.by") == "olga"
     expect refusal(acme.ask(top_v6, "2001:db8::/40")) == "422 too_long"
@@ -247,7 +247,7 @@ test "a lowered max_length counts at once, and `amended` has the latest real cha
 
 test "only an operator sets a max_length, on a live delegation that it suits" {
   with_server(() => {
-    Limited { acme, birch, top, top_v6, piece } = set_up_limits()
+    Sample { acme, birch, top, top_v6, piece } = set_up_sample(strict_grants)
     before = operator().get("/delegations").body
     for length in [15, 33] { expect refusal(amend(top, length)) == "422 bad_max_length" }
     for value in ["-1", "129", "24.5", `"24"`, "null"] {
@@ -275,7 +275,7 @@ test "only an operator sets a max_length, on a live delegation that it suits" {
 
 test "a revoked loan stays as it was when a max_length above it changes" {
   with_server(() => {
-    Limited { top, piece, .. } = set_up_limits()
+    Sample { top, piece, .. } = set_up_sample(strict_grants)
     revoked = revoke_delegation(piece)
     expect amend(top, each(16, 26)).status() == 200
     expect operator().get("/delegations/{piece}").body == revoked.body
@@ -285,7 +285,7 @@ test "a revoked loan stays as it was when a max_length above it changes" {
 test "a max_length can't be lowered past a pending or announced prefix, however far beneath it" {
   (depth, is_approved) = (each(0..3), each(false, true))
   with_server(() => {
-    Limited { acme, birch, top, piece, .. } = set_up_limits()
+    Sample { acme, birch, top, piece, .. } = set_up_sample(strict_grants)
     bottom = created(birch.lend(piece, acme, "198.18.24.0/21", 24))
     id = created(match depth {
       0 => acme.ask(top, "198.18.0.0/22")
@@ -310,7 +310,7 @@ test "a max_length can't be lowered past a pending or announced prefix, however 
 
 test "a max_length can't be lowered past a live loan's own prefix" {
   with_server(() => {
-    Limited { acme, birch, top, piece, .. } = set_up_limits()
+    Sample { acme, birch, top, piece, .. } = set_up_sample(strict_grants)
     bottom = created(birch.lend(piece, acme, "198.18.24.0/21", 24))
     expect refusal(amend(top, 20)) == "409 longer_in_use"
     expect revoke_delegation(bottom).status() == 200
@@ -321,7 +321,7 @@ test "a max_length can't be lowered past a live loan's own prefix" {
 
 test "longer prefixes above or beside a loan don't stop its max_length being lowered" {
   with_server(() => {
-    Limited { acme, birch, top, piece, .. } = set_up_limits()
+    Sample { acme, birch, top, piece, .. } = set_up_sample(strict_grants)
     _ = acme.announce(top, "198.18.0.0/22")
     _ = birch.announce(created(acme.lend(top, birch, "198.18.32.0/22", 24)), "198.18.32.0/22")
     expect amend(piece, 20).int_at("longest_allowed") == 20
@@ -350,7 +350,7 @@ test "the log has each max_length that was saved, and none that was refused" {
 test "however a max_length is set or refused, the log has just what was stored" {
   var rng = random.new(u64(each(0..4))), expected = List<Text>()
   with_server(() => {
-    Limited { acme, birch, top, piece, .. } = set_up_limits()
+    Sample { acme, birch, top, piece, .. } = set_up_sample(strict_grants)
     _ = birch.announce(piece, "198.18.16.0/22")
     revoked = created(acme.lend(top, birch, "198.18.32.0/20", 24))
     _ = revoke_delegation(revoked)
@@ -381,7 +381,7 @@ test "however a max_length is set or refused, the log has just what was stored" 
 
 test "whatever fails, a max_length is logged if it was acknowledged, and only if it was saved" {
   with_server(() => {
-    (top, since) = (set_up_limits().top, checkpoint())
+    (top, since) = (set_up_sample(strict_grants).top, checkpoint())
     reply = simulate(() => amend(top, 26))
     if saved_max_lengths(since).is_empty() {
       expect reply.end is not :status(200)

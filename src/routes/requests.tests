@@ -1,7 +1,8 @@
 import server/scenarios { kill, start, wait }
+import ../sample { Sample, set_up_sample, strict_loan, two_origins_each }
 import ../scenes {
-  Lending, Permitted, add_customer, announced, column, created, decide, grant, operator, refusal,
-  revoke_delegation, revoke_permit, set_up_lending, set_up_permits, terms, with_server, withdraw_as,
+  add_customer, announced, column, created, decide, grant, operator, refusal, revoke_delegation,
+  revoke_permit, terms, with_server, withdraw_as,
 }
 
 with scenarios
@@ -156,7 +157,7 @@ test "requests are listed by status" {
 
 test "a lender may announce around a loan, but not inside it until it's revoked" {
   with_server(() => {
-    Lending { acme, birch, top, piece } = set_up_lending()
+    Sample { acme, birch, top, piece, .. } = set_up_sample(strict_loan)
     if each(false, true) { _ = birch.announce(piece, "198.18.16.0/20") }
     for prefix in ["198.18.16.0/20", "198.18.17.0/24", "198.18.31.0/24"] {
       expect refusal(acme.ask(top, prefix)) == "409 lent_onward"
@@ -175,7 +176,7 @@ test "a lender may announce around a loan, but not inside it until it's revoked"
 
 test "a customer who lends to itself asks under the loan" {
   with_server(() => {
-    Lending { acme, top, .. } = set_up_lending()
+    Sample { acme, top, .. } = set_up_sample(strict_loan)
     kept = created(acme.lend(top, acme, "198.18.64.0/20", 24))
     expect refusal(acme.ask(top, "198.18.65.0/24")) == "409 lent_onward"
     _ = created(acme.ask(kept, "198.18.65.0/24"))
@@ -190,7 +191,7 @@ test "a customer who lends to itself asks under the loan" {
 
 test "a withdrawal ends one announcement, whose prefix can be asked for again" {
   with_server(() => {
-    Lending { birch, piece, .. } = set_up_lending()
+    Sample { birch, piece, .. } = set_up_sample(strict_loan)
     (caller, name) = each((operator(), "olga"), (birch.client, birch.id[..]))
     _ = birch.announce(piece, "198.18.16.0/20")
     id = birch.announce(piece, "198.18.16.0/22")
@@ -211,7 +212,7 @@ test "a withdrawal ends one announcement, whose prefix can be asked for again" {
 
 test "only an announcement can be withdrawn, and another customer's is as good as unknown" {
   with_server(() => {
-    Lending { acme, birch, piece, .. } = set_up_lending()
+    Sample { acme, birch, piece, .. } = set_up_sample(strict_loan)
     live = birch.announce(piece, "198.18.16.0/22")
     pending = created(birch.ask(piece, "198.18.20.0/22"))
     rejected = created(birch.ask(piece, "198.18.24.0/22"))
@@ -241,7 +242,7 @@ test "only an announcement can be withdrawn, and another customer's is as good a
 
 test "a withdrawal's record outlasts a revocation and a kill" {
   with_server(() => {
-    Lending { birch, top, piece, .. } = set_up_lending()
+    Sample { birch, top, piece, .. } = set_up_sample(strict_loan)
     (first, second) =
       (birch.announce(piece, "198.18.16.0/22"), birch.announce(piece, "198.18.20.0/22"))
     wait(1h)
@@ -269,7 +270,7 @@ test "a withdrawal's record outlasts a revocation and a kill" {
 
 test "a request needs an origin that its own customer has a permit for" {
   with_server(() => {
-    Permitted { acme, birch, top, piece, .. } = set_up_permits()
+    Sample { acme, birch, top, piece, .. } = set_up_sample(two_origins_each)
     for rest in ["", `,"origin":null`, `,"origin":0`, `,"origin":23456`, `,"origin":"64501"`] {
       body = `{"prefix":"198.18.16.0/22"` + rest + `}`
       expect birch.client.post("/delegations/{piece}/requests", body).status() == 400
@@ -292,7 +293,7 @@ test "a request needs an origin that its own customer has a permit for" {
 
 test "one prefix's origins are listed in order, and withdrawn separately" {
   with_server(() => {
-    Permitted { acme, birch, top, q, .. } = set_up_permits()
+    Sample { acme, birch, top, .. } = set_up_sample(two_origins_each)
     higher = acme.announce(top, "198.18.33.0/24", 64510)
     lower = acme.announce(top, "198.18.33.0/24", 64500)
     expect column(operator().get("/announcements"), "id") == [lower, higher]
@@ -306,7 +307,7 @@ test "one prefix's origins are listed in order, and withdrawn separately" {
     expect withdrawn.json_at("withdrawal.permit") == "null"
     expect column(operator().get("/announcements"), "id") == [higher]
     expect refusal(acme.lend(top, birch, "198.18.32.0/20", 24)) == "409 in_use"
-    expect revoke_permit(q).status() == 200
+    expect revoke_permit(acme.permits[64510]).status() == 200
     _ = created(acme.lend(top, birch, "198.18.32.0/20", 24))
   })
 }

@@ -1,19 +1,19 @@
 import server/scenarios
+import ../sample { Sample, set_up_sample, two_origins_each }
 import ../scenes {
-  Permitted, created, decide, operator, refusal, revoke_delegation, revoke_permit, set_up_permits,
-  with_server, withdraw_as,
+  created, decide, operator, refusal, revoke_delegation, revoke_permit, with_server, withdraw_as,
 }
 
 with scenarios
 
-fn set_up_announcements() -> Permitted {
-  permitted = set_up_permits()
-  Permitted { acme, birch, top, top_v6, piece, .. } = permitted
+fn set_up_announcements() -> Sample {
+  sample = set_up_sample(two_origins_each)
+  Sample { acme, birch, top, top_v6, piece, .. } = sample
   _ = acme.announce(top_v6, "2001:db8::/32", 64500)
   _ = acme.announce(top, "198.18.0.0/16", 64500)
   _ = created(acme.ask(top, "198.18.1.0/24", 64500))
   for origin in [64510, 64501] { _ = birch.announce(piece, "198.18.16.0/20", origin) }
-  permitted
+  sample
 }
 
 const all_roas: List<Text> = [
@@ -59,12 +59,12 @@ test "a slip never widens the export's filter" {
 
 test "a ROA ends with its announcement" {
   with_server(() => {
-    Permitted { acme, top_v6, s, .. } = set_up_announcements()
+    Sample { acme, birch, top_v6, .. } = set_up_announcements()
     own = acme.client.get("/requests")
     _ = decide(own.text_at("items.2.id"), "reject")
     _ = withdraw_as(acme.client, own.text_at("items.1.id"))
     expect operator().get("/roas").body == export_of([1, 2, 3])
-    _ = revoke_permit(s)
+    _ = revoke_permit(birch.permits[64510])
     expect operator().get("/roas").body == export_of([1, 3])
     _ = revoke_delegation(top_v6)
     expect operator().get("/roas").body == export_of([1])
