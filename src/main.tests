@@ -6,65 +6,55 @@ import server/access_test { Customer }
 import server/request_search
 import server/scenarios { Reply, anonymous, as_user, checkpoint, set_disk_fault, wait }
 import server/two_worlds
-import ./sample { Sample, set_up_sample, strict_grants, two_origins_each }
+import ./sample { Sample, add_open_requests, set_up_sample, strict_grants, two_origins_each }
 import ./scenes {
   Account, add_customer, amend, announced, column, created, decide, grant, operator, permit,
-  refusal, revoke_delegation, revoke_permit, with_key, with_server, withdraw_as,
+  refusal, revoke_delegation, revoke_permit, usual_origin, with_key, with_server, withdraw_as,
 }
 
 with scenarios
-
-// Ann holds `top`, and has lent `piece` of it to Bo, who has one announcement that's `live` and
-// one request that's `pending`.
-data Network { ann: Account, bo: Account, top: Text, piece: Text, live: Text, pending: Text }
-
-fn set_up_network() -> Network {
-  (ann, bo) = (add_customer("ann"), add_customer("bo"))
-  top = created(grant(ann, "10.0.0.0/8", 24))
-  piece = created(ann.lend(top, bo, "10.1.0.0/16", 24))
-  live = bo.announce(piece, "10.1.0.0/24")
-  Network { ann, bo, top, piece, live, pending: created(bo.ask(piece, "10.1.1.0/24")) }
-}
 
 // The statuses of every delegation and then every request, oldest first.
 fn statuses() -> List<Text> {
   column(operator().get("/delegations"), "status") + column(operator().get("/requests"), "status")
 }
 
-// The id of the permit that the customer started with.
-fn first_permit(account: Account) -> Text { account.client.get("/permits").text_at("items.0.id") }
-
 // ## Races
 
 test "nothing that races a revocation outlasts it" {
   with_server(() => {
-    Network { ann, bo, top, piece, pending, .. } = set_up_network()
+    Sample { acme, birch, top, piece, .. } = set_up_sample()
+    (_, pending) = add_open_requests(birch, piece)
     (revoked, approved, asked, lent) = simulate(
       only: [],
       () => tasks.all(
         () => revoke_delegation(top).status(),
         () => decide(pending, "approve").status(),
-        () => bo.ask(piece, "10.1.2.0/24").status(),
-        () => bo.lend(piece, ann, "10.1.3.0/24", 24).status(),
+        () => birch.ask(piece, "198.18.18.0/24").status(),
+        () => birch.lend(piece, acme, "198.18.19.0/24", 24).status(),
       ),
     )
 
     expect revoked == 200 and approved is 200 | 409 and asked is 201 | 409 and lent is 201 | 409
-    expect announced().is_empty() and statuses().all(status => status is "revoked" | "withdrawn")
-    expect statuses().size == 4 + [asked, lent].count(status => status == 201)
+    expect announced().is_empty()
+    expect statuses().join(" ")
+      == "revoked live"
+        + " revoked".repeat(if lent == 201 { 2 } else { 1 })
+        + " withdrawn".repeat(if asked == 201 { 3 } else { 2 })
   })
 }
 
 test "nothing that races a permit's revocation outlasts it, and an export sees all of it or none" {
   with_server(() => {
-    Network { bo, piece, pending, .. } = set_up_network()
-    (id, _) = (first_permit(bo), bo.announce(piece, "10.1.3.0/24"))
+    Sample { birch, piece, .. } = set_up_sample()
+    (_, pending) = add_open_requests(birch, piece)
+    _ = birch.announce(piece, "198.18.19.0/24")
     (revoked, approved, asked, exported) = simulate(
       only: [],
       () => tasks.all(
-        () => revoke_permit(id).status(),
+        () => revoke_permit(birch.permits[usual_origin]).status(),
         () => decide(pending, "approve").status(),
-        () => bo.ask(piece, "10.1.2.0/24").status(),
+        () => birch.ask(piece, "198.18.18.0/24").status(),
         () => operator().get("/roas").int_at("roas.size"),
       ),
     )
@@ -72,21 +62,22 @@ test "nothing that races a permit's revocation outlasts it, and an export sees a
     expect revoked == 200 and approved is 200 | 409 and asked is 201 | 422
     expect exported is 0 | 2 or (exported == 3 and approved == 200)
     expect statuses().join(" ")
-      == "live live" + " withdrawn".repeat(if asked == 201 { 4 } else { 3 })
+      == "live live live" + " withdrawn".repeat(if asked == 201 { 4 } else { 3 })
   })
 }
 
 test "of two equal permits at once, one is given" {
   with_server(() => {
-    ann = add_customer("ann")
-    results = simulate(only: [], () => tasks.map([7, 7], origin => permit(ann, origin).status()))
+    acme = add_customer("Acme")
+    results = simulate(only: [], () => tasks.map([7, 7], origin => permit(acme, origin).status()))
     expect results.sorted() == [201, 409]
   })
 }
 
 test "of two decisions at once, one stands" {
   with_server(() => {
-    pending = set_up_network().pending
+    Sample { birch, piece, .. } = set_up_sample()
+    (_, pending) = add_open_requests(birch, piece)
     replies =
       simulate(only: [], () => tasks.map(["approve", "reject"], verb => decide(pending, verb)))
     expect replies.map(reply => reply.status()).sorted() == [200, 409]
@@ -96,11 +87,12 @@ test "of two decisions at once, one stands" {
 
 test "of two withdrawals and a revocation at once, one is on the record" {
   with_server(() => {
-    Network { bo, piece, live, .. } = set_up_network()
+    Sample { birch, piece, .. } = set_up_sample()
+    (live, _) = add_open_requests(birch, piece)
     (own, operators, revoked) = simulate(
       only: [],
       () => tasks.all(
-        () => withdraw_as(bo.client, live),
+        () => withdraw_as(birch.client, live),
         () => withdraw_as(operator("otto"), live),
         () => revoke_delegation(piece),
       ),
@@ -121,9 +113,13 @@ test "of two withdrawals and a revocation at once, one is on the record" {
 
 test "of two overlapping loans at once, one is made" {
   with_server(() => {
-    Network { ann, bo, top, .. } = set_up_network()
+    Sample { acme, birch, top, piece, .. } = set_up_sample()
+    _ = add_open_requests(birch, piece)
     results = simulate(only: [], () => {
-      tasks.map(["10.2.0.0/16", "10.2.128.0/17"], prefix => ann.lend(top, bo, prefix, 24).status())
+      tasks.map(
+        ["198.18.32.0/20", "198.18.40.0/21"],
+        prefix => acme.lend(top, birch, prefix, 24).status(),
+      )
     })
 
     expect results.sorted() == [201, 409]
@@ -132,9 +128,13 @@ test "of two overlapping loans at once, one is made" {
 
 test "of a loan and a request inside it at once, one is made" {
   with_server(() => {
-    Network { ann, bo, top, .. } = set_up_network()
+    Sample { acme, birch, top, piece, .. } = set_up_sample()
+    _ = add_open_requests(birch, piece)
     (lent, asked) = simulate(only: [], () => {
-      tasks.all(() => ann.lend(top, bo, "10.2.0.0/16", 24), () => ann.ask(top, "10.2.1.0/24"))
+      tasks.all(
+        () => acme.lend(top, birch, "198.18.32.0/20", 24),
+        () => acme.ask(top, "198.18.33.0/24"),
+      )
     })
 
     if lent.status() == 201 {
@@ -212,31 +212,33 @@ test "a max_length that has waited five minutes for its turn gets 503, and isn't
 
 test "a token that's replaced while its request is arriving saves nothing" {
   with_server(() => {
-    Network { bo, piece, .. } = set_up_network()
-    slow = Account { ..bo, client: bo.client.with_slow_body(4s) }
+    Sample { birch, piece, .. } = set_up_sample()
+    _ = add_open_requests(birch, piece)
+    slow = Account { ..birch, client: birch.client.with_slow_body(4s) }
     (reply, _) = tasks.all(
-      () => slow.ask(piece, "10.1.2.0/24"),
+      () => slow.ask(piece, "198.18.18.0/24"),
       () => {
         wait(2s)
-        operator().post("/customers/{bo.id}/token", "")
+        operator().post("/customers/{birch.id}/token", "")
       },
     )
 
     // The server library notices, and tells the client to try again.
-    expect reply.status() == 503 and bo.ask(piece, "10.1.2.0/24").status() == 401
+    expect reply.status() == 503 and birch.ask(piece, "198.18.18.0/24").status() == 401
     expect operator().get("/requests").int_at("items.size") == 2
   })
 }
 
 test "a token whose replacement is still being saved signs in, but saves nothing" {
   with_server(() => {
-    Network { bo, piece, .. } = set_up_network()
+    Sample { birch, piece, .. } = set_up_sample()
+    _ = add_open_requests(birch, piece)
     set_disk_fault(:slow(2s))
     (_, reply) = tasks.all(
-      () => operator().post("/customers/{bo.id}/token", ""),
+      () => operator().post("/customers/{birch.id}/token", ""),
       () => {
         wait(1s)
-        bo.ask(piece, "10.1.2.0/24")
+        birch.ask(piece, "198.18.18.0/24")
       },
     )
 
@@ -249,37 +251,41 @@ test "a token whose replacement is still being saved signs in, but saves nothing
 
 test "whatever fails, a revocation is whole or absent, and is kept once acknowledged" {
   with_server(() => {
-    top = set_up_network().top
+    Sample { birch, top, piece, .. } = set_up_sample()
+    _ = add_open_requests(birch, piece)
     reply = simulate(() => revoke_delegation(top))
 
     after = statuses().join(" ")
-    if after == "live live approved pending" {
-      expect reply.end is not :status(200) and announced() == ["10.1.0.0/24"]
+    if after == "live live live approved pending" {
+      expect reply.end is not :status(200) and announced() == ["198.18.16.0/24"]
     } else {
-      expect after == "revoked revoked withdrawn withdrawn" and announced().is_empty()
+      expect after == "revoked live revoked withdrawn withdrawn" and announced().is_empty()
     }
   })
 }
 
 test "whatever fails, a permit's revocation is whole or absent, and is kept once acknowledged" {
   with_server(() => {
-    id = first_permit(set_up_network().bo)
+    Sample { birch, piece, .. } = set_up_sample()
+    _ = add_open_requests(birch, piece)
+    id = birch.permits[usual_origin]
     reply = simulate(() => revoke_permit(id))
 
     (after, roa_count) = (statuses().join(" "), operator().get("/roas").int_at("roas.size"))
     if operator().get("/permits/{id}").text_at("status") == "live" {
       expect reply.end is not :status(200)
-        and after == "live live approved pending"
+        and after == "live live live approved pending"
         and roa_count == 1
     } else {
-      expect after == "live live withdrawn withdrawn" and roa_count == 0
+      expect after == "live live live withdrawn withdrawn" and roa_count == 0
     }
   })
 }
 
 test "whatever fails, an acknowledged approval is kept, and a retry is safe" {
   with_server(() => {
-    pending = set_up_network().pending
+    Sample { birch, piece, .. } = set_up_sample()
+    (_, pending) = add_open_requests(birch, piece)
     keyed = with_key(operator())
     reply = simulate(() => keyed.post("/requests/{pending}/approve", ""))
     if reply.end is :status(200) {
@@ -287,19 +293,20 @@ test "whatever fails, an acknowledged approval is kept, and a retry is safe" {
     }
 
     expect keyed.post("/requests/{pending}/approve", "").status() == 200
-    expect announced() == ["10.1.0.0/24", "10.1.1.0/24"]
+    expect announced() == ["198.18.16.0/24", "198.18.17.0/24"]
   })
 }
 
 test "whatever fails, an acknowledged withdrawal is kept, and a retry is safe" {
   with_server(() => {
-    Network { bo, live, .. } = set_up_network()
-    keyed = with_key(bo.client)
+    Sample { birch, piece, .. } = set_up_sample()
+    (live, _) = add_open_requests(birch, piece)
+    keyed = with_key(birch.client)
     reply = simulate(() => withdraw_as(keyed, live))
     if reply.end is :status(200) { expect operator().get("/requests/{live}").body == reply.body }
 
     expect withdraw_as(keyed, live).status() == 200
-    expect statuses().join(" ") == "live live withdrawn pending"
+    expect statuses().join(" ") == "live live live withdrawn pending"
   })
 }
 
@@ -323,45 +330,47 @@ test "whatever fails, a new max_length is whole or absent, and is kept once ackn
 
 test "a full server adds nothing, but still repeats a reply and ends things" {
   with_server(() => {
-    Network { ann, bo, top, piece, pending, .. } = set_up_network()
-    keyed = bo.with_key()
-    asked = created(keyed.ask(piece, "10.1.2.0/24"))
+    Sample { acme, birch, top, piece, .. } = set_up_sample()
+    (_, pending) = add_open_requests(birch, piece)
+    keyed = birch.with_key()
+    asked = created(keyed.ask(piece, "198.18.18.0/24"))
 
     runtime.simulate_memory_shortage(true)
     for reply in [
-      operator().post("/customers", `{"name":"cy"}`),
-      grant(ann, "11.0.0.0/8", 24),
-      permit(ann, 64999),
+      operator().post("/customers", `{"name":"Cedar"}`),
+      grant(acme, "11.0.0.0/8", 24),
+      permit(acme, 64999),
       amend(top, 25),
       amend(top, 24),
-      ann.lend(top, bo, "10.2.0.0/16", 24),
-      bo.ask(piece, "10.1.3.0/24"),
+      acme.lend(top, birch, "198.18.32.0/20", 24),
+      birch.ask(piece, "198.18.19.0/24"),
       decide(pending, "approve"),
     ] {
       expect refusal(reply) == "507 server_full"
     }
 
-    expect created(keyed.ask(piece, "10.1.2.0/24")) == asked
+    expect created(keyed.ask(piece, "198.18.18.0/24")) == asked
     expect decide(pending, "reject").status() == 200
-    expect operator().post("/customers/{bo.id}/token", "").status() == 200
+    expect operator().post("/customers/{birch.id}/token", "").status() == 200
     expect revoke_delegation(piece).status() == 200
-    expect statuses().join(" ") == "live revoked withdrawn rejected withdrawn"
+    expect statuses().join(" ") == "live live revoked withdrawn rejected withdrawn"
 
     runtime.simulate_memory_shortage(false)
-    _ = created(ann.ask(top, "10.1.3.0/24"))
+    _ = created(acme.ask(top, "198.18.19.0/24"))
   })
 }
 
 test "a full server still withdraws an announcement, for an operator or its customer" {
   with_server(() => {
-    Network { bo, top, piece, live, .. } = set_up_network()
-    (second, _) = (bo.announce(piece, "10.1.2.0/24"), bo.announce(piece, "10.1.3.0/24"))
+    Sample { birch, top, piece, .. } = set_up_sample()
+    (live, _) = add_open_requests(birch, piece)
+    (second, _) = (birch.announce(piece, "198.18.18.0/24"), birch.announce(piece, "198.18.19.0/24"))
 
     runtime.simulate_memory_shortage(true)
-    expect refusal(bo.ask(piece, "10.1.4.0/24")) == "507 server_full"
+    expect refusal(birch.ask(piece, "198.18.20.0/24")) == "507 server_full"
     expect withdraw_as(operator(), live).status() == 200
-    expect withdraw_as(bo.client, second).status() == 200
-    expect announced() == ["10.1.3.0/24"]
+    expect withdraw_as(birch.client, second).status() == 200
+    expect announced() == ["198.18.19.0/24"]
     expect revoke_delegation(top).status() == 200 and announced().is_empty()
   })
 }
@@ -386,9 +395,10 @@ test "a full server gives no permit, but still exports everything and revokes" {
 
 test "a full server keeps no new reply to a withdrawal, but still knows its repeats" {
   with_server(() => {
-    Network { bo, piece, live, .. } = set_up_network()
-    second = bo.announce(piece, "10.1.2.0/24")
-    (early, late) = (with_key(bo.client, "a"), with_key(bo.client, "b"))
+    Sample { birch, piece, .. } = set_up_sample()
+    (live, _) = add_open_requests(birch, piece)
+    second = birch.announce(piece, "198.18.18.0/24")
+    (early, late) = (with_key(birch.client, "a"), with_key(birch.client, "b"))
     first_reply = withdraw_as(early, live)
 
     runtime.simulate_memory_shortage(true)
@@ -404,15 +414,16 @@ test "a full server keeps no new reply to a withdrawal, but still knows its repe
 test "the memory that a large change is using doesn't make the server full" {
   large_change = each("revoke a loan", "revoke a permit", "set a max_length")
   with_server(() => {
-    Network { ann, bo, top, piece, .. } = set_up_network()
-    (live, bos_permit) = (ann.announce(top, "10.2.0.0/24"), first_permit(bo))
-    keyed = with_key(ann.client)
+    Sample { acme, birch, top, piece, .. } = set_up_sample()
+    _ = add_open_requests(birch, piece)
+    (live, permit_id) = (acme.announce(top, "198.18.32.0/24"), birch.permits[usual_origin])
+    keyed = with_key(acme.client)
 
     set_disk_fault(:slow(2s))
     (changed, _, withdrawn) = tasks.all(
       () => match large_change {
         "revoke a loan" => revoke_delegation(piece)
-        "revoke a permit" => revoke_permit(bos_permit)
+        "revoke a permit" => revoke_permit(permit_id)
         else => amend(piece, 25)
       },
       () => {
@@ -480,15 +491,16 @@ test "no sequence of requests breaks a rule" (seed: request_search.Seed) {
 
 test "not even its lender can tell that a customer has made a request" {
   two_worlds.run(with_server, worlds => {
-    Network { ann, bo, top, piece, .. } = set_up_network()
+    Sample { acme, birch, top, piece, .. } = set_up_sample()
+    _ = add_open_requests(birch, piece)
     _ = worlds.secretly(
-      owner: bo.client,
-      outsiders: [ann.client, anonymous()],
-      () => bo.ask(piece, "10.1.2.0/24"),
+      owner: birch.client,
+      outsiders: [acme.client, anonymous()],
+      () => birch.ask(piece, "198.18.18.0/24"),
     )
 
-    expect refusal(ann.ask(top, "10.1.2.0/24")) == "409 lent_onward"
-    _ = created(ann.ask(top, "10.0.0.0/15"))
+    expect refusal(acme.ask(top, "198.18.18.0/24")) == "409 lent_onward"
+    _ = created(acme.ask(top, "198.18.0.0/19"))
   })
 }
 
@@ -496,27 +508,28 @@ test "not even its lender can tell whether a request was decided, or which way" 
   set_time_limit(120s)
   verb = each("approve", "reject", "either")
   two_worlds.run(with_server, worlds => {
-    Network { ann, bo, top, piece, pending, .. } = set_up_network()
-    cy = add_customer("cy")
-    below = created(bo.lend(piece, cy, "10.1.2.0/23", 24))
-    outsiders = [ann.client, cy.client, anonymous()]
+    Sample { acme, birch, top, piece, .. } = set_up_sample()
+    (_, pending) = add_open_requests(birch, piece)
+    cedar = add_customer("Cedar")
+    below = created(birch.lend(piece, cedar, "198.18.18.0/23", 24))
+    outsiders = [acme.client, cedar.client, anonymous()]
     _ = if verb == "either" {
       worlds.secretly_either(
-        owner: bo.client,
+        owner: birch.client,
         outsiders,
         () => decide(pending, "approve"),
         () => decide(pending, "reject"),
       )
     } else {
-      worlds.secretly(owner: bo.client, outsiders, () => decide(pending, verb))
+      worlds.secretly(owner: birch.client, outsiders, () => decide(pending, verb))
     }
 
     // Its lender tries to use the same prefix, and its borrower uses addresses beside it.
-    expect refusal(ann.ask(top, "10.1.1.0/24")) == "409 lent_onward"
-    expect refusal(ann.lend(top, ann, "10.1.1.0/24", 24)) == "409 already_lent"
-    _ = created(ann.ask(top, "10.0.0.0/15"))
-    _ = created(cy.ask(below, "10.1.2.0/24"))
-    _ = created(cy.lend(below, cy, "10.1.3.0/24", 24))
+    expect refusal(acme.ask(top, "198.18.17.0/24")) == "409 lent_onward"
+    expect refusal(acme.lend(top, acme, "198.18.17.0/24", 24)) == "409 already_lent"
+    _ = created(acme.ask(top, "198.18.0.0/19"))
+    _ = created(cedar.ask(below, "198.18.18.0/24"))
+    _ = created(cedar.lend(below, cedar, "198.18.19.0/24", 24))
     worlds.also_get(filtered_lists)
   })
 }
@@ -525,16 +538,17 @@ test "not even its lender can tell that an announcement was withdrawn, or withdr
   set_time_limit(120s)
   is_by_operator = each(false, true)
   two_worlds.run(with_server, worlds => {
-    Network { ann, bo, top, piece, live, .. } = set_up_network()
-    caller = if is_by_operator { operator() } else { bo.client }
+    Sample { acme, birch, top, piece, .. } = set_up_sample()
+    (live, _) = add_open_requests(birch, piece)
+    caller = if is_by_operator { operator() } else { birch.client }
     _ = worlds.secretly(
-      owner: bo.client,
-      outsiders: [ann.client, anonymous()],
+      owner: birch.client,
+      outsiders: [acme.client, anonymous()],
       () => withdraw_as(caller, live),
     )
 
-    expect refusal(withdraw_as(ann.client, live)) == "404 not_found"
-    expect withdraw_as(ann.client, ann.announce(top, "10.0.0.0/15")).status() == 200
+    expect refusal(withdraw_as(acme.client, live)) == "404 not_found"
+    expect withdraw_as(acme.client, acme.announce(top, "198.18.0.0/19")).status() == 200
     worlds.also_get(filtered_lists)
   })
 }
@@ -551,16 +565,17 @@ test "a lender sees that its loan was revoked, but not what that withdrew" {
   set_time_limit(120s)
   is_approved = each(false, true)
   two_worlds.run(with_server, worlds => {
-    Network { ann, bo, top, piece, .. } = set_up_network()
-    _ = worlds.secretly(owner: bo.client, outsiders: [ann.client, anonymous()], () => {
-      asked = bo.ask(piece, "10.1.2.0/24")
+    Sample { acme, birch, top, piece, .. } = set_up_sample()
+    _ = add_open_requests(birch, piece)
+    _ = worlds.secretly(owner: birch.client, outsiders: [acme.client, anonymous()], () => {
+      asked = birch.ask(piece, "198.18.18.0/24")
       if is_approved { decide(created(asked), "approve") } else { asked }
     })
 
     expect revoke_delegation(piece).status() == 200
-    _ = decide(created(ann.ask(top, "10.1.2.0/24")), "reject")
-    _ = created(ann.lend(top, ann, "10.1.0.0/16", 24))
-    expect withdraw_as(ann.client, ann.announce(top, "10.0.0.0/15")).status() == 200
+    _ = decide(created(acme.ask(top, "198.18.18.0/24")), "reject")
+    _ = created(acme.lend(top, acme, "198.18.16.0/20", 24))
+    expect withdraw_as(acme.client, acme.announce(top, "198.18.0.0/19")).status() == 200
     worlds.also_get(filtered_lists)
   })
 }
@@ -568,19 +583,20 @@ test "a lender sees that its loan was revoked, but not what that withdrew" {
 test "a lender can't tell that requests were withdrawn further down" {
   set_time_limit(120s)
   two_worlds.run(with_server, worlds => {
-    Network { ann, bo, top, piece, .. } = set_up_network()
-    cy = add_customer("cy")
-    below = created(bo.lend(piece, cy, "10.1.16.0/20", 24))
-    _ = cy.announce(below, "10.1.16.0/24")
-    _ = created(cy.ask(below, "10.1.17.0/24"))
+    Sample { acme, birch, top, piece, .. } = set_up_sample()
+    _ = add_open_requests(birch, piece)
+    cedar = add_customer("Cedar")
+    below = created(birch.lend(piece, cedar, "198.18.24.0/21", 24))
+    _ = cedar.announce(below, "198.18.24.0/24")
+    _ = created(cedar.ask(below, "198.18.25.0/24"))
     _ = worlds.secretly(
-      owner: cy.client,
-      outsiders: [ann.client, anonymous()],
+      owner: cedar.client,
+      outsiders: [acme.client, anonymous()],
       () => revoke_delegation(below),
     )
 
-    expect refusal(ann.ask(top, "10.1.16.0/24")) == "409 lent_onward"
-    expect withdraw_as(ann.client, ann.announce(top, "10.0.0.0/15")).status() == 200
+    expect refusal(acme.ask(top, "198.18.24.0/24")) == "409 lent_onward"
+    expect withdraw_as(acme.client, acme.announce(top, "198.18.0.0/19")).status() == 200
     worlds.also_get(filtered_lists)
   })
 }
@@ -589,15 +605,16 @@ test "a borrower can't tell that its lender has asked for a prefix that covers t
   set_time_limit(120s)
   is_approved = each(false, true)
   two_worlds.run(with_server, worlds => {
-    Network { ann, bo, top, piece, live, .. } = set_up_network()
-    _ = worlds.secretly(owner: ann.client, outsiders: [bo.client, anonymous()], () => {
-      asked = ann.ask(top, "10.0.0.0/15")
+    Sample { acme, birch, top, piece, .. } = set_up_sample()
+    (live, _) = add_open_requests(birch, piece)
+    _ = worlds.secretly(owner: acme.client, outsiders: [birch.client, anonymous()], () => {
+      asked = acme.ask(top, "198.18.0.0/19")
       if is_approved { decide(created(asked), "approve") } else { asked }
     })
 
-    _ = created(bo.ask(piece, "10.1.0.0/16"))
-    _ = created(bo.lend(piece, bo, "10.1.2.0/24", 24))
-    expect withdraw_as(bo.client, live).status() == 200
+    _ = created(birch.ask(piece, "198.18.16.0/20"))
+    _ = created(birch.lend(piece, birch, "198.18.18.0/24", 24))
+    expect withdraw_as(birch.client, live).status() == 200
     worlds.also_get(filtered_lists)
   })
 }
@@ -605,27 +622,29 @@ test "a borrower can't tell that its lender has asked for a prefix that covers t
 test "a lender can't tell that its borrower's permit was revoked, even for an origin that they share" {
   set_time_limit(120s)
   two_worlds.run(with_server, worlds => {
-    Network { ann, bo, top, .. } = set_up_network()
-    id = first_permit(bo)
+    Sample { acme, birch, top, piece, .. } = set_up_sample()
+    _ = add_open_requests(birch, piece)
+    id = birch.permits[usual_origin]
     _ = worlds.secretly(
-      owner: bo.client,
-      outsiders: [ann.client, anonymous()],
+      owner: birch.client,
+      outsiders: [acme.client, anonymous()],
       () => revoke_permit(id),
     )
 
-    _ = ann.announce(top, "10.0.0.0/15")
+    _ = acme.announce(top, "198.18.0.0/19")
     worlds.also_get(filtered_lists)
   })
 }
 
 test "another customer's idempotency key or cursor shows nothing of theirs" {
   with_server(() => {
-    Network { ann, bo, top, piece, .. } = set_up_network()
-    _ = created(bo.with_key().ask(piece, "10.1.2.0/24"))
-    expect refusal(ann.with_key().ask(piece, "10.1.2.0/24")) == "404 not_held"
+    Sample { acme, birch, top, piece, .. } = set_up_sample()
+    _ = add_open_requests(birch, piece)
+    _ = created(birch.with_key().ask(piece, "198.18.18.0/24"))
+    expect refusal(acme.with_key().ask(piece, "198.18.18.0/24")) == "404 not_held"
 
-    own = created(ann.ask(top, "10.2.2.0/24"))
-    cursor = bo.client.get("/requests?limit=1").text_at("next")
-    expect column(ann.client.get("/requests?from={cursor}"), "id") == [own]
+    own = created(acme.ask(top, "198.18.34.0/24"))
+    cursor = birch.client.get("/requests?limit=1").text_at("next")
+    expect column(acme.client.get("/requests?from={cursor}"), "id") == [own]
   })
 }

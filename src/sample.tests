@@ -34,6 +34,12 @@ pub fn set_up_sample(setup: Setup = Setup {}) -> Sample {
   Sample { acme, birch, top, top_v6, piece }
 }
 
+// Has Birch announce 198.18.16.0/24 under `piece`, and ask for 198.18.17.0/24. Returns the ids of
+// the live request and the pending one.
+pub fn add_open_requests(birch: Account, piece: Str) -> (Text, Text) {
+  (birch.announce(piece, "198.18.16.0/24"), created(birch.ask(piece, "198.18.17.0/24")))
+}
+
 // This and the next start from `strict_grants`, and are tried on both new and old data.
 pub fn Sample.expect_raise_to_help_holder(self) {
   _ = @acme.announce(@top_v6, "2001:db8::/32")
