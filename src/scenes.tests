@@ -101,6 +101,11 @@ pub fn column(page: Reply, field: Str) -> List<Text> {
 
 pub fn announced() -> List<Text> { column(operator().get("/announcements"), "prefix") }
 
+// The statuses of every delegation and then every request, oldest first.
+pub fn statuses() -> List<Text> {
+  column(operator().get("/delegations"), "status") + column(operator().get("/requests"), "status")
+}
+
 // The id of what a call has just created.
 pub fn created(reply: Reply) -> Text {
   expect reply.status() == 201
