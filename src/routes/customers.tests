@@ -1,5 +1,5 @@
-import server/scenarios { anonymous, as_user, count_writes_containing }
-import ../scenes { add_customer, operator, with_key, with_server }
+import server/scenarios { anonymous, as_user, count_writes_containing, write }
+import ../scenes { add_customer, operator, refusal, with_key, with_server }
 
 with scenarios
 
@@ -63,6 +63,20 @@ test "a replaced token stops working" {
   })
 }
 
+test "a token is replaced once for a key, and isn't shown again" {
+  with_server(() => {
+    ann = add_customer("ann")
+    first = with_key(operator()).post("/customers/{ann.id}/token", "")
+    expect first.status() == 200
+
+    repeated = with_key(operator()).post("/customers/{ann.id}/token", "")
+    expect refusal(repeated) == "409 already_done"
+    expect not repeated.contains(first.text_at("token")) and not repeated.contains(`"token"`)
+    expect as_user("ann").with_login(first).get("/me").status() == 200
+    expect ann.client.get("/me").status() == 401
+  })
+}
+
 test "a body may have 4,096 bytes, and headers 12,288" {
   with_server(() => {
     body = `{"name":"` + `\ud83d\ude00`.repeat(200) + `"}`
@@ -70,5 +84,14 @@ test "a body may have 4,096 bytes, and headers 12,288" {
     expect operator().post("/customers", body.pad_end(4_097)).status() == 413
     expect operator().with_header("x-padding", "x".repeat(12_000)).get("/me").status() == 200
     expect operator().with_header("x-padding", "x".repeat(12_288)).get("/me").status() == 431
+  })
+}
+
+test "a request may have 100 headers" {
+  with_server(() => {
+    (count, status) = each((100, 200), (101, 431))
+    others = List.filled_by(count - 1, n => "x-{n}: 1\r\n").join("")
+    replies = write("guest", "GET /healthz HTTP/1.1\r\nhost: 127.0.0.1\r\n{others}\r\n", 1s)
+    expect replies.map(reply => reply.status()) == [status]
   })
 }

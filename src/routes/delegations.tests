@@ -198,6 +198,38 @@ test "revoked addresses can be lent again, which revives nothing" {
   })
 }
 
+test "a loan's record names the first revocation that reached it" {
+  with_server(() => {
+    Sample { acme, birch, top, piece, .. } = set_up_sample()
+    beside = created(acme.lend(top, birch, "198.18.32.0/20", 24))
+    first = operator("otto").post("/delegations/{piece}/revoke", "")
+    second = revoke_delegation(top)
+
+    expect birch.client.get("/delegations/{piece}").body == first.body
+    expect first.text_at("revocation.delegation") == piece
+    expect first.text_at("revocation.by") == "otto"
+    expect birch.client.get("/delegations/{beside}").json_at("revocation")
+      == second.json_at("revocation")
+    expect second.text_at("revocation.delegation") == top
+    expect second.text_at("revocation.by") == "olga"
+  })
+}
+
+test "a revocation's reply outlasts a kill, and is repeated only for its own caller and key" {
+  with_server(() => {
+    path: Text = "/delegations/{set_up_sample().top}/revoke"
+    first = with_key(operator()).post(path, "")
+    expect first.status() == 200
+    kill()
+    start([])
+
+    repeated = with_key(operator()).post(path, "")
+    expect repeated.status() == 200 and repeated.body == first.body
+    expect refusal(operator().post(path, "")) == "409 revoked"
+    expect refusal(with_key(operator("otto")).post(path, "")) == "409 revoked"
+  })
+}
+
 // ## Changing a max_length
 
 test "a raised max_length counts at once, and leaves what's live alone" {
@@ -270,6 +302,15 @@ test "only an operator sets a max_length, on a live delegation that it suits" {
     for id in [top, piece] {
       for length in [22, 24, 26, 33] { expect refusal(amend(id, length)) == "409 revoked" }
     }
+  })
+}
+
+test "a max_length's caller is checked first, then its number, and then its delegation" {
+  with_server(() => {
+    Sample { acme, top, .. } = set_up_sample()
+    expect acme.client.post("/delegations/{top}/max_length", `{"max_length":129}`).status() == 403
+    expect amend("nothing", 129).status() == 400
+    expect amend("nothing", 33).status() == 404
   })
 }
 

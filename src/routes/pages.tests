@@ -1,7 +1,38 @@
 import server/scenarios { TestClient, wait, write }
-import ../scenes { add_customer, operator, refusal, with_server }
+import ../sample { Sample, set_up_sample }
+import ../scenes {
+  add_customer, column, created, operator, refusal, revoke_delegation, with_server,
+}
 
 with scenarios
+
+test "a page has 100 items unless it's given a limit" {
+  with_server(() => {
+    Sample { acme, top, piece, .. } = set_up_sample()
+    expect revoke_delegation(piece).status() == 200  // So all of these are Acme's to ask for.
+    for n in 0..=100 { _ = created(acme.ask(top, "198.18.{n}.0/24")) }
+
+    first = acme.client.get("/requests")
+    expect first.int_at("items.size") == 100
+    second = acme.client.get("/requests?from={first.text_at("next")}")
+    expect column(second, "prefix") == ["198.18.100.0/24"] and second.json_at("next") == "null"
+  })
+}
+
+test "each list's limit is from 1 to 1,000" {
+  with_server(() => {
+    for list in ["customers", "delegations", "permits", "requests", "announcements"] {
+      for limit in [1, 1000] {
+        expect operator().get("/{list}?limit={limit}").status() == 200
+      }
+
+      for limit in [0, 1001] {
+        reply = operator().get("/{list}?limit={limit}")
+        expect reply.status() == 400 and reply.text_at("field") == "limit"
+      }
+    }
+  })
+}
 
 // Asks for more pages than the connections hold, and reads none. Each connection takes one turn.
 fn leave_lists_unread(client: TestClient, connection_count: Int) {

@@ -1,3 +1,4 @@
+import json
 import server/scenarios { kill, start, wait }
 import ../sample { Sample, set_up_sample, strict_loan, two_origins_each }
 import ../scenes {
@@ -24,6 +25,22 @@ test "a request lies wholly inside a delegation that the customer holds" {
     by_operator =
       operator().post("/delegations/{block}/requests", `{"prefix":"10.1.2.0/24","origin":64500}`)
     expect refusal(by_operator) == "404 not_held"
+  })
+}
+
+test "a request with an unknown or repeated field is refused, and isn't stored" {
+  with_server(() => {
+    Sample { acme, birch, top, .. } = set_up_sample()
+    path: Text = "/delegations/{top}/requests"
+    for_birch =
+      json.object().put("prefix", "198.18.1.0/24").put("origin", 64500).put("customer", birch.id)
+    unknown = acme.client.post(path, for_birch.finish())
+    expect refusal(unknown) == "400 unknown_name" and unknown.text_at("field") == "customer"
+
+    repeated =
+      acme.client.post(path, `{"prefix":"198.18.1.0/24","prefix":"198.18.2.0/24","origin":64500}`)
+    expect refusal(repeated) == "400 bad_request" and repeated.text_at("field") == "prefix"
+    expect operator().get("/requests").body == `{"items":[],"next":null}`
   })
 }
 
