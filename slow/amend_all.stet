@@ -1,16 +1,13 @@
 // Nearly fills a server with loans, under grants whose rows are mixed together. Each grant's
 // max_length is then changed several times at once, which rewrites every row, and the grants still
-// have to be revoked, both meanwhile and afterward. The gate doesn't run it:
-//
-//     stet build && stet build slow/amend_all.stet -o tmp/amend_all && cd "$(mktemp -d)"
-//     PROGRAM=$OLDPWD/tmp/main PORT=8099 URL=http://127.0.0.1:8099 $OLDPWD/tmp/amend_all
-import exec
+// have to be revoked, both meanwhile and afterward.
+// The gate doesn't run this, and AGENTS.md says how to.
 import io
 import system
 import tasks
 import web
 import /test/built {
-  Made, add_customer, amend, client, operator_token, revoke, start, terms, try_post,
+  Made, add_customer, amend, client, kill, operator_token, revoke, start, stop, terms, try_post,
 }
 
 const borrowers_per_grant = 5
@@ -50,7 +47,7 @@ fn capacity(memory: system.Setting, grant_count: Size) -> Int {
   server = start(memory)
   (_, most) = fill(client(operator_token), grant_count, loans_per_borrower)
   if most == loans_per_borrower { panic("it never filled") }
-  _ = exec.stop(server, :kill, 0s)
+  kill(server)
   io.remove_tree("data")
   Console.print("{memory} holds {most * grant_count * borrowers_per_grant} loans")
   most
@@ -84,7 +81,7 @@ fn amend_and_revoke(memory: system.Setting, grant_count: Size, rounds: Int, sure
   // A later change may find its grant revoked, or the server full.
   if amended.any(it => it is not 200 | 409 | 507) { panic("the changes got {amended}") }
 
-  if exec.stop(server, :term, 10s) is not :exited(0) { panic("the server didn't stop cleanly") }
+  stop(server)
   io.remove_tree("data")
 }
 

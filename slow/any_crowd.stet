@@ -1,8 +1,6 @@
 // Revokes on a full server amid each kind of crowd, both at the smallest size and with a grant at
-// its quota. The gate doesn't run it:
-//
-//     stet build && stet build slow/any_crowd.stet -o tmp/any_crowd && cd "$(mktemp -d)"
-//     PROGRAM=$OLDPWD/tmp/main PORT=8099 URL=http://127.0.0.1:8099 $OLDPWD/tmp/any_crowd
+// its quota.
+// The gate doesn't run this, and AGENTS.md says how to.
 import /test/crowd_kinds { revoke_amid_every_crowd }
 
 fn main() {

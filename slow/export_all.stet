@@ -1,26 +1,18 @@
 // Fills a larger server with announcements, under permits whose rows are mixed together. The export
-// has to have them all, and several at once mustn't take the memory for revoking every permit. The
-// gate doesn't run it:
-//
-//     stet build && stet build slow/export_all.stet -o tmp/export_all && cd "$(mktemp -d)"
-//     PROGRAM=$OLDPWD/tmp/main PORT=8099 URL=http://127.0.0.1:8099 $OLDPWD/tmp/export_all
-import exec
+// has to have them all, and several at once mustn't take the memory for revoking every permit.
+// The gate doesn't run this, and AGENTS.md says how to.
 import tasks
 import web
 import /test/built {
-  Made, add_customer, client, count_roas, operator_token, start, terms, try_announce,
+  Made, add_customer, client, count_roas, operator_token, post, start, stop, terms, try_announce,
 }
 
 const holder_count = 7
 
 data Holder { client: web.Client, grant: Text, permit: Text, net: Text }
 
-fn revoke(operator: web.Client, path: Url) {
-  _ = operator.request(path, web.Request { method: "POST", timeout: 60s })
-}
-
 fn main() {
-  var server = start("1G")
+  server = start("1G")
   operator = client(operator_token)
   holders = List.filled_by(holder_count, number => {
     (account, net) = (add_customer(operator), "2001:{1000 + number}")
@@ -50,13 +42,13 @@ fn main() {
   (sizes, _) = tasks.all(
     () => tasks.map_index(48, max_tasks: 16, _ => count_roas(operator)),
     () => {
-      for holder in holders { revoke(operator, "/permits/{holder.permit}/revoke") }
+      for holder in holders { _ = post(operator, "/permits/{holder.permit}/revoke") }
     },
   )
 
   whole_sizes = List.filled_by(holder_count + 1, revoked => counts[revoked..].sum())
   if not sizes.all(size => whole_sizes.has(size)) { panic("an export saw part of a revocation") }
   if count_roas(operator) != 0 { panic("an announcement outlasted its permit") }
-  for holder in holders { revoke(operator, "/delegations/{holder.grant}/revoke") }
-  if exec.stop(server, :term, 10s) is not :exited(0) { panic("the server didn't stop cleanly") }
+  for holder in holders { _ = post(operator, "/delegations/{holder.grant}/revoke") }
+  stop(server)
 }

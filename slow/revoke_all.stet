@@ -1,15 +1,12 @@
 // Fills a larger server with grants whose rows are mixed together, and then revokes them all, four
 // at a time. Each revocation has to leave enough memory for the rest. Then it nearly fills another,
-// which has to go on taking writes after each revocation. The gate doesn't run it:
-//
-//     stet build && stet build slow/revoke_all.stet -o tmp/revoke_all && cd "$(mktemp -d)"
-//     PROGRAM=$OLDPWD/tmp/main PORT=8099 URL=http://127.0.0.1:8099 $OLDPWD/tmp/revoke_all
-import exec
+// which has to go on taking writes after each revocation.
+// The gate doesn't run this, and AGENTS.md says how to.
 import io
 import tasks
 import web
 import /test/built {
-  Made, add_customer, client, field, operator_token, revoke, route, start, terms, try_post,
+  Made, add_customer, client, field, operator_token, revoke, route, start, stop, terms, try_post,
 }
 
 const grant_count = 16
@@ -52,7 +49,7 @@ fn revoke_when_full() -> Int {
   (grants, rounds) = fill(operator, requests_per_borrower)
   statuses = tasks.map(grants, max_tasks: 4, grant => revoke(operator, grant))
   if statuses.any(status => status != 200) { panic("the revocations got {statuses}") }
-  if exec.stop(server, :term, 10s) is not :exited(0) { panic("the server didn't stop cleanly") }
+  stop(server)
   io.remove_tree("data")
   rounds
 }
@@ -70,7 +67,7 @@ fn write_after_each_revocation(rounds: Int) {
     }
   }
 
-  if exec.stop(server, :term, 10s) is not :exited(0) { panic("the server didn't stop cleanly") }
+  stop(server)
 }
 
 fn main() { write_after_each_revocation(revoke_when_full() * 97 / 100) }

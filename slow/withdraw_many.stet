@@ -1,14 +1,11 @@
 // Fills a larger server with announcements. Customers then withdraw most of them, each under an
-// idempotency key, and the rest still have to be revoked. The gate doesn't run it:
-//
-//     stet build && stet build slow/withdraw_many.stet -o tmp/withdraw_many && cd "$(mktemp -d)"
-//     PROGRAM=$OLDPWD/tmp/main PORT=8099 URL=http://127.0.0.1:8099 $OLDPWD/tmp/withdraw_many
-import exec
+// idempotency key, and the rest still have to be revoked.
+// The gate doesn't run this, and AGENTS.md says how to.
 import json
 import tasks
 import web
 import /test/built {
-  Made, add_customer, client, operator_token, post, start, terms, try_announce, try_post,
+  Made, add_customer, client, operator_token, post, start, stop, terms, try_announce, try_post,
 }
 
 const grant_count = 7
@@ -18,7 +15,7 @@ const kept_count = 2  // The announcements under this many grants aren't withdra
 data Holder { client: web.Client, grant: Text, net: Text }
 
 fn main() {
-  var server = start("1G")
+  server = start("1G")
   operator = client(operator_token)
   holders = List.filled_by(grant_count, number => {
     (account, net) = (add_customer(operator), "2001:{number}")
@@ -51,5 +48,5 @@ fn main() {
 
   for holder in holders { _ = post(operator, "/delegations/{holder.grant}/revoke") }
 
-  if exec.stop(server, :term, 10s) is not :exited(0) { panic("the server didn't stop cleanly") }
+  stop(server)
 }

@@ -35,6 +35,13 @@ pub fn start(memory: system.Setting) -> exec.Child {
   server
 }
 
+// Stops the server as an operator would. It has to exit cleanly.
+pub fn stop(server: exec.Child) {
+  if exec.stop(server, :term, 10s) is not :exited(0) { panic("the server didn't stop cleanly") }
+}
+
+pub fn kill(server: exec.Child) { _ = exec.stop(server, :kill, 0s) }
+
 pub fn client(token: Str) -> web.Client {
   url = settings.url("URL") else panic("URL isn't set")
   web.Client { site: web.site(url), auth: web.bearer_from_secret(copy token, url), timeout: 60s }

@@ -1,13 +1,12 @@
 // Steps for the scripts that revoke a grant while other callers hold connections to the server.
 import cores
-import exec
 import io
 import net { Net }
 import settings
 import system
 import tasks
 import ./built {
-  Account, Made, add_customer, client, count_roas, operator_token, route, start, terms,
+  Account, Made, add_customer, client, count_roas, kill, operator_token, route, start, stop, terms,
   try_announce,
 }
 
@@ -42,7 +41,7 @@ pub fn set_up_network(take memory: system.Setting) -> Network {
     _ = try_announce(client(account.token), operator, delegation, prefix)
   })
 
-  if exec.stop(server, :term, 10s) is not :exited(0) { panic("the server didn't stop cleanly") }
+  stop(server)
   io.remove_tree("original")
   io.rename("data", "original")
   Network { memory, grant, borrowers, cedar: Holder { account: cedar, delegation: own } }
@@ -54,7 +53,7 @@ pub fn Network.with_server<T: Owned, E>(self, f: fn() -> T fails E) -> T {
   for name in io.list_names("original") { io.copy_file("original/{name}", "data/{name}") }
   server = start(@memory)
   outcome = f()
-  _ = exec.stop(server, :kill, 0s)
+  kill(server)
   io.remove_tree("data")
   outcome
 }

@@ -1,14 +1,13 @@
 // Fills the built server's memory with each kind of write that adds to it. Whatever it accepted, an
 // operator has to be able to revoke, and to reject a request and replace a token too. An operator
 // and a customer each have to be able to withdraw an announcement, and the export has to be whole.
-import exec
 import io
 import json
 import tasks
 import web
 import ./built {
   Account, Made, add_customer, client, count_announcements, count_roas, field, list_all,
-  operator_token, permit_for, post, route, start, terms, try_announce, try_post,
+  operator_token, permit_for, post, route, start, stop, terms, try_announce, try_post,
 }
 
 type Filler = customers | grants | loans | requests | announcements | permits
@@ -55,7 +54,7 @@ fn add_batch(operator: web.Client, holder: Holder, filler: Filler) -> Bool {
 }
 
 fn fill_and_revoke(filler: Filler) {
-  var server = start("64M")
+  server = start("64M")
   operator = client(operator_token)
   holders = List.filled_by(20, number => add_holder(operator, number))
   ann = holders[0]
@@ -102,7 +101,7 @@ fn fill_and_revoke(filler: Filler) {
     for path in paths { _ = post(operator, path) }
   }
 
-  if exec.stop(server, :term, 10s) is not :exited(0) { panic("the server didn't stop cleanly") }
+  stop(server)
   io.remove_tree("data")
 }
 

@@ -1,12 +1,11 @@
 // Runs the built server at its largest: a grant with the deepest chain of loans and as many
 // announcements as its quota allows. Revoking it has to work in one call, and outlast a kill.
-import exec
 import json
 import tasks
 import web
 import ./built {
-  Made, Page, add_customer, announce, client, count_announcements, operator_token, post, route,
-  start, terms,
+  Made, Page, add_customer, announce, client, count_announcements, kill, operator_token, post,
+  route, start, stop, terms,
 }
 
 const chain_size = 129  // ::/0, ::/1 and so on to ::/128
@@ -66,10 +65,10 @@ fn main() {
     },
   )
 
-  _ = exec.stop(server, :kill, 0s)
+  kill(server)
   server = start("512M")
   if count_announcements(operator) != 1 { panic("the revocation is lost") }
   deepest = operator.get_json<json.Tree>("/delegations/{chain[chain_size - 1]}")
   if deepest.at("status").text() != "revoked" { panic("the deepest loan is still live") }
-  if exec.stop(server, :term, 10s) is not :exited(0) { panic("the server didn't stop cleanly") }
+  stop(server)
 }

@@ -1,11 +1,12 @@
 // Runs the built server with a grant whose quota is all loans, so that a change to its max_length
 // rewrites as many rows as any can. That has to work in one call, outlast a kill, and leave the
 // memory and the time to revoke the grant.
-import exec
 import json
 import tasks
 import web
-import ./built { Made, add_customer, amend, client, operator_token, revoke, start, terms }
+import ./built {
+  Made, add_customer, amend, client, kill, operator_token, revoke, start, stop, terms,
+}
 
 const borrower_count = 5
 const loan_count = 50_000 - 1 - borrower_count
@@ -38,7 +39,7 @@ fn main() {
     Console.print("set {length} in {Clock.monotonic() - began}")
   }
 
-  _ = exec.stop(server, :kill, 0s)
+  kill(server)
   server = start("512M")
   last = operator.get_json<json.Tree>("/delegations/{loans[loan_count - 1]}")
   if last.at("longest_allowed").int() != 120 { panic("the change is lost") }
@@ -55,5 +56,5 @@ fn main() {
   if revoked != 200 { panic("the revocation got {revoked}") }
   if burst.any(status => status is not 200 | 409) { panic("the burst got {burst}") }
   if burst.filter(status => status == 200).size > 8 { panic("the revocation waited for the burst") }
-  if exec.stop(server, :term, 10s) is not :exited(0) { panic("the server didn't stop cleanly") }
+  stop(server)
 }

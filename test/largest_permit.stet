@@ -1,11 +1,10 @@
 // Runs the built server with a permit at its quota, under two grants that are each inside theirs.
 // Revoking it has to work in one call, and outlast a kill.
-import exec
 import tasks
 import web
 import ./built {
-  Made, Page, add_customer, announce, client, count_announcements, count_roas, operator_token,
-  permit_for, post, route, start, terms,
+  Made, Page, add_customer, announce, client, count_announcements, count_roas, kill, operator_token,
+  permit_for, post, route, start, stop, terms,
 }
 
 fn main() {
@@ -45,12 +44,12 @@ fn main() {
   _ = post(operator, "/permits/{account.permit}/revoke")
   Console.print("revoked in {Clock.monotonic() - began}")
 
-  _ = exec.stop(server, :kill, 0s)
+  kill(server)
   server = start("512M")
   if count_announcements(operator) != 0 { panic("the revocation is lost") }
   if acme.get_json<Page>("/requests?status=pending").items != [other] {
     panic("the wrong requests are pending")
   }
 
-  if exec.stop(server, :term, 10s) is not :exited(0) { panic("the server didn't stop cleanly") }
+  stop(server)
 }

@@ -1,9 +1,10 @@
 // An operator who has used all of a day's idempotency keys is told how to revoke, and that works.
-import exec
 import json { Json }
 import tasks
 import web
-import ./built { Made, add_customer, client, field, operator_token, post, start, terms, try_post }
+import ./built {
+  Made, add_customer, client, field, operator_token, post, start, stop, terms, try_post,
+}
 
 data Refusal is Json { error: Text, message: Text }
 
@@ -28,5 +29,5 @@ fn main() {
     _ = post(operator, path)
   }
 
-  if exec.stop(server, :term, 10s) is not :exited(0) { panic("the server didn't stop cleanly") }
+  stop(server)
 }
