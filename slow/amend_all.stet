@@ -5,51 +5,20 @@
 import io
 import system
 import tasks
-import web
 import /test/built {
-  Made, add_customer, amend, client, kill, operator_token, revoke, start, stop, terms, try_post,
+  add_customer, amend, client, kill, operator_token, revoke, start, stop, terms, try_post,
 }
-
-const borrowers_per_grant = 5
-const loans_per_borrower = 9_990  // Each grant stays just inside its quota.
-
-data Borrower { client: web.Client, loan: Text, net: Text }
-
-// In each round, every borrower makes one loan. Returns the grants, and how many rounds fitted.
-fn fill(operator: web.Client, grant_count: Size, rounds: Int) -> (List<Text>, Int) {
-  var grants = List<Text>(), borrowers = List<Borrower>()
-  holder = add_customer(operator)
-  for number in 0..grant_count {
-    grant = operator.post_json<Made>("/delegations", terms(holder, "2001:{number}::/32", 128)).id
-    grants.push(grant)
-    for piece in 0..borrowers_per_grant {
-      (account, net) = (add_customer(operator), "2001:{number}:{piece}")
-      offer = terms(account, "{net}::/48", 128)
-      loan = client(holder.token).post_json<Made>("/delegations/{grant}/loans", offer).id
-      borrowers.push(Borrower { client: client(account.token), loan, net })
-    }
-  }
-
-  for round in 0..rounds {
-    saved = tasks.map(borrowers, borrower => {
-      offer = terms(holder, "{borrower.net}::{round}:0/112", 128)
-      try_post(borrower.client, "/delegations/{borrower.loan}/loans", offer)
-    })
-
-    if saved.has(false) { return (grants, round) }
-  }
-
-  (grants, rounds)
-}
+import /test/holders { borrower_count }
+import ./filling { fill_in_rounds, most_rounds }
 
 // How many rounds fill a server.
 fn capacity(memory: system.Setting, grant_count: Size) -> Int {
   server = start(memory)
-  (_, most) = fill(client(operator_token), grant_count, loans_per_borrower)
-  if most == loans_per_borrower { panic("it never filled") }
+  (_, most) = fill_in_rounds(client(operator_token), :loans, grant_count, most_rounds)
+  if most == most_rounds { panic("it never filled") }
   kill(server)
   io.remove_tree("data")
-  Console.print("{memory} holds {most * grant_count * borrowers_per_grant} loans")
+  Console.print("{memory} holds {most * grant_count * borrower_count} loans")
   most
 }
 
@@ -58,7 +27,7 @@ fn amend_and_revoke(memory: system.Setting, grant_count: Size, rounds: Int, sure
   server = start(memory)
   operator = client(operator_token)
   spare = terms(add_customer(operator), "10.0.0.0/8", 24)
-  (grants, _) = fill(operator, grant_count, rounds)
+  (grants, _) = fill_in_rounds(operator, :loans, grant_count, rounds)
   for at, grant in grants {
     status = amend(operator, grant, 112)
     if status == 200 { continue }

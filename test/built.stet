@@ -96,6 +96,21 @@ pub fn add_customer(operator: web.Client) -> Account {
   Account { id, token, permit }
 }
 
+// This and the next return the new delegation's id.
+pub fn add_grant(operator: web.Client, holder: Account, prefix: Str, max_length: Int) -> Text {
+  operator.post_json<Made>("/delegations", terms(holder, prefix, max_length)).id
+}
+
+pub fn add_loan(
+  lender: web.Client,
+  parent: Str,
+  holder: Account,
+  prefix: Str,
+  max_length: Int,
+) -> Text {
+  lender.post_json<Made>("/delegations/{parent}/loans", terms(holder, prefix, max_length)).id
+}
+
 pub fn announce(customer: web.Client, operator: web.Client, delegation: Str, prefix: Str) {
   request = customer.post_json<Made>("/delegations/{delegation}/requests", route(prefix))
   _ = post(operator, "/requests/{request.id}/approve")

@@ -58,7 +58,7 @@ fn crowds_of(size: Size, network: Network) -> List<(Text, Crowd)> {
 
 // Cedar announces until the server is full.
 fn fill(network: Network) {
-  (cedar, operator) = (client(network.cedar.account.token), client(operator_token))
+  (cedar, operator) = (network.cedar.client(), client(operator_token))
   for second in 0..256 {
     saved = tasks.map_index(256, max_tasks: 16, third => {
       try_announce(cedar, operator, network.cedar.delegation, "10.{second}.{third}.0/24")

@@ -6,19 +6,16 @@ import settings
 import system
 import tasks
 import ./built {
-  Account, Made, add_customer, client, count_roas, kill, operator_token, route, start, stop, terms,
+  add_customer, add_grant, client, count_roas, kill, operator_token, route, start, stop,
   try_announce,
 }
+import ./holders { Holder, borrower_count, grant_net }
 
 // ## The data
-
-// A customer, and the delegation that it holds.
-pub data Holder { account: Account, delegation: Text }
 
 // `grant` is lent to the borrowers, who have all the announcements. Cedar has 10.0.0.0/8.
 pub data Network { memory: system.Setting, grant: Text, borrowers: List<Holder>, cedar: Holder }
 
-const borrower_count = 5
 const announcement_count = 49_990
 
 // Stores a grant that's nearly at its quota, or as near as `memory` holds.
@@ -26,25 +23,24 @@ pub fn set_up_network(take memory: system.Setting) -> Network {
   server = start(memory)
   operator = client(operator_token)
   (lender, cedar) = (add_customer(operator), add_customer(operator))
-  own = operator.post_json<Made>("/delegations", terms(cedar, "10.0.0.0/8", 24)).id
-  grant = operator.post_json<Made>("/delegations", terms(lender, "2001:db8::/32", 112)).id
-  borrowers = List.filled_by(borrower_count, number => {
-    account = add_customer(operator)
-    offer = terms(account, "2001:db8:{number}::/48", 112)
-    loan = client(lender.token).post_json<Made>("/delegations/{grant}/loans", offer)
-    Holder { account, delegation: loan.id }
-  })
-
+  own = add_grant(operator, cedar, "10.0.0.0/8", 24)
+  holder = grant_net(operator, lender, "2001:db8", max_length: 112)
+  borrowers = holder.add_borrowers(operator, max_length: 112)
   tasks.each_index(announcement_count, max_tasks: 64, n => {
-    Holder { account, delegation } = borrowers[n % borrower_count]
-    prefix = "2001:db8:{n % borrower_count}::{n.hex(4)}:0/112"
-    _ = try_announce(client(account.token), operator, delegation, prefix)
+    borrower = borrowers[n % borrower_count]
+    prefix = "{borrower.net}::{n.hex(4)}:0/112"
+    _ = try_announce(borrower.client(), operator, borrower.delegation, prefix)
   })
 
   stop(server)
   io.remove_tree("original")
   io.rename("data", "original")
-  Network { memory, grant, borrowers, cedar: Holder { account: cedar, delegation: own } }
+  Network {
+    memory,
+    grant: holder.delegation,
+    borrowers,
+    cedar: Holder { account: cedar, delegation: own, net: "10" },
+  }
 }
 
 // Runs `f` just after a restart, on a copy of the data.

@@ -6,9 +6,10 @@ import json
 import tasks
 import web
 import ./built {
-  Account, Made, add_customer, client, count_announcements, count_roas, field, list_all,
-  operator_token, permit_for, post, route, start, stop, terms, try_announce, try_post,
+  Made, client, count_announcements, count_roas, field, list_all, operator_token, permit_for, post,
+  route, start, stop, terms, try_announce, try_post,
 }
+import ./holders { Holder, add_holders }
 
 type Filler = customers | grants | loans | requests | announcements | permits
 
@@ -18,34 +19,25 @@ const request_count = 4_000
 // It's within a customer's quotas, so only a lack of memory can refuse a write.
 const batch_size = 5_000
 
-// A customer, and its grant of 2001:N::/32.
-data Holder { account: Account, grant: Text, net: Text }
-
-fn add_holder(operator: web.Client, number: Int) -> Holder {
-  (account, net) = (add_customer(operator), "2001:{number}")
-  grant = operator.post_json<Made>("/delegations", terms(account, "{net}::/32", 128)).id
-  Holder { account, grant, net }
-}
-
-fn Holder.address(self, n: Int) -> Text { "{@net}::{n}/128" }
+fn address_of(holder: Holder, n: Int) -> Text { "{holder.net}::{n}/128" }
 
 // Returns false once the server is full.
 fn add_batch(operator: web.Client, holder: Holder, filler: Filler) -> Bool {
-  Holder { account, grant, net } = holder
-  customer = client(account.token)
+  Holder { account, delegation, net } = holder
+  customer = holder.client()
   saved = tasks.map_index(batch_size, max_tasks: 64, n => {
-    address = holder.address(n)
+    address = address_of(holder, n)
     match filler {
       :customers => try_post(operator, "/customers", field("name", "x".repeat(200)), address)
       :grants =>
         try_post(operator, "/delegations", terms(account, "3:{net}::{n}/128", 128), address)
       :loans => {
-        try_post(customer, "/delegations/{grant}/loans", terms(account, address, 128), address)
+        try_post(customer, "/delegations/{delegation}/loans", terms(account, address, 128), address)
       }
       :requests => {
-        try_post(customer, "/delegations/{grant}/requests", route(address), address)
+        try_post(customer, "/delegations/{delegation}/requests", route(address), address)
       }
-      :announcements => try_announce(customer, operator, grant, address) is not none
+      :announcements => try_announce(customer, operator, delegation, address) is not none
       :permits => try_post(operator, "/customers/{account.id}/permits", permit_for(n + 1))
     }
   })
@@ -56,11 +48,11 @@ fn add_batch(operator: web.Client, holder: Holder, filler: Filler) -> Bool {
 fn fill_and_revoke(filler: Filler) {
   server = start("64M")
   operator = client(operator_token)
-  holders = List.filled_by(20, number => add_holder(operator, number))
+  holders = add_holders(operator, 20)
   ann = holders[0]
-  customer = client(ann.account.token)
+  customer = ann.client()
   requests = tasks.map_index(request_count, max_tasks: 64, n => {
-    customer.post_json<Made>("/delegations/{ann.grant}/requests", route(ann.address(n))).id
+    customer.post_json<Made>("/delegations/{ann.delegation}/requests", route(address_of(ann, n))).id
   })
 
   for id in requests[1..3] { _ = post(operator, "/requests/{id}/approve") }
@@ -74,7 +66,11 @@ fn fill_and_revoke(filler: Filler) {
 
   // Ann's own requests take the last of it.
   var asked = request_count
-  while try_post(customer, "/delegations/{ann.grant}/requests", route(ann.address(asked))) {
+  while try_post(
+    customer,
+    "/delegations/{ann.delegation}/requests",
+    route(address_of(ann, asked)),
+  ) {
     asked += 1
   }
 
@@ -94,7 +90,7 @@ fn fill_and_revoke(filler: Filler) {
   // Whichever is revoked first ends the holder's requests.
   for holder in holders {
     var paths: List<Url> = [
-      "/delegations/{holder.grant}/revoke",
+      "/delegations/{holder.delegation}/revoke",
       "/permits/{holder.account.permit}/revoke",
     ]
     if filler is :announcements | :permits { paths.reverse() }

@@ -4,8 +4,8 @@ import json
 import tasks
 import web
 import ./built {
-  Made, Page, add_customer, announce, client, count_announcements, kill, operator_token, post,
-  route, start, stop, terms,
+  Page, add_customer, add_grant, add_loan, announce, client, count_announcements, kill,
+  operator_token, post, route, start, stop, terms,
 }
 
 const chain_size = 129  // ::/0, ::/1 and so on to ::/128
@@ -23,13 +23,12 @@ fn main() {
   account = add_customer(operator)
   ann = client(account.token)
 
-  unrelated = operator.post_json<Made>("/delegations", terms(account, "10.0.0.0/8", 24)).id
+  unrelated = add_grant(operator, account, "10.0.0.0/8", 24)
   announce(ann, operator, unrelated, "10.0.0.0/8")
 
-  var chain: List<Text> = [operator.post_json<Made>("/delegations", terms(account, "::/0", 128)).id]
+  var chain: List<Text> = [add_grant(operator, account, "::/0", 128)]
   for length in 1..chain_size {
-    loan = terms(account, "::/{length}", 128)
-    chain.push(ann.post_json<Made>("/delegations/{chain[length - 1]}/loans", loan).id)
+    chain.push(add_loan(ann, chain[length - 1], account, "::/{length}", 128))
   }
 
   _ = tasks.map_index(announcement_count, max_tasks: 64, n => {

@@ -3,32 +3,20 @@
 // memory and the time to revoke the grant.
 import json
 import tasks
-import web
-import ./built {
-  Made, add_customer, amend, client, kill, operator_token, revoke, start, stop, terms,
-}
+import ./built { add_customer, add_loan, amend, client, kill, operator_token, revoke, start, stop }
+import ./holders { borrower_count, grant_net }
 
-const borrower_count = 5
 const loan_count = 50_000 - 1 - borrower_count
-
-data Borrower { client: web.Client, loan: Text, net: Text }
 
 fn main() {
   var server = start("512M")
   operator = client(operator_token)
-  holder = add_customer(operator)
-  grant = operator.post_json<Made>("/delegations", terms(holder, "2001:db8::/32", 128)).id
-  borrowers = List.filled_by(borrower_count, number => {
-    (account, net) = (add_customer(operator), "2001:db8:{number}")
-    offer = terms(account, "{net}::/48", 128)
-    loan = client(holder.token).post_json<Made>("/delegations/{grant}/loans", offer).id
-    Borrower { client: client(account.token), loan, net }
-  })
-
+  holder = grant_net(operator, add_customer(operator), "2001:db8")
+  (grant, borrowers) = (holder.delegation, holder.add_borrowers(operator))
   loans = tasks.map_index(loan_count, max_tasks: 64, n => {
     lender = borrowers[n % borrower_count]
-    offer = terms(holder, "{lender.net}:ffff:ffff:ffff:{n.hex(4)}:0/112", 128)
-    lender.client.post_json<Made>("/delegations/{lender.loan}/loans", offer).id
+    prefix = "{lender.net}:ffff:ffff:ffff:{n.hex(4)}:0/112"
+    add_loan(lender.client(), lender.delegation, holder.account, prefix, 128)
   })
 
   if amend(operator, grant, 111) != 409 { panic("the loans weren't in the way") }

@@ -3,8 +3,8 @@
 import tasks
 import web
 import ./built {
-  Made, Page, add_customer, announce, client, count_announcements, count_roas, kill, operator_token,
-  permit_for, post, route, start, stop, terms,
+  Made, Page, add_customer, add_grant, announce, client, count_announcements, count_roas, kill,
+  operator_token, permit_for, post, route, start, stop,
 }
 
 fn main() {
@@ -13,8 +13,8 @@ fn main() {
   account = add_customer(operator)
   acme = client(account.token)
   _ = operator.post_json<Made>("/customers/{account.id}/permits", permit_for(64510))
-  v4 = operator.post_json<Made>("/delegations", terms(account, "198.18.0.0/16", 24)).id
-  v6 = operator.post_json<Made>("/delegations", terms(account, "2001:db8::/32", 48)).id
+  v4 = add_grant(operator, account, "198.18.0.0/16", 24)
+  v6 = add_grant(operator, account, "2001:db8::/32", 48)
 
   for n in 0..100 { announce(acme, operator, v4, "198.18.{100 + n}.0/24") }
   _ = tasks.map_index(49_900, max_tasks: 64, n => {

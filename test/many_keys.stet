@@ -3,7 +3,7 @@ import json { Json }
 import tasks
 import web
 import ./built {
-  Made, add_customer, client, field, operator_token, post, start, stop, terms, try_post,
+  add_customer, add_grant, client, field, operator_token, post, start, stop, try_post,
 }
 
 data Refusal is Json { error: Text, message: Text }
@@ -12,7 +12,7 @@ fn main() {
   server = start("1G")
   operator = client(operator_token)
   account = add_customer(operator)
-  grant = operator.post_json<Made>("/delegations", terms(account, "198.18.0.0/16", 24)).id
+  grant = add_grant(operator, account, "198.18.0.0/16", 24)
   tasks.each_index(100_000, max_tasks: 64, n => {
     key: Text = "key-{n}"
     if not try_post(operator, "/customers", field("name", "Bo"), key) { panic("it's full") }

@@ -1,10 +1,11 @@
 // Ordinary callers are served, even many at once, on a server that holds a grant at its quota.
 import json
 import tasks
-import ./built { Made, Page, add_customer, amend, announce, client, operator_token, route, terms }
-import ./crowds {
-  Holder, Network, connect, exchange, expect_no_roas, head, post_anew, set_up_network,
+import ./built {
+  Page, add_customer, add_grant, add_loan, amend, announce, client, operator_token, route,
 }
+import ./crowds { Network, connect, exchange, expect_no_roas, head, post_anew, set_up_network }
+import ./holders { Holder }
 
 fn many_at_once(network: Network) {
   cedar = network.cedar
@@ -48,11 +49,10 @@ fn during_revocation<E>(network: Network, write: concurrent fn(Int) fails E) {
 
 // Makes each kind of write that a full server refuses.
 fn add_everything(cedar: Holder, n: Int) {
-  (operator, lender) = (client(operator_token), client(cedar.account.token))
+  operator = client(operator_token)
   (account, place) = (add_customer(operator), "{n / 256}.{n % 256}.0/24")
-  _ = operator.post_json<Made>("/delegations", terms(account, "11.{place}", 24))
-  offer = terms(account, "10.{place}", 24)
-  loan = lender.post_json<Made>("/delegations/{cedar.delegation}/loans", offer).id
+  _ = add_grant(operator, account, "11.{place}", 24)
+  loan = add_loan(cedar.client(), cedar.delegation, account, "10.{place}", 24)
   announce(client(account.token), operator, loan, "10.{place}")
   if amend(operator, loan, 25) != 200 { panic("a max_length wasn't set") }
 }
