@@ -3,7 +3,9 @@
 import system
 import tasks
 import ./built { client, operator_token, route, try_announce }
-import ./crowds { Crowd, Habit, Network, connect, exchange, head, set_up_network }
+import ./crowds { Crowd, Habit }
+import ./network { Network, set_up_network }
+import ./raw_http { connect, exchange, head }
 
 // The largest size that the server doesn't refuse, so that no limit has to be repeated here.
 fn largest(request_of: fn(Size) -> Text) -> Size {

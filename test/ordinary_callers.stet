@@ -4,8 +4,9 @@ import tasks
 import ./built {
   Page, add_customer, add_grant, add_loan, amend, announce, client, operator_token, route,
 }
-import ./crowds { Network, connect, exchange, expect_no_roas, head, post_anew, set_up_network }
 import ./holders { Holder }
+import ./network { Network, expect_no_roas, set_up_network }
+import ./raw_http { connect, exchange, head, post_anew }
 
 fn many_at_once(network: Network) {
   cedar = network.cedar

@@ -1,5 +1,7 @@
 // Revokes a grant at its quota while a borrower reads its lists slowly, or not at all.
-import ./crowds { Crowd, Habit, Network, expect_no_roas, head, set_up_network }
+import ./crowds { Crowd, Habit }
+import ./network { Network, expect_no_roas, set_up_network }
+import ./raw_http { head }
 
 fn borrower_holds_lists(network: Network, list_count: Size, habit: Habit) {
   request = head("GET /requests?limit=1000", network.borrowers[0].account.token)

@@ -1,6 +1,11 @@
-// Revokes a grant at its quota while other callers leave their requests unfinished.
+// Revokes a grant at its quota while other callers leave their requests unfinished. These are the
+// very crowds that once stopped a revocation. Their 65,000-byte bodies and 30,000-byte headers are
+// now past the size limits, so this checks that refusing them frees the memory. any_crowd.stet
+// sends the largest requests that are inside the limits.
 import ./built { operator_token }
-import ./crowds { Crowd, Network, expect_no_roas, head, post_anew, set_up_network }
+import ./crowds { Crowd }
+import ./network { Network, expect_no_roas, set_up_network }
+import ./raw_http { head, post_anew }
 
 fn stranger_never_finishes(network: Network, size: Size, line: Str) {
   request = head(line, token: none, body_size: 65_000, padding: 30_000) + " ".repeat(64_000)
