@@ -8,6 +8,7 @@ import web
 // It's long, since a revocation stores it in every row that it changes.
 const operator_name: Literal = "olga.konstantinopoulou@network-operations.provider.example.com"
 pub const operator_token: Literal = "olga-0123456789abcdef"
+pub const other_operator_token: Literal = "omar-0123456789abcdef"
 
 pub data Made is Json { id: Text }
 pub data Page is Json { items: List<Made>, next: Text? }
@@ -19,17 +20,19 @@ const usual_origin = 64500
 pub data Account { id: Text, token: Text, permit: Text }
 
 // Starts the server, and waits until it says that it's ready. `memory` is its limit, such as "64M".
-pub fn start(memory: system.Setting) -> exec.Child {
+pub fn start(memory: system.Setting?) -> exec.Child {
   program = settings.program("PROGRAM") else panic("PROGRAM isn't set")
-  options = exec.Start {
-    output: :pipe,
-    overrides: exec.any_environment(),
-    settings: [
-      exec.EnvVar { name: "OPERATOR_TOKENS", value: "{operator_name}:{operator_token}" },
-      exec.EnvVar { name: "STET_MEMORY", value: memory },
-    ],
+  var variables: List<exec.EnvVar> = [
+    exec.EnvVar {
+      name: "OPERATOR_TOKENS",
+      value: "{operator_name}:{operator_token},omar:{other_operator_token}",
+    },
+  ]
+  if memory is some(limit) {
+    variables.push(exec.EnvVar { name: "STET_MEMORY", value: limit })
   }
 
+  options = exec.Start { output: :pipe, overrides: exec.any_environment(), settings: variables }
   :started(server) = exec.start(program, options) else panic("the server didn't start")
   if Exec.stream(server, :output)?.next() is none { panic("the server didn't start") }
   server
