@@ -137,9 +137,6 @@ pub fn State.list_permits(self, viewer: Viewer, paging: Paging) -> store.Page<(T
 // A proof doesn't know which rows are on which page, so these claims are about the whole walk that
 // the pages are cut from.
 
-type Walk<Row: Copy + Owned, Key: store.SavedKey> =
-  store.Iter<Text, Row, store.InMemory, store.ByIndex<Key>>
-
 fn State.delegations_of(self, customer: Str) -> Walk<Delegation, Text> {
   @delegations.all_with_key(it => it.party, customer)
 }

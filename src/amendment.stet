@@ -95,14 +95,10 @@ fn State.refresh_limits(edit self, id: Str) {
   }
 }
 
-fn State.stored_delegation(self, id: Str) -> Delegation {
-  @delegations.get(id) else panic("no delegation is deleted")
-}
-
 // ## What an amendment does
 
 spec fn State.can_amend(self, id: Str, max_length: Int) -> Bool {
-  own = @live_loan(id) else return false
+  own = @live_delegation(id) else return false
   longest = if own.prefix.net.first is :v4(_) { 32 } else { 128 }
   own.prefix.length() <= max_length <= longest and not @uses_longer(id, max_length)
 }
@@ -116,7 +112,9 @@ spec fn State.uses_longer(self, top: Str, length: Int) -> Bool {
 
 spec fn State.uses_longer_directly(self, delegation: Str, length: Int) -> Bool {
   any id: Text {
-    (@live_loan(id) is some(loan) and loan.parent == delegation and loan.prefix.length() > length)
+    (@live_delegation(id) is some(loan)
+        and loan.parent == delegation
+        and loan.prefix.length() > length)
       or (@requests.row(id) is some(request)
         and request.is_open()
         and request.delegation == delegation
@@ -127,7 +125,7 @@ spec fn State.uses_longer_directly(self, delegation: Str, length: Int) -> Bool {
 // Only live delegations change, and all but `named` only in their `longest_allowed`.
 spec fn amends_only(before: State, after: State, named: Str) -> Bool {
   every id: Text {
-    if before.live_loan(id) is some(was) and after.delegations.row(id) is some(now) {
+    if before.live_delegation(id) is some(was) and after.delegations.row(id) is some(now) {
       Delegation { max_length, amended, .. } = if id == named { now } else { was }
       now == Delegation { ..was, max_length, amended, longest_allowed: now.longest_allowed }
     } else {
@@ -138,7 +136,7 @@ spec fn amends_only(before: State, after: State, named: Str) -> Bool {
 
 spec fn moves_only_limits(before: State, after: State) -> Bool {
   every id: Text {
-    if before.live_loan(id) is some(was) and after.delegations.row(id) is some(now) {
+    if before.live_delegation(id) is some(was) and after.delegations.row(id) is some(now) {
       now == Delegation { ..was, longest_allowed: now.longest_allowed }
     } else {
       after.delegations.row(id) == before.delegations.row(id)
@@ -148,10 +146,10 @@ spec fn moves_only_limits(before: State, after: State) -> Bool {
 
 // Whether it's live, and its `longest_allowed` doesn't follow from its max_length and its parent.
 spec fn State.is_stale(self, id: Str) -> Bool {
-  loan = @live_loan(id) else return false
-  parent_id = loan.parent else return loan.longest_allowed != loan.max_length
+  delegation = @live_delegation(id) else return false
+  parent_id = delegation.parent else return delegation.longest_allowed != delegation.max_length
   @delegations.row(parent_id) is some(parent)
-    and loan.longest_allowed != min(loan.max_length, parent.longest_allowed)
+    and delegation.longest_allowed != min(delegation.max_length, parent.longest_allowed)
 }
 
 // ## Why the search finds just what's in the way
@@ -160,7 +158,7 @@ proof fn longer_is_here_or_under_a_loan(state: State, top: Str, length: Int) {
   claim if state.is_valid() {
     state.uses_longer(top, length)
       == (state.uses_longer_directly(top, length) or any loan: Text {
-        state.live_loan(loan)?.parent == top and state.uses_longer(loan, length)
+        state.live_delegation(loan)?.parent == top and state.uses_longer(loan, length)
       })
   }
 
@@ -168,7 +166,7 @@ proof fn longer_is_here_or_under_a_loan(state: State, top: Str, length: Int) {
   prove every id: Text {
     if state.is_live(id) and id != top {
       state.comes_from(id, top) == any loan: Text {
-        state.live_loan(loan)?.parent == top and state.comes_from(id, loan)
+        state.live_delegation(loan)?.parent == top and state.comes_from(id, loan)
       }
     }
   } by {
@@ -180,27 +178,27 @@ proof fn comes_through_a_loan(state: State, id: Str, top: Str) {
   require state.is_valid()
   claim if state.is_live(id) and id != top {
     state.comes_from(id, top) == any loan: Text {
-      state.live_loan(loan)?.parent == top and state.comes_from(id, loan)
+      state.live_delegation(loan)?.parent == top and state.comes_from(id, loan)
     }
   }
 
   decreases state.length_of(id)
 
-  parent = state.live_loan(id)?.parent else return
+  parent = state.live_delegation(id)?.parent else return
   comes_through_a_loan(state, parent, top)
 }
 
 // So the number that a delegation already has needs no search.
 proof fn nothing_is_longer_than_allowed(state: State, top: Str) {
-  claim if state.is_valid() and state.live_loan(top) is some(own) {
+  claim if state.is_valid() and state.live_delegation(top) is some(own) {
     not state.uses_longer(top, own.max_length)
   }
 
   if not state.is_valid() { return }
-  own = state.live_loan(top) else return
+  own = state.live_delegation(top) else return
   prove every id: Text {
-    if state.live_loan(id) is some(loan) and state.comes_from(id, top) {
-      loan.longest_allowed <= own.max_length
+    if state.live_delegation(id) is some(below) and state.comes_from(id, top) {
+      below.longest_allowed <= own.max_length
     }
   } by {
     limit_reaches(state, id, top)
@@ -209,20 +207,20 @@ proof fn nothing_is_longer_than_allowed(state: State, top: Str) {
 
 proof fn limit_reaches(state: State, id: Str, top: Str) {
   require state.is_valid()
-  claim if state.live_loan(id) is some(loan) and state.comes_from(id, top) {
-    state.live_loan(top) is some(above) and loan.longest_allowed <= above.max_length
+  claim if state.live_delegation(id) is some(below) and state.comes_from(id, top) {
+    state.live_delegation(top) is some(above) and below.longest_allowed <= above.max_length
   }
 
   decreases state.length_of(id)
 
-  parent = state.live_loan(id)?.parent else return
+  parent = state.live_delegation(id)?.parent else return
   limit_reaches(state, parent, top)
 }
 
 // ## Why nothing is left too long
 
 proof fn amending_keeps_validity(before: State, after: State, named: Str, max_length: Int) {
-  require amends_only(before, after, named), after.live_loan(named)?.max_length == max_length
+  require amends_only(before, after, named), after.live_delegation(named)?.max_length == max_length
   require if before.is_valid() {
     not before.uses_longer(named, max_length) and every id: Text { not after.is_stale(id) }
   }
@@ -238,7 +236,7 @@ proof fn amending_keeps_validity(before: State, after: State, named: Str, max_le
 
 // A limit only falls beneath `named`, and then only as far as its new max_length.
 spec fn falls_no_further(before: State, after: State, named: Str, id: Str) -> Bool {
-  if before.live_loan(id) is some(was)
+  if before.live_delegation(id) is some(was)
       and after.delegations.row(id) is some(now)
       and now.longest_allowed < was.longest_allowed {
     before.comes_from(id, named) and after.delegations.row(named)?.max_length == now.longest_allowed
@@ -251,6 +249,6 @@ proof fn trace_amendment(before: State, after: State, named: Str, id: Str) {
   claim falls_no_further(before, after, named, id)
   decreases before.length_of(id)
 
-  parent = before.live_loan(id)?.parent else return
+  parent = before.live_delegation(id)?.parent else return
   trace_amendment(before, after, named, parent)
 }

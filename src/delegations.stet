@@ -1,4 +1,5 @@
-// Loans of address blocks. The provider grants one, and its holder may lend smaller pieces onward.
+// Delegations of address blocks. One from the provider is a grant, and a smaller piece that its
+// holder lends onward is a loan.
 part of state
 
 // Who did something, and when.
@@ -41,7 +42,7 @@ const provider = ""
 
 fn Delegation.source(self) -> Text { @parent else provider }
 
-// A source, and a prefix's path. In this order, loans that could overlap are next to each other.
+// A source, and a prefix's path. In this order, delegations that could overlap are side by side.
 pub type Place = (Text, Text)
 
 fn Delegation.place(self) -> Place { (@source(), @prefix.path()) }
@@ -58,6 +59,24 @@ pub DelegationIndexes is store.Indexes<Text, Delegation> {
     }
   }
 }
+
+// ## Finding one by its id
+
+fn State.is_live(self, id: Str) -> Bool { @delegations.get(id) is some(found) and found.is_live() }
+
+// For an id that came from another row, or from an index.
+fn State.stored_delegation(self, id: Str) -> Delegation {
+  @delegations.get(id) else panic("no delegation is deleted")
+}
+
+spec fn State.live_delegation(self, id: Str) -> Delegation? {
+  delegation = try @delegations.row(id)
+  if delegation.is_live() { delegation } else { none }
+}
+
+spec fn State.length_of(self, id: Str) -> Int { @delegations.row(id)?.prefix.length() else 0 }
+
+// ## Granting and lending
 
 // Why the customer may not announce or lend the prefix under this delegation, or none if they may.
 fn Delegation.refusal(self, customer: Str, prefix: Prefix) -> Refusal? {

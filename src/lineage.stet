@@ -7,30 +7,28 @@ spec fn State.comes_from(self, id: Str, ancestor: Str) -> Bool {
   decreases @length_of(id)
 
   if id == ancestor { return true }
-  loan = @delegations.row(id) else return false
-  parent = loan.parent else return false
+  delegation = @delegations.row(id) else return false
+  parent = delegation.parent else return false
   @length_of(parent) < @length_of(id) and @comes_from(parent, ancestor)
 }
-
-spec fn State.length_of(self, id: Str) -> Int { @delegations.row(id)?.prefix.length() else 0 }
 
 // ## What a grant's quota counts
 
 // A live delegation's `root` is the live grant of the provider's that it comes from.
 pub proof fn root_is_the_grant(state: State, id: Text) {
   require state.is_valid()
-  claim if state.delegations.row(id) is some(loan) and loan.revocation is none {
-    state.comes_from(id, loan.root)
-      and state.delegations.row(loan.root) is some(grant)
+  claim if state.delegations.row(id) is some(delegation) and delegation.revocation is none {
+    state.comes_from(id, delegation.root)
+      and state.delegations.row(delegation.root) is some(grant)
       and grant.parent is none
       and grant.revocation is none
   }
 
   decreases state.length_of(id)
 
-  loan = state.delegations.row(id) else return
-  parent = loan.parent else return
-  if loan.is_live() { root_is_the_grant(state, parent) }
+  delegation = state.delegations.row(id) else return
+  parent = delegation.parent else return
+  if delegation.is_live() { root_is_the_grant(state, parent) }
 }
 
 // A revocation changes only rows that come from the delegation that it names, and that one grant's
@@ -73,16 +71,16 @@ proof fn trace_revocation(
   require before.is_valid(), revokes_only_beneath(before, after, named, revocation)
   claim if after.delegations.row(id) != before.delegations.row(id) {
     before.comes_from(id, named)
-      and before.delegations.row(id) is some(loan)
+      and before.delegations.row(id) is some(delegation)
       and before.delegations.row(named) is some(top)
-      and loan.root == top.root
+      and delegation.root == top.root
   }
 
   decreases before.length_of(id)
 
-  loan = before.delegations.row(id) else return
-  parent = loan.parent else return
-  if loan.is_live() { trace_revocation(before, after, named, revocation, parent) }
+  delegation = before.delegations.row(id) else return
+  parent = delegation.parent else return
+  if delegation.is_live() { trace_revocation(before, after, named, revocation, parent) }
 }
 
 // ## No address is lent twice
@@ -103,7 +101,9 @@ pub proof fn an_address_has_one_chain(state: State, id: Text, other: Text, addre
 }
 
 spec fn State.holds(self, id: Str, address: Addr) -> Bool {
-  @delegations.row(id) is some(loan) and loan.revocation is none and loan.prefix.has(address)
+  @delegations.row(id) is some(delegation)
+    and delegation.revocation is none
+    and delegation.prefix.has(address)
 }
 
 proof fn smaller_comes_from_larger(state: State, small: Text, large: Text, address: Addr) {

@@ -1,32 +1,29 @@
-// Finding whether addresses are already lent or in use, without visiting every loan or request.
+// Finding whether addresses are already lent or in use, without visiting every row.
 part of state
 
-// Whether some of the prefix is in a live loan from this source.
+// Whether some of the prefix is in a live delegation from this source.
 spec fn State.is_lent(self, source: Str, prefix: Prefix) -> Bool {
   any id: Text {
-    @loan_from(source, id) is some(loan) and loan.prefix.overlaps(prefix)
+    @delegation_from(source, id) is some(delegation) and delegation.prefix.overlaps(prefix)
   }
 }
 
-// No two live loans from one source share an address.
+// No two live delegations from one source share an address.
 spec fn State.lends_once(self) -> Bool {
   every id: Text {
     every other: Text {
-      if id != other and @live_loan(id) is some(a) and @loan_from(a.source(), other) is some(b) {
+      if id != other
+          and @live_delegation(id) is some(a)
+          and @delegation_from(a.source(), other) is some(b) {
         not a.prefix.overlaps(b.prefix)
       }
     }
   }
 }
 
-spec fn State.live_loan(self, id: Str) -> Delegation? {
-  loan = try @delegations.row(id)
-  if loan.is_live() { loan } else { none }
-}
-
-spec fn State.loan_from(self, source: Str, id: Str) -> Delegation? {
-  loan = try @live_loan(id)
-  if loan.source() == source { loan } else { none }
+spec fn State.delegation_from(self, source: Str, id: Str) -> Delegation? {
+  delegation = try @live_delegation(id)
+  if delegation.source() == source { delegation } else { none }
 }
 
 // In the order of places, a piece of the prefix would come directly after it. A block that contains
@@ -36,25 +33,27 @@ fn State.has_lent_any_of(self, source: Str, prefix: Prefix) -> Bool {
   claim if @lends_once() and not result { not @is_lent(source, prefix) }
 
   place: Place = (source, prefix.path())
-  earlier = @neighbor(@last_loan_through(place), source)
-  later = @neighbor(@first_loan_from(place), source)
+  earlier = @neighbor(@last_delegation_through(place), source)
+  later = @neighbor(@first_delegation_from(place), source)
 
   prove every id: Text {
-    if @lends_once() and @loan_from(source, id) is some(block) and block.prefix.contains(prefix) {
+    if @lends_once()
+        and @delegation_from(source, id) is some(block)
+        and block.prefix.contains(prefix) {
       earlier == block.prefix
     }
   } by {
-    if @loan_from(source, id) is some(block) {
+    if @delegation_from(source, id) is some(block) {
       pieces_follow_their_block(block.prefix, earlier else prefix, prefix)
     }
   }
 
   prove every id: Text {
-    if @loan_from(source, id) is some(piece) and prefix.contains(piece.prefix) {
+    if @delegation_from(source, id) is some(piece) and prefix.contains(piece.prefix) {
       later is some(next) and prefix.contains(next)
     }
   } by {
-    if @loan_from(source, id) is some(piece) {
+    if @delegation_from(source, id) is some(piece) {
       pieces_follow_their_block(prefix, later else prefix, piece.prefix)
     }
   }
@@ -66,7 +65,9 @@ fn State.has_lent_any_of(self, source: Str, prefix: Prefix) -> Bool {
 // Whether the prefix equals, or lies inside, a live loan that was made from this delegation.
 spec fn State.is_lent_onward(self, delegation: Str, prefix: Prefix) -> Bool {
   any id: Text {
-    @live_loan(id) is some(loan) and loan.parent == delegation and loan.prefix.contains(prefix)
+    @live_delegation(id) is some(loan)
+      and loan.parent == delegation
+      and loan.prefix.contains(prefix)
   }
 }
 
@@ -75,15 +76,15 @@ fn State.has_lent_all_of(self, delegation: Str, prefix: Prefix) -> Bool {
   claim if result { @is_lent_onward(delegation, prefix) }
   claim if @lends_once() and not result { not @is_lent_onward(delegation, prefix) }
 
-  earlier = @last_loan_through((delegation, prefix.path()))
+  earlier = @last_delegation_through((delegation, prefix.path()))
   prove every id: Text {
     if @lends_once()
-        and @loan_from(delegation, id) is some(block)
+        and @delegation_from(delegation, id) is some(block)
         and block.prefix.contains(prefix) {
       earlier == id
     }
   } by {
-    if @loan_from(delegation, id) is some(block) {
+    if @delegation_from(delegation, id) is some(block) {
       pieces_follow_their_block(block.prefix, @neighbor(earlier, delegation) else prefix, prefix)
     }
   }
@@ -94,42 +95,49 @@ fn State.has_lent_all_of(self, delegation: Str, prefix: Prefix) -> Bool {
     and loan.prefix.contains(prefix)
 }
 
-// The prefix of the loan that was found, unless it's from another source.
+// The prefix of the delegation that was found, unless it's from another source.
 fn State.neighbor(self, found: Text?, source: Str) -> Prefix? {
-  loan = try @delegations.get(try found)
-  if loan.source() == source { loan.prefix } else { none }
+  delegation = try @delegations.get(try found)
+  if delegation.source() == source { delegation.prefix } else { none }
 }
 
-fn State.last_loan_through(self, place: Place) -> Text? {
-  claim if result is some(id) { @live_loan(id) is some(last) and last.place() <= place }
+fn State.last_delegation_through(self, place: Place) -> Text? {
+  claim if result is some(id) { @live_delegation(id) is some(last) and last.place() <= place }
   claim every id: Text {
-    if @live_loan(id) is some(loan) and loan.place() <= place { result is not none }
+    if @live_delegation(id) is some(delegation) and delegation.place() <= place {
+      result is not none
+    }
   }
 
   claim every id: Text {
-    if @live_loan(id) is some(loan)
-        and loan.place() <= place
+    if @live_delegation(id) is some(delegation)
+        and delegation.place() <= place
         and result is some(found)
         and @delegations.row(found) is some(last) {
-      loan.place() <= last.place()
+      delegation.place() <= last.place()
     }
   }
 
   @delegations.all_by(it => it.place).through(place).reversed().limit(1).keys().first()
 }
 
-fn State.first_loan_from(self, place: Place) -> Text? {
-  claim if result is some(id) { @live_loan(id) is some(first) and place <= first.place() }
-  claim every id: Text {
-    if @live_loan(id) is some(loan) and place <= loan.place() { result is not none }
+fn State.first_delegation_from(self, place: Place) -> Text? {
+  claim if result is some(id) {
+    @live_delegation(id) is some(first) and place <= first.place()
   }
 
   claim every id: Text {
-    if @live_loan(id) is some(loan)
-        and place <= loan.place()
+    if @live_delegation(id) is some(delegation) and place <= delegation.place() {
+      result is not none
+    }
+  }
+
+  claim every id: Text {
+    if @live_delegation(id) is some(delegation)
+        and place <= delegation.place()
         and result is some(found)
         and @delegations.row(found) is some(first) {
-      first.place() <= loan.place()
+      first.place() <= delegation.place()
     }
   }
 

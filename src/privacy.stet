@@ -15,8 +15,6 @@ spec fn agree_on(customer: Str, a: State, b: State) -> Bool {
   }
 }
 
-pub type Requests = store.Table<Text, RouteRequest, store.InMemory, RequestIndexes>
-
 fn State.with_requests(self, requests: Requests) -> State {
   State {
     customers: copy @customers,

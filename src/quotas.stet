@@ -29,7 +29,7 @@ fn guard_quotas(before: State, after: State, edit tx: Tx) {
 
   few_loans = delegations.all_new_values(
     before.delegations,
-    loan => loan.lender(),
+    delegation => delegation.lender(),
     lender => {
       lender is none
         or (lender is some(id) and delegations.count_by(it => it.live_lender, id) <= max_live_loans)

@@ -101,7 +101,7 @@ spec fn State.has_no_origin(self, entry: WithoutOrigin, filter: RoaFilter) -> Bo
 pub proof fn no_roa_authorizes_a_stranger(state: State, roa: Roa, filter: RoaFilter) {
   require state.is_valid(), state.calls_for(roa, filter)
   claim any id: Text {
-    state.live_loan(id) is some(held)
+    state.live_delegation(id) is some(held)
       and held.prefix.contains(roa.prefix)
       and roa.max_length <= held.longest_allowed
       and state.is_permitted(held.holder, roa.asn)

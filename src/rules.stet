@@ -52,7 +52,7 @@ pub State is saved_state.Stored {
     proved require kept_signed
 
     loans_covered = delegations.all_changes(before.delegations, (_, _, now) => {
-      now is some(loan) and (not loan.is_live() or after.covers_loan(loan))
+      now is some(loan) and (not loan.is_live() or after.covers_delegation(loan))
     })
 
     tx.guard_rule("a live loan is a piece of a live delegation", loans_covered)
@@ -98,7 +98,7 @@ pub State is saved_state.Stored {
     tx.guard_rule("a lender keeps out of what it has lent", requests_unlent and loans_unused)
 
     loans_rooted = delegations.all_changes(before.delegations, (id, _, now) => {
-      now is some(loan) and (not loan.is_live() or after.roots_loan(id, loan))
+      now is some(loan) and (not loan.is_live() or after.roots_delegation(id, loan))
     })
 
     requests_rooted = requests.all_changes(before.requests, (_, _, now) => {
@@ -167,8 +167,6 @@ pub State is saved_state.Stored {
     }
   }
 }
-
-fn State.is_live(self, id: Str) -> Bool { @delegations.get(id) is some(found) and found.is_live() }
 
 // A delegation is added, live, by whoever has the addresses to lend. After that its limits on
 // length can change, until it's revoked.
@@ -267,33 +265,33 @@ fn permit_is_signed(tx: Tx, was: Permit?, now: Permit) -> Bool {
 
 fn is_signature(tx: Tx, who: Str, when: Moment) -> Bool { who == tx.user_id and when == tx.now }
 
-fn State.covers_loan(self, loan: Delegation) -> Bool {
-  parent_id = loan.parent else return loan.longest_allowed == loan.max_length
+fn State.covers_delegation(self, delegation: Delegation) -> Bool {
+  parent_id = delegation.parent else return delegation.longest_allowed == delegation.max_length
   @delegations.get(parent_id) is some(parent)
     and parent.is_live()
-    and parent.prefix.contains(loan.prefix)
-    and parent.prefix.length() < loan.prefix.length() <= parent.longest_allowed
-    and loan.longest_allowed == min(loan.max_length, parent.longest_allowed)
+    and parent.prefix.contains(delegation.prefix)
+    and parent.prefix.length() < delegation.prefix.length() <= parent.longest_allowed
+    and delegation.longest_allowed == min(delegation.max_length, parent.longest_allowed)
 }
 
-// Whether this is a live loan that overlaps one beside it from the same source. If any two loans
+// Whether this is a live delegation that overlaps one beside it from the same source. If any two
 // overlap, then two that are side by side do.
 fn State.has_rival(self, id: Str) -> Bool {
   claim if @lends_once() { not result }
 
-  loan = @delegations.get(id) else return false
-  if not loan.is_live() { return false }
+  delegation = @delegations.get(id) else return false
+  if not delegation.is_live() { return false }
 
-  // The loan itself may be the first on each side.
-  place = loan.place()
+  // The delegation itself may be the first on each side.
+  place = delegation.place()
   earlier = @delegations.all_by(it => it.place).through(place).reversed().limit(2).keys()
   later = @delegations.all_by(it => it.place).from(place).limit(2).keys()
   (earlier + later).any(other => {
     other != id
       and @delegations.get(other) is some(rival)
       and rival.is_live()
-      and rival.source() == loan.source()
-      and rival.prefix.overlaps(loan.prefix)
+      and rival.source() == delegation.source()
+      and rival.prefix.overlaps(delegation.prefix)
   })
 }
 
@@ -308,7 +306,7 @@ fn State.covers_request(self, request: RouteRequest) -> Bool {
 fn State.covers_all_under(self, id: Str) -> Bool {
   loans = @delegations.all_with_key(it => it.live_under, id).values()
   requests = @requests.all_with_key(it => it.open_under, id).values()
-  loans.all(loan => @covers_loan(loan)) and requests.all(request => @covers_request(request))
+  loans.all(loan => @covers_delegation(loan)) and requests.all(request => @covers_request(request))
 }
 
 // Whether the loan has an open request of its lender's inside it.
@@ -317,9 +315,9 @@ fn State.takes_in_request(self, loan: Delegation) -> Bool {
   @has_request_inside(loan.granted.by, parent, loan.prefix)
 }
 
-fn State.roots_loan(self, id: Str, loan: Delegation) -> Bool {
-  parent_id = loan.parent else return loan.root == id
-  @delegations.get(parent_id) is some(parent) and loan.root == parent.root
+fn State.roots_delegation(self, id: Str, delegation: Delegation) -> Bool {
+  parent_id = delegation.parent else return delegation.root == id
+  @delegations.get(parent_id) is some(parent) and delegation.root == parent.root
 }
 
 fn State.roots_request(self, request: RouteRequest) -> Bool {

@@ -29,10 +29,16 @@ import ./refusal { Refusal }
 pub type State {
   customers: store.Table<Text, Customer, store.InMemory, CustomerIndexes> = store.Table(),
   delegations: store.Table<Text, Delegation, store.InMemory, DelegationIndexes> = store.Table(),
-  requests: store.Table<Text, RouteRequest, store.InMemory, RequestIndexes> = store.Table(),
+  requests: Requests = store.Table(),
   permits: store.Table<Text, Permit, store.InMemory, PermitIndexes> = store.Table(),
 }
 
 pub State is store.Tables
+
+pub type Requests = store.Table<Text, RouteRequest, store.InMemory, RequestIndexes>
+
+// Some of a table's rows, in the order of one of its indexes.
+type Walk<Row: Copy + Owned, Key: store.SavedKey> =
+  store.Iter<Text, Row, store.InMemory, store.ByIndex<Key>>
 
 pub const database = saved_state.Database<State>.new()

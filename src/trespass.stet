@@ -6,7 +6,7 @@ part of state
 spec fn State.trespasses(self, request_id: Str, loan_id: Str) -> Bool {
   @requests.row(request_id) is some(request)
     and request.is_open()
-    and @live_loan(loan_id) is some(loan)
+    and @live_delegation(loan_id) is some(loan)
     and loan.parent == request.delegation
     and loan.prefix.contains(request.prefix)
 }
@@ -43,7 +43,7 @@ pub proof fn only_the_last_borrower_announces(state: State, id: Text, delegation
   require state.is_valid(), state.has_no_trespass()
   claim if state.requests.row(id) is some(request)
       and request.is_open()
-      and state.live_loan(delegation) is some(held)
+      and state.live_delegation(delegation) is some(held)
       and held.prefix.contains(request.prefix) {
     state.comes_from(request.delegation, delegation)
   }
@@ -58,16 +58,16 @@ proof fn nothing_below_has_it(state: State, id: Text, below: Text) {
   require state.is_valid(), state.has_no_trespass()
   claim if state.requests.row(id) is some(request)
       and request.is_open()
-      and state.live_loan(below) is some(loan)
-      and loan.prefix.contains(request.prefix)
+      and state.live_delegation(below) is some(held)
+      and held.prefix.contains(request.prefix)
       and state.comes_from(below, request.delegation) {
     below == request.delegation
   }
 
   decreases state.length_of(below)
 
-  loan = state.live_loan(below) else return
-  parent = loan.parent else return
+  held = state.live_delegation(below) else return
+  parent = held.parent else return
   nothing_below_has_it(state, id, parent)
 }
 

@@ -4,8 +4,8 @@ part of state
 
 spec fn State.is_valid(self) -> Bool {
   @lends_once() and @uses_only_permitted_origins() and every id: Text {
-    (if @delegations.row(id) is some(loan) and loan.is_live() {
-      @covers_loan(loan) and @roots_loan(id, loan)
+    (if @delegations.row(id) is some(delegation) and delegation.is_live() {
+      @covers_delegation(delegation) and @roots_delegation(id, delegation)
     })
       and (if @requests.row(id) is some(request) and request.is_open() {
         @covers_request(request) and @roots_request(request)
@@ -50,10 +50,10 @@ pub proof fn every_delegation_above_allows(state: State, id: Text, steps: Int) {
 }
 
 proof fn climb(state: State, start: Delegation, steps: Int) {
-  require state.is_valid(), start.is_live(), state.covers_loan(start)
+  require state.is_valid(), start.is_live(), state.covers_delegation(start)
   claim if state.above(start, steps) is some(above) {
     above.is_live()
-      and state.covers_loan(above)
+      and state.covers_delegation(above)
       and above.prefix.contains(start.prefix)
       and start.longest_allowed <= above.longest_allowed
   }
@@ -88,7 +88,7 @@ pub proof fn longest_allowed_is_exact(state: State, id: Text, length: Int) {
 
 // Goes on up from `at` to a delegation whose own max_length is the one that binds `start`.
 proof fn find_strictest(state: State, start: Delegation, at: Delegation, steps: Int) {
-  require state.is_valid(), at.is_live(), state.covers_loan(at)
+  require state.is_valid(), at.is_live(), state.covers_delegation(at)
   require 0 <= steps, steps + at.prefix.length() <= 128, state.above(start, steps) == at
   claim not state.chain_allows(start, at.longest_allowed + 1)
   decreases at.prefix.length()
