@@ -94,18 +94,7 @@ fn State.withdraw_origin(edit self, permit: Permit, withdrawal: Withdrawal) {
   claim withdraws_just_its_own(old @requests, @requests, permit, withdrawal)
 
   ids = @requests.all_with_key(it => it.open_origin, (permit.customer, permit.origin)).keys()
-  for done, id in ids {
-    invariant every other: Text {
-      if ids[..done].has(other) {
-        (old @requests).row(other) is some(was)
-          and @requests.row(other) == RouteRequest { ..was, withdrawal }
-      } else {
-        @requests.row(other) == (old @requests).row(other)
-      }
-    }
-
-    _ = @requests.update(id, request => { request.withdrawal = withdrawal })
-  }
+  @withdraw_all(ids, withdrawal)
 }
 
 // Every request that depended on the permit gains this withdrawal, and nothing else changes.

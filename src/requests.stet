@@ -209,3 +209,31 @@ pub fn State.withdraw(edit self, tx: Tx, id: Str) -> RouteRequest {
   @requests.put(id, withdrawn)
   withdrawn
 }
+
+// Ends these requests, for the revocation of a delegation or a permit.
+fn State.withdraw_all(edit self, ids: [Text], withdrawal: Withdrawal) {
+  claim identical(self, State { ..old self, requests: @requests })
+  claim withdraws_just(old @requests, @requests, ids, withdrawal)
+
+  for done, id in ids {
+    invariant withdraws_just(old @requests, @requests, ids[..done], withdrawal)
+
+    _ = @requests.update(id, request => { request.withdrawal = withdrawal })
+  }
+}
+
+// Each of these requests gains the withdrawal, and nothing else changes.
+spec fn withdraws_just(
+  before: Requests,
+  after: Requests,
+  ids: [Text],
+  withdrawal: Withdrawal,
+) -> Bool {
+  every id: Text {
+    if ids.has(id) and before.row(id) is some(was) {
+      after.row(id) == RouteRequest { ..was, withdrawal }
+    } else {
+      after.row(id) == before.row(id)
+    }
+  }
+}

@@ -80,18 +80,7 @@ fn State.withdraw_requests(edit self, delegation: Str, revocation: Revocation) {
   }
 
   ids = @requests.all_with_key(it => it.open_under, delegation).keys()
-  for done, id in ids {
-    invariant every other: Text {
-      if ids[..done].has(other) {
-        (old @requests).row(other) is some(was)
-          and @requests.row(other) == RouteRequest { ..was, withdrawal: revocation.withdrawal() }
-      } else {
-        @requests.row(other) == (old @requests).row(other)
-      }
-    }
-
-    _ = @requests.update(id, request => { request.withdrawal = revocation.withdrawal() })
-  }
+  @withdraw_all(ids, revocation.withdrawal())
 }
 
 // ## What a revocation does
