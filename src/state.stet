@@ -29,12 +29,13 @@ import ./refusal { Refusal }
 pub type State {
   customers: store.Table<Text, Customer, store.InMemory, CustomerIndexes> = store.Table(),
   delegations: store.Table<Text, Delegation, store.InMemory, DelegationIndexes> = store.Table(),
-  requests: Requests = store.Table(),
+  requests: store.Table<Text, RouteRequest, store.InMemory, RequestIndexes> = store.Table(),
   permits: store.Table<Text, Permit, store.InMemory, PermitIndexes> = store.Table(),
 }
 
 pub State is store.Tables
 
+// The type of `State.requests`. That spells it out, as the record in saved/ does.
 pub type Requests = store.Table<Text, RouteRequest, store.InMemory, RequestIndexes>
 
 // Some of a table's rows, in the order of one of its indexes.
