@@ -1,6 +1,10 @@
 // The rules that every change has to follow, whichever route makes it. One that breaks a rule saves
 // nothing. They're written apart from the code that makes the changes, and look only at the rows
 // that changed.
+//
+// Each rule is a function that ends with the same two lines. The first checks it before a change is
+// saved, and the `proved require` has `stet prove` show that no route can break it. The quotas are
+// only checked, since a caller may run into one.
 part of state
 
 pub State is saved_state.Stored {
@@ -12,160 +16,54 @@ pub State is saved_state.Stored {
 
   fn rules(before: State, after: State, edit tx: Tx) {
     // A new table won't compile until it's listed here.
-    State { customers, delegations, requests, permits } = after
+    State { customers: _, delegations: _, requests: _, permits: _ } = after
 
-    by_operator = customers.all_changes(before.customers, (_, _, _) => is_operator(tx.role))
-    kept_customers = tx.keeps_rule("only an operator adds or changes a customer", by_operator)
-    proved require kept_customers
+    customers_change_properly(before, after, edit tx)
+    delegations_change_properly(before, after, edit tx)
+    requests_change_properly(before, after, edit tx)
+    permits_change_properly(before, after, edit tx)
+    record_is_signed(before, after, edit tx)
 
-    loans_in_order = delegations.all_changes(before.delegations, (_, was, now) => {
-      delegation_may_follow(before, tx, was, now)
-    })
+    delegations_are_covered(before, after, edit tx)
+    addresses_are_lent_once(before, after, edit tx)
+    requests_are_covered(before, after, edit tx)
+    new_limits_bind(before, after, edit tx)
+    origins_are_permitted(before, after, edit tx)
+    lenders_keep_out(before, after, edit tx)
+    rows_are_rooted(before, after, edit tx)
 
-    kept_loans =
-      tx.keeps_rule("a holder lends, and only an operator amends or revokes", loans_in_order)
-    proved require kept_loans
-
-    requests_in_order =
-      requests.all_changes(before.requests, (_, was, now) => request_may_follow(tx, was, now))
-    kept_requests =
-      tx.keeps_rule("a customer asks, and only an operator decides, once", requests_in_order)
-    proved require kept_requests
-
-    permits_in_order =
-      permits.all_changes(before.permits, (_, was, now) => permit_may_follow(tx, was, now))
-    kept_permits =
-      tx.keeps_rule("only an operator gives a permit, or revokes it, once", permits_in_order)
-    proved require kept_permits
-
-    is_signed = delegations.all_changes(before.delegations, (_, was, now) => {
-      now is some(delegation) and delegation_is_signed(tx, was, delegation)
-    })
-      and requests.all_changes(before.requests, (_, was, now) => {
-        now is some(request) and request_is_signed(tx, was, request)
-      })
-      and permits.all_changes(before.permits, (_, was, now) => {
-        now is some(permit) and permit_is_signed(tx, was, permit)
-      })
-
-    kept_signed = tx.keeps_rule("the record says who acted, and when", is_signed)
-    proved require kept_signed
-
-    loans_covered = delegations.all_changes(before.delegations, (_, _, now) => {
-      now is some(loan) and (not loan.is_live() or after.covers_delegation(loan))
-    })
-
-    tx.guard_rule("a live loan is a piece of a live delegation", loans_covered)
-
-    lent_once = delegations.all_changes(before.delegations, (id, _, _) => not after.has_rival(id))
-    tx.guard_rule("no address is lent twice", lent_once)
-
-    requests_covered = requests.all_changes(before.requests, (_, _, now) => {
-      now is some(request) and (not request.is_open() or after.covers_request(request))
-    })
-
-    tx.guard_rule("an open request is within its customer's live delegation", requests_covered)
-
-    // The rules above miss a row that stayed as it was while the limit above it moved.
-    limits_bind = delegations.all_changes(before.delegations, (id, was, now) => {
-      was is none or was?.longest_allowed == now?.longest_allowed or after.covers_all_under(id)
-    })
-
-    tx.guard_rule("a new max_length binds everything beneath it", limits_bind)
-
-    // Only older rows may have no origin.
-    origins_permitted = requests.all_changes(before.requests, (_, was, now) => {
-      now is some(request) and match request.origin {
-        some(origin) => not request.is_open() or after.has_live_permit(request.customer, origin)
-        none => was is not none
-      }
-    })
-
-    tx.guard_rule("an open request's origin is permitted to its customer", origins_permitted)
-
-    // Older rows may be inside a loan, and are left alone until they're approved.
-    requests_unlent = requests.all_changes(before.requests, (_, was, now) => {
-      now is some(request)
-        and (was == now
-          or not request.is_open()
-          or not after.has_lent_all_of(request.delegation, request.prefix))
-    })
-
-    loans_unused = delegations.all_changes(before.delegations, (_, was, now) => {
-      now is some(loan) and (was is not none or not after.takes_in_request(loan))
-    })
-
-    tx.guard_rule("a lender keeps out of what it has lent", requests_unlent and loans_unused)
-
-    loans_rooted = delegations.all_changes(before.delegations, (id, _, now) => {
-      now is some(loan) and (not loan.is_live() or after.roots_delegation(id, loan))
-    })
-
-    requests_rooted = requests.all_changes(before.requests, (_, _, now) => {
-      now is some(request) and (not request.is_open() or after.roots_request(request))
-    })
-
-    tx.guard_rule(
-      "a row counts toward the grant that it comes from",
-      loans_rooted and requests_rooted,
-    )
-
-    nothing_left = delegations.all_changes(before.delegations, (id, _, _) => {
-      after.is_live(id)
-        or (delegations.count_by(it => it.live_under, id) == 0
-          and requests.count_by(it => it.open_under, id) == 0)
-    })
-
-    tx.guard_rule("nothing outlasts the delegation that it depends on", nothing_left)
-
-    none_unpermitted = permits.all_changes(before.permits, (_, was, now) => {
-      now is some(permit)
-        and (was == now
-          or permit.is_live()
-          or requests.count_by(it => it.open_origin, (permit.customer, permit.origin)) == 0)
-    })
-
-    tx.guard_rule("nothing outlasts the permit that it depends on", none_unpermitted)
-
-    loans_spared = delegations.all_changes(before.delegations, (id, _, now) => {
-      now is some(loan)
-        and (loan.is_live()
-          or loan.revocation?.delegation == id
-          or (loan.parent is some(parent) and not after.is_live(parent)))
-    })
-
-    requests_spared = requests.all_changes(before.requests, (_, _, now) => {
-      now is some(request)
-        and (request.withdrawal?.delegation is none or not after.is_live(request.delegation))
-        and (request.withdrawal?.permit is none or after.has_revoked_permit_of(request))
-    })
-
-    tx.guard_rule("a revocation leaves unrelated things alone", loans_spared and requests_spared)
-
-    ends_one = requests.all_changes(before.requests, (id, _, now) => {
-      now is some(request)
-        and (not request.was_withdrawn_alone() or changes_only(before, after, id))
-    })
-
-    tx.guard_rule("a withdrawal ends one announcement, and nothing else", ends_one)
+    nothing_outlasts_its_delegation(before, after, edit tx)
+    nothing_outlasts_its_permit(before, after, edit tx)
+    revocations_spare_the_rest(before, after, edit tx)
+    withdrawals_end_one(before, after, edit tx)
 
     guard_quotas(before, after, edit tx)
 
-    // Tests that break a rule on purpose skip the proof. package.stet lets no route do that.
-    if not tx.skips_proof {
-      proved require if before.is_valid() { after.is_valid() }
-      proved require if before.is_valid() { adds_no_trespass(before, after) }
-      proved require if before.is_valid() { loans_covered and requests_covered }
-      proved require if before.is_valid() { limits_bind }
-      proved require if before.is_valid() { lent_once }
-      proved require if before.is_valid() { requests_unlent and loans_unused }
-      proved require if before.is_valid() { loans_rooted and requests_rooted }
-      proved require if before.is_valid() { loans_spared and requests_spared }
-      proved require if before.is_valid() { nothing_left }
-      proved require if before.is_valid() { ends_one }
-      proved require if before.is_valid() { origins_permitted and none_unpermitted }
-    }
+    // These two are about every row, so they're only proved.
+    proved require if starts_valid(before, tx) { after.is_valid() }
+    proved require if starts_valid(before, tx) { adds_no_trespass(before, after) }
   }
+}
+
+// Most rules are only proved of a change that starts from valid rows, which every change leaves.
+// Tests that break a rule on purpose skip the proof. package.stet lets no route do that.
+spec fn starts_valid(before: State, tx: Tx) -> Bool { before.is_valid() and not tx.skips_proof }
+
+// ## Who may make each change
+
+fn customers_change_properly(before: State, after: State, edit tx: Tx) {
+  holds = after.customers.all_changes(before.customers, (_, _, _) => is_operator(tx.role))
+  kept = tx.keeps_rule("only an operator adds or changes a customer", holds)
+  proved require kept
+}
+
+fn delegations_change_properly(before: State, after: State, edit tx: Tx) {
+  holds = after.delegations.all_changes(before.delegations, (_, was, now) => {
+    delegation_may_follow(before, tx, was, now)
+  })
+
+  kept = tx.keeps_rule("a holder lends, and only an operator amends or revokes", holds)
+  proved require kept
 }
 
 // A delegation is added, live, by whoever has the addresses to lend. After that its limits on
@@ -184,6 +82,13 @@ fn delegation_may_follow(before: State, tx: Tx, was: Delegation?, now: Delegatio
   if not delegation.is_live() { return false }
   parent = delegation.parent else return is_operator(tx.role)
   before.delegations.get(parent)?.holder == tx.user_id
+}
+
+fn requests_change_properly(before: State, after: State, edit tx: Tx) {
+  holds =
+    after.requests.all_changes(before.requests, (_, was, now) => request_may_follow(tx, was, now))
+  kept = tx.keeps_rule("a customer asks, and only an operator decides, once", holds)
+  proved require kept
 }
 
 // A request starts out pending, may be decided once, and may be withdrawn while it's open. Only an
@@ -205,6 +110,17 @@ fn request_may_follow(tx: Tx, was: RouteRequest?, now: RouteRequest?) -> Bool {
   (is_decided or is_withdrawn) and is_operator(tx.role)
 }
 
+fn RouteRequest.was_withdrawn_alone(self) -> Bool {
+  @withdrawal is some(ended) and ended.delegation is none and ended.permit is none
+}
+
+fn permits_change_properly(before: State, after: State, edit tx: Tx) {
+  holds =
+    after.permits.all_changes(before.permits, (_, was, now) => permit_may_follow(tx, was, now))
+  kept = tx.keeps_rule("only an operator gives a permit, or revokes it, once", holds)
+  proved require kept
+}
+
 // A permit is added live, and after that can only be revoked.
 fn permit_may_follow(tx: Tx, was: Permit?, now: Permit?) -> Bool {
   permit = now else return false
@@ -213,25 +129,21 @@ fn permit_may_follow(tx: Tx, was: Permit?, now: Permit?) -> Bool {
   permit == earlier or (is_revoked and is_operator(tx.role))
 }
 
-fn RouteRequest.was_withdrawn_alone(self) -> Bool {
-  @withdrawal is some(ended) and ended.delegation is none and ended.permit is none
-}
+// ## Whom the record names
 
-// Whether the permit that the request's withdrawal names is revoked, and was one that it needed.
-fn State.has_revoked_permit_of(self, request: RouteRequest) -> Bool {
-  request.withdrawal?.permit is some(id)
-    and @permits.get(id) is some(permit)
-    and not permit.is_live()
-    and permit.customer == request.customer
-    and request.origin == permit.origin
-}
+fn record_is_signed(before: State, after: State, edit tx: Tx) {
+  holds = after.delegations.all_changes(before.delegations, (_, was, now) => {
+    now is some(delegation) and delegation_is_signed(tx, was, delegation)
+  })
+    and after.requests.all_changes(before.requests, (_, was, now) => {
+      now is some(request) and request_is_signed(tx, was, request)
+    })
+    and after.permits.all_changes(before.permits, (_, was, now) => {
+      now is some(permit) and permit_is_signed(tx, was, permit)
+    })
 
-// Whether this request is the only row that changed.
-fn changes_only(before: State, after: State, request: Str) -> Bool {
-  after.requests.all_changes(before.requests, (id, _, _) => id == request)
-    and after.delegations.all_changes(before.delegations, (_, _, _) => false)
-    and after.customers.all_changes(before.customers, (_, _, _) => false)
-    and after.permits.all_changes(before.permits, (_, _, _) => false)
+  kept = tx.keeps_rule("the record says who acted, and when", holds)
+  proved require kept
 }
 
 // Whatever a change adds to the record has the caller's id and the change's time. A loan's
@@ -265,6 +177,17 @@ fn permit_is_signed(tx: Tx, was: Permit?, now: Permit) -> Bool {
 
 fn is_signature(tx: Tx, who: Str, when: Moment) -> Bool { who == tx.user_id and when == tx.now }
 
+// ## What may be lent or asked for
+
+fn delegations_are_covered(before: State, after: State, edit tx: Tx) {
+  holds = after.delegations.all_changes(before.delegations, (_, _, now) => {
+    now is some(delegation) and (not delegation.is_live() or after.covers_delegation(delegation))
+  })
+
+  tx.guard_rule("a live loan is a piece of a live delegation", holds)
+  proved require if starts_valid(before, tx) { holds }
+}
+
 fn State.covers_delegation(self, delegation: Delegation) -> Bool {
   parent_id = delegation.parent else return delegation.longest_allowed == delegation.max_length
   @delegations.get(parent_id) is some(parent)
@@ -272,6 +195,12 @@ fn State.covers_delegation(self, delegation: Delegation) -> Bool {
     and parent.prefix.contains(delegation.prefix)
     and parent.prefix.length() < delegation.prefix.length() <= parent.longest_allowed
     and delegation.longest_allowed == min(delegation.max_length, parent.longest_allowed)
+}
+
+fn addresses_are_lent_once(before: State, after: State, edit tx: Tx) {
+  holds = after.delegations.all_changes(before.delegations, (id, _, _) => not after.has_rival(id))
+  tx.guard_rule("no address is lent twice", holds)
+  proved require if starts_valid(before, tx) { holds }
 }
 
 // Whether this is a live delegation that overlaps one beside it from the same source. If any two
@@ -295,6 +224,15 @@ fn State.has_rival(self, id: Str) -> Bool {
   })
 }
 
+fn requests_are_covered(before: State, after: State, edit tx: Tx) {
+  holds = after.requests.all_changes(before.requests, (_, _, now) => {
+    now is some(request) and (not request.is_open() or after.covers_request(request))
+  })
+
+  tx.guard_rule("an open request is within its customer's live delegation", holds)
+  proved require if starts_valid(before, tx) { holds }
+}
+
 fn State.covers_request(self, request: RouteRequest) -> Bool {
   @delegations.get(request.delegation) is some(delegation)
     and delegation.is_live()
@@ -303,16 +241,71 @@ fn State.covers_request(self, request: RouteRequest) -> Bool {
     and request.prefix.length() <= delegation.longest_allowed
 }
 
+// The rules above miss a row that stayed as it was while the limit above it moved.
+fn new_limits_bind(before: State, after: State, edit tx: Tx) {
+  holds = after.delegations.all_changes(before.delegations, (id, was, now) => {
+    was is none or was?.longest_allowed == now?.longest_allowed or after.covers_all_under(id)
+  })
+
+  tx.guard_rule("a new max_length binds everything beneath it", holds)
+  proved require if starts_valid(before, tx) { holds }
+}
+
 fn State.covers_all_under(self, id: Str) -> Bool {
   loans = @delegations.all_with_key(it => it.live_under, id).values()
   requests = @requests.all_with_key(it => it.open_under, id).values()
   loans.all(loan => @covers_delegation(loan)) and requests.all(request => @covers_request(request))
 }
 
-// Whether the loan has an open request of its lender's inside it.
-fn State.takes_in_request(self, loan: Delegation) -> Bool {
-  parent = loan.parent else return false
-  @has_request_inside(loan.granted.by, parent, loan.prefix)
+// Only older rows may have no origin.
+fn origins_are_permitted(before: State, after: State, edit tx: Tx) {
+  holds = after.requests.all_changes(before.requests, (_, was, now) => {
+    now is some(request) and match request.origin {
+      some(origin) => not request.is_open() or after.has_live_permit(request.customer, origin)
+      none => was is not none
+    }
+  })
+
+  tx.guard_rule("an open request's origin is permitted to its customer", holds)
+  proved require if starts_valid(before, tx) { holds }
+}
+
+// Older rows may be inside a loan, and are left alone until they're approved.
+fn lenders_keep_out(before: State, after: State, edit tx: Tx) {
+  requests_unlent = after.requests.all_changes(before.requests, (_, was, now) => {
+    now is some(request)
+      and (was == now
+        or not request.is_open()
+        or not after.has_lent_all_of(request.delegation, request.prefix))
+  })
+
+  loans_unused = after.delegations.all_changes(before.delegations, (_, was, now) => {
+    now is some(delegation) and (was is not none or not after.takes_in_request(delegation))
+  })
+
+  holds = requests_unlent and loans_unused
+  tx.guard_rule("a lender keeps out of what it has lent", holds)
+  proved require if starts_valid(before, tx) { holds }
+}
+
+// Whether it's a loan that has an open request of its lender's inside it.
+fn State.takes_in_request(self, delegation: Delegation) -> Bool {
+  parent = delegation.parent else return false
+  @has_request_inside(delegation.granted.by, parent, delegation.prefix)
+}
+
+fn rows_are_rooted(before: State, after: State, edit tx: Tx) {
+  delegations_rooted = after.delegations.all_changes(before.delegations, (id, _, now) => {
+    now is some(delegation) and (not delegation.is_live() or after.roots_delegation(id, delegation))
+  })
+
+  requests_rooted = after.requests.all_changes(before.requests, (_, _, now) => {
+    now is some(request) and (not request.is_open() or after.roots_request(request))
+  })
+
+  holds = delegations_rooted and requests_rooted
+  tx.guard_rule("a row counts toward the grant that it comes from", holds)
+  proved require if starts_valid(before, tx) { holds }
 }
 
 fn State.roots_delegation(self, id: Str, delegation: Delegation) -> Bool {
@@ -322,4 +315,74 @@ fn State.roots_delegation(self, id: Str, delegation: Delegation) -> Bool {
 
 fn State.roots_request(self, request: RouteRequest) -> Bool {
   @delegations.get(request.delegation) is some(delegation) and request.root == delegation.root
+}
+
+// ## What a revocation or a withdrawal ends
+
+fn nothing_outlasts_its_delegation(before: State, after: State, edit tx: Tx) {
+  holds = after.delegations.all_changes(before.delegations, (id, _, _) => {
+    after.is_live(id)
+      or (after.delegations.count_by(it => it.live_under, id) == 0
+        and after.requests.count_by(it => it.open_under, id) == 0)
+  })
+
+  tx.guard_rule("nothing outlasts the delegation that it depends on", holds)
+  proved require if starts_valid(before, tx) { holds }
+}
+
+fn nothing_outlasts_its_permit(before: State, after: State, edit tx: Tx) {
+  holds = after.permits.all_changes(before.permits, (_, was, now) => {
+    now is some(permit)
+      and (was == now
+        or permit.is_live()
+        or after.requests.count_by(it => it.open_origin, (permit.customer, permit.origin)) == 0)
+  })
+
+  tx.guard_rule("nothing outlasts the permit that it depends on", holds)
+  proved require if starts_valid(before, tx) { holds }
+}
+
+fn revocations_spare_the_rest(before: State, after: State, edit tx: Tx) {
+  delegations_spared = after.delegations.all_changes(before.delegations, (id, _, now) => {
+    now is some(delegation)
+      and (delegation.is_live()
+        or delegation.revocation?.delegation == id
+        or (delegation.parent is some(parent) and not after.is_live(parent)))
+  })
+
+  requests_spared = after.requests.all_changes(before.requests, (_, _, now) => {
+    now is some(request)
+      and (request.withdrawal?.delegation is none or not after.is_live(request.delegation))
+      and (request.withdrawal?.permit is none or after.has_revoked_permit_of(request))
+  })
+
+  holds = delegations_spared and requests_spared
+  tx.guard_rule("a revocation leaves unrelated things alone", holds)
+  proved require if starts_valid(before, tx) { holds }
+}
+
+// Whether the permit that the request's withdrawal names is revoked, and was one that it needed.
+fn State.has_revoked_permit_of(self, request: RouteRequest) -> Bool {
+  request.withdrawal?.permit is some(id)
+    and @permits.get(id) is some(permit)
+    and not permit.is_live()
+    and permit.customer == request.customer
+    and request.origin == permit.origin
+}
+
+fn withdrawals_end_one(before: State, after: State, edit tx: Tx) {
+  holds = after.requests.all_changes(before.requests, (id, _, now) => {
+    now is some(request) and (not request.was_withdrawn_alone() or changes_only(before, after, id))
+  })
+
+  tx.guard_rule("a withdrawal ends one announcement, and nothing else", holds)
+  proved require if starts_valid(before, tx) { holds }
+}
+
+// Whether this request is the only row that changed.
+fn changes_only(before: State, after: State, request: Str) -> Bool {
+  after.requests.all_changes(before.requests, (id, _, _) => id == request)
+    and after.delegations.all_changes(before.delegations, (_, _, _) => false)
+    and after.customers.all_changes(before.customers, (_, _, _) => false)
+    and after.permits.all_changes(before.permits, (_, _, _) => false)
 }
