@@ -8,4 +8,4 @@ limits src/main.stet
   may edit ($DATA or data) including $MORE_DATA
   nobody may use saved_state.Tx.skip_proof
   only src/routes/writes may use saved_state.Database.write, saved_state.Database.change
-  only src/routes/pages, src/routes/roas may use saved_state.Database.read
+  only src/routes/sending may use saved_state.Database.read

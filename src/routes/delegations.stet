@@ -1,10 +1,9 @@
 // The routes for delegations.
-import error
 import json { Json }
 import server/http { Created, Reply, Response, SignedIn, Staff }
-import server/slots
 import server/verbs { Verbs }
 import ../prefix { Length, Prefix }
+import ../queues { Queue }
 import ../state { Delegation, Paging, Revocation, Stamp, Terms, database, viewer_for }
 import ./pages { list_options, listing, send_page }
 import ./writes { revocation_options, write_if_room, write_many_if_room, write_revocation }
@@ -76,7 +75,7 @@ fn set_max_length(
   new: Amendment,
 ) -> Response {
   // Only one joins the queue of large changes, or a revocation could run out of time behind them.
-  reply = slots.run_when_free("max_length", () => 1, 5m, () => {
+  Queue.amendments.take_turn(() => {
     write_many_if_room(request, operator, (state, tx) => {
       was = state.delegation(viewer_for(http.caller_of_staff(operator)), id).max_length
       amended = state.set_max_length(tx, id, new.max_length)
@@ -87,8 +86,6 @@ fn set_max_length(
       http.json_of(200, view(id, amended))
     })
   })
-
-  reply else fail error.new(503, code: "busy")
 }
 
 fn revoke(operator: Staff<Text>, request: http.Request, id: Str) -> Response {

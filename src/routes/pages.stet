@@ -1,13 +1,12 @@
-// The reply that every list has. A page stays in memory until its caller has read it, so only a few
-// are sent at a time, or slow readers could take what a revocation needs.
+// The reply that every list has.
 import error
 import json { Json }
 import server/http
 import server/marks
-import server/slots
 import server/store
-import ../crowding { lists_for_all_customers, lists_per_caller }
-import ../state { State, database, operator_role }
+import ../queues { Queue }
+import ../state { State, operator_role }
+import ./sending { send_in_turn }
 
 // `next` is null on the last page.
 pub data Listing<T> { items: List<T>, next: Text? }
@@ -30,21 +29,8 @@ pub fn send_page<View: Json + Owned>(
   page_of: pure fn(State) -> Listing<View> fails error.Error allowing marks.Rows,
 ) {
   // Operators have their own queue, so that customers can't keep them from finding what to revoke.
-  (queue, size) = if role >= operator_role {
-    ("operators' lists", lists_per_caller())
-  } else {
-    ("customers' lists", lists_for_all_customers())
-  }
+  queue: Queue = if role >= operator_role { :operators_lists } else { :customers_lists }
 
-  sent = slots.run_when_free(queue, () => size, 30s, max_per_tenant: lists_per_caller(), () => {
-    body = database.read(request, state => json.encode(page_of(state)))
-    out.send_with(http.json(200, ""), to => {
-      to.set_length(body.size)
-
-      // With `add`, the last 64 KB would stay in memory after this turn had ended.
-      for chunk in body.bytes.chunks(16_384) { to.add_now(chunk) }
-    })
-  })
-
-  if sent is none { fail error.new(503, code: "busy") }
+  // Any customer can ask for a list on every connection, so none of it may outlast its turn.
+  send_in_turn(edit out, request, queue, :unbuffered, state => json.encode(page_of(state)))
 }

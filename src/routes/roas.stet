@@ -4,9 +4,9 @@ import json
 import system
 import url
 import server/http { Staff }
-import server/slots
 import server/verbs { Verbs }
-import ../state { RoaFilter, database }
+import ../state { RoaFilter }
+import ./sending { send_in_turn }
 
 pub fn add_routes(edit router: http.Router<Text>) {
   // It isn't paged, so it has to finish however much the server holds.
@@ -21,14 +21,13 @@ fn export(operator: Staff<Text>, edit out: http.Stream, request: http.Request, f
     fail error.bad_request("The only parameters are customer and origin.")
   }
 
-  // Only one export is in memory at a time, or slow readers could take what a revocation needs.
-  sent = slots.run_when_free("export", () => 1, 5m, () => {
-    body = database.read(request, state => json.encode(state.export(operator, filter)))
-    out.send_with(http.json(200, ""), to => {
-      to.set_length(body.size)
-      for chunk in body.bytes.chunks(65_536) { to.add(chunk) }
-    })
-  })
-
-  if sent is none { fail error.new(503, code: "busy") }
+  // Unlike a page, this is buffered. It may be tens of megabytes, and only an operator could leave
+  // the end of one unread.
+  send_in_turn(
+    edit out,
+    request,
+    :exports,
+    :buffered,
+    state => json.encode(state.export(operator, filter)),
+  )
 }

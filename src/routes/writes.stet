@@ -6,9 +6,9 @@ import server/config
 import server/http { Response }
 import server/rules
 import server/saved_state { Author }
-import server/slots
 import ../crowding { memory_for_connections }
 import ../leftovers { Leftovers }
+import ../queues { Queue }
 import ../refusal { Refusal }
 import ../state { State, database }
 
@@ -17,7 +17,7 @@ type Change = saved_state.Edit<State, Response>
 // Whether the server could store more, and still revoke everything. A large change uses some of the
 // room while it runs, so a no only counts once that has ended.
 pub fn has_room() -> Bool {
-  config.has_memory_for_growth(memory_to_keep()) or between_large_changes(has_room_at_rest)
+  config.has_memory_for_growth(memory_to_keep()) or Queue.large_changes.take_turn(has_room_at_rest)
 }
 
 fn memory_to_keep() -> Int {
@@ -33,11 +33,6 @@ fn has_room_at_rest() -> Bool {
 
 fn memory_in_use() -> Size { runtime.read(:memory_long_lived) else 0 }
 
-// Callers take turns, so a flood of one customer's writes doesn't hold up an operator.
-fn between_large_changes<T>(f: fn() -> T fails error.Error) -> T {
-  slots.run_when_free("large change", () => 1, forever, f) else fail error.new(503, code: "busy")
-}
-
 // For a change that adds to what's stored. The store by itself would go on taking those until a
 // large change no longer fit.
 pub fn write_if_room(request: http.Request, caller: any Author, change: Change) -> Response {
@@ -46,7 +41,7 @@ pub fn write_if_room(request: http.Request, caller: any Author, change: Change) 
 
 // The same, for one that may rewrite as many rows as a revocation.
 pub fn write_many_if_room(request: http.Request, caller: any Author, change: Change) -> Response {
-  between_large_changes(
+  Queue.large_changes.take_turn(
     () => write_unless_full(request, caller, is_full: not has_room_at_rest(), change)
   )
 }
@@ -73,7 +68,7 @@ pub fn write_even_if_full(request: http.Request, caller: any Author, change: Cha
 }
 
 pub fn write_revocation(request: http.Request, caller: any Author, change: Change) -> Response {
-  between_large_changes(() => {
+  Queue.large_changes.take_turn(() => {
     before = memory_in_use()
     response = write_even_if_full(request, caller, change) catch e {
       if e.code != rules.many_keys { fail e }
