@@ -1,6 +1,6 @@
 // Limits on the memory that callers hold while they send or read. However many there are, and
-// however slow, they have to leave what a revocation needs. test/any_crowd.stet checks that they
-// do.
+// however slow, they have to leave what a revocation needs (see room.stet). test/any_crowd.stet
+// checks that they do.
 import runtime
 import server/http
 

@@ -1,5 +1,5 @@
 // The memory that revocations haven't given back. Room was kept for it, so counting it as stored
-// data too would let a revocation make the server full.
+// data too would let a revocation make the server full. room.stet has the whole picture.
 must not panic
 
 // main provides it, and it's only used between large changes.

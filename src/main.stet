@@ -1,5 +1,6 @@
 // The route announcement approver. routes/ has the API, state.stet has the data, and rules.stet has
-// the rules that every change follows. NOTES.md lists what must always hold.
+// the rules that every change follows. room.stet explains how memory is kept free for revocations.
+// NOTES.md lists what must always hold.
 
 import codec
 import cores

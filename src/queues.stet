@@ -1,4 +1,5 @@
-// The queues in which calls wait for a turn.
+// The queues in which calls wait for a turn. Each one helps to keep room for a revocation, as
+// room.stet explains.
 import error
 import server/slots
 import ./crowding { lists_for_all_customers, lists_per_caller }

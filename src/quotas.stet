@@ -1,5 +1,5 @@
 // Limits on what customers can store. They only refuse new rows, and so never stop a decision or a
-// revocation.
+// revocation. Those on a grant and a permit are part of how room.stet keeps room for a revocation.
 part of state
 
 const max_pending_requests = 10_000
@@ -7,7 +7,7 @@ const max_live_loans = 10_000
 
 // A revocation is one change, and a change can only be so large. Without this limit, customers
 // could pile so much under a delegation that it couldn't be revoked. At the limit, revoking takes
-// about a second.
+// about 2.4 s.
 const max_beneath_grant = 50_000
 
 // The same goes for a permit, whose requests may be under many grants.
@@ -68,30 +68,16 @@ fn State.fits(self, root: Str) -> Bool {
     <= max_beneath_grant
 }
 
-// ## Memory
-// These are measured. test/full.stet and the scripts in slow/ check that they're enough.
+// What room.stet needs to know of the stored rows. `in_largest_revocation` is an upper bound.
+pub data RowCounts { delegations: Size, requests: Size, permits: Size, in_largest_revocation: Int }
 
-// A revocation takes 3,000 to 4,400 bytes for each of its rows, while it runs.
-const bytes_to_revoke_row = 5_000
-
-// It also rewrites the rows that are stored next to those, and the old copies' memory isn't all
-// given back. So there has to be room for a second copy of every row, with its index entries.
-const bytes_to_copy_row = 650
-
-// Each permit is revoked by a call of its own, whose reply may be kept for repeats.
-const bytes_to_revoke_permit = 1_200
-
-// The memory to keep free, so that operators could revoke everything, a grant or a permit at a
-// time.
-pub fn State.memory_to_revoke(self) -> Int {
+pub fn State.row_counts(self) -> RowCounts {
   open_rows =
     @delegations.all_by(it => it.live_root).count() + @requests.all_by(it => it.open_root).count()
-  min(open_rows, max(max_beneath_grant, max_under_permit)) * bytes_to_revoke_row
-    + @memory_for_leftovers()
-}
-
-// The part of that which revocations may not give back.
-pub fn State.memory_for_leftovers(self) -> Int {
-  (@delegations.size() + @requests.size()) * bytes_to_copy_row
-    + @permits.size() * bytes_to_revoke_permit
+  RowCounts {
+    delegations: @delegations.size(),
+    requests: @requests.size(),
+    permits: @permits.size(),
+    in_largest_revocation: min(open_rows, max(max_beneath_grant, max_under_permit)),
+  }
 }

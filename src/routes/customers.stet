@@ -6,7 +6,7 @@ import server/http { Created, Reply, Response, SignedIn, Staff }
 import server/verbs { Verbs }
 import ../state { Customer, CustomerName, Paging, database, viewer_for }
 import ./pages { list_options, listing, send_page }
-import ./writes { write_even_if_full, write_if_room }
+import ./writes { write_addition, write_ending }
 
 pub fn add_routes(edit router: http.Router<Text>) {
   router.write("POST /customers", add)
@@ -23,7 +23,7 @@ data NewCustomer is Json { name: CustomerName }
 
 fn add(operator: Staff<Text>, request: http.Request, new: NewCustomer) -> Response {
   token = auth.new_token()
-  write_if_room(request, operator, (state, tx) => {
+  write_addition(request, operator, (state, tx) => {
     customer = Customer { name: new.name, token_hash: codec.hex(token.hash) }
     id = state.add_customer(edit tx, customer)
     Created(view(id, customer)).respond().with_token("token", token)
@@ -38,7 +38,7 @@ fn list(operator: Staff<Text>, edit out: http.Stream, request: http.Request, pag
 
 fn replace_token(operator: Staff<Text>, request: http.Request, id: Str) -> Response {
   token = auth.new_token()
-  write_even_if_full(request, operator, (state, _) => {
+  write_ending(request, operator, (state, _) => {
     customer = state.replace_token(id, codec.hex(token.hash))
     http.json_of(200, view(id, customer)).with_token("token", token)
   })

@@ -3,10 +3,11 @@ import json { Json }
 import server/http { Created, Reply, Response, SignedIn, Staff }
 import server/verbs { Verbs }
 import ../prefix { Length, Prefix }
-import ../queues { Queue }
 import ../state { Delegation, Paging, Revocation, Stamp, Terms, database, viewer_for }
 import ./pages { list_options, listing, send_page }
-import ./writes { revocation_options, write_if_room, write_many_if_room, write_revocation }
+import ./writes {
+  amendment_options, revocation_options, write_addition, write_amendment, write_revocation,
+}
 
 pub fn add_routes(edit router: http.Router<Text>) {
   router.write("POST /delegations", add_grant)
@@ -14,10 +15,9 @@ pub fn add_routes(edit router: http.Router<Text>) {
   router.with(list_options, group => group.stream("GET /delegations", list))
   router.read("GET /delegations/:id", show)
   router.with(revocation_options, group => group.write("POST /delegations/:id/revoke", revoke))
-
-  // It may change as many rows as a revocation, and has to wait for its turn first.
-  options = http.Options { cpu: revocation_options.cpu, time_limit: 10m }
-  router.with(options, group => group.write("POST /delegations/:id/max_length", set_max_length))
+  router.with(amendment_options, group => {
+    group.write("POST /delegations/:id/max_length", set_max_length)
+  })
 }
 
 type Status = live | revoked
@@ -53,14 +53,14 @@ fn view(id: Str, delegation: Delegation) -> DelegationView {
 }
 
 fn add_grant(operator: Staff<Text>, request: http.Request, terms: Terms) -> Response {
-  write_if_room(request, operator, (state, tx) => {
+  write_addition(request, operator, (state, tx) => {
     id = tx.new_id()
     Created(view(id, state.grant(tx, id, terms))).respond()
   })
 }
 
 fn add_loan(caller: SignedIn<Text>, request: http.Request, id: Str, terms: Terms) -> Response {
-  write_if_room(request, caller, (state, tx) => {
+  write_addition(request, caller, (state, tx) => {
     loan_id = tx.new_id()
     Created(view(loan_id, state.lend(tx, loan_id, parent_id: id, terms))).respond()
   })
@@ -74,17 +74,14 @@ fn set_max_length(
   id: Str,
   new: Amendment,
 ) -> Response {
-  // Only one joins the queue of large changes, or a revocation could run out of time behind them.
-  Queue.amendments.take_turn(() => {
-    write_many_if_room(request, operator, (state, tx) => {
-      was = state.delegation(viewer_for(http.caller_of_staff(operator)), id).max_length
-      amended = state.set_max_length(tx, id, new.max_length)
-      if amended.max_length != was {
-        tx.log_after_commit("max_length saved: {amended.max_length} on {id} by {tx.user_id}")
-      }
+  write_amendment(request, operator, (state, tx) => {
+    was = state.delegation(viewer_for(http.caller_of_staff(operator)), id).max_length
+    amended = state.set_max_length(tx, id, new.max_length)
+    if amended.max_length != was {
+      tx.log_after_commit("max_length saved: {amended.max_length} on {id} by {tx.user_id}")
+    }
 
-      http.json_of(200, view(id, amended))
-    })
+    http.json_of(200, view(id, amended))
   })
 }
 

@@ -4,7 +4,7 @@ import server/http { Created, Reply, Response, SignedIn, Staff }
 import server/verbs { Verbs }
 import ../state { Origin, Paging, Permit, Stamp, database, viewer_for }
 import ./pages { list_options, listing, send_page }
-import ./writes { revocation_options, write_if_room, write_revocation }
+import ./writes { revocation_options, write_addition, write_revocation }
 
 pub fn add_routes(edit router: http.Router<Text>) {
   router.write("POST /customers/:id/permits", add)
@@ -35,7 +35,7 @@ fn view(id: Str, permit: Permit) -> PermitView {
 data NewPermit is Json { origin: Origin }
 
 fn add(operator: Staff<Text>, request: http.Request, id: Str, new: NewPermit) -> Response {
-  write_if_room(request, operator, (state, tx) => {
+  write_addition(request, operator, (state, tx) => {
     permit_id = tx.new_id()
     Created(view(permit_id, state.add_permit(tx, permit_id, customer: id, new.origin))).respond()
   })

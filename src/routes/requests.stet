@@ -5,7 +5,7 @@ import server/verbs { Verbs }
 import ../prefix { Prefix }
 import ../state { Decision, Origin, Paging, RouteRequest, Status, Withdrawal, database, viewer_for }
 import ./pages { list_options, listing, send_page }
-import ./writes { has_room, write_even_if_full, write_if_room }
+import ./writes { write_addition, write_ending, write_withdrawal }
 
 pub fn add_routes(edit router: http.Router<Text>) {
   router.write("POST /delegations/:id/requests", add)
@@ -51,7 +51,7 @@ fn view(id: Str, request: RouteRequest) -> RequestView {
 data NewRequest is Json { prefix: Prefix, origin: Origin }
 
 fn add(caller: SignedIn<Text>, request: http.Request, id: Str, new: NewRequest) -> Response {
-  write_if_room(request, caller, (state, tx) => {
+  write_addition(request, caller, (state, tx) => {
     request_id = tx.new_id()
     asked = state.ask(tx, request_id, delegation: id, new.prefix, new.origin)
     Created(view(request_id, asked)).respond()
@@ -77,22 +77,19 @@ fn show(caller: SignedIn<Text>, id: Str) -> RequestView {
 }
 
 fn approve(operator: Staff<Text>, request: http.Request, id: Str) -> Response {
-  write_if_room(request, operator, (state, tx) => {
+  write_addition(request, operator, (state, tx) => {
     http.json_of(200, view(id, state.decide(tx, id, :approved)))
   })
 }
 
 fn reject(operator: Staff<Text>, request: http.Request, id: Str) -> Response {
-  write_even_if_full(request, operator, (state, tx) => {
+  write_ending(request, operator, (state, tx) => {
     http.json_of(200, view(id, state.decide(tx, id, :rejected)))
   })
 }
 
 fn withdraw(caller: SignedIn<Text>, request: http.Request, id: Str) -> Response {
-  is_full = not has_room()
-  write_even_if_full(request, caller, (state, tx) => {
-    // Replies that are kept for repeats would let customers use up the room for revocations.
-    if is_full { tx.mark_response_secret() }
+  write_withdrawal(request, caller, (state, tx) => {
     http.json_of(200, view(id, state.withdraw(tx, id)))
   })
 }

@@ -1,53 +1,33 @@
-// The kinds of write. package.stet has every route choose one, so that none can use up the memory
-// that a revocation needs.
+// The kinds of write. package.stet has every route choose one, so that none can use up the room for
+// a revocation. room.stet says how that's kept.
 import error
-import runtime
-import server/config
-import server/http { Response }
+import server/http { Request, Response }
 import server/rules
 import server/saved_state { Author }
-import ../crowding { memory_for_connections }
-import ../leftovers { Leftovers }
-import ../queues { Queue }
 import ../refusal { Refusal }
+import ../room
 import ../state { State, database }
 
 type Change = saved_state.Edit<State, Response>
 
-// Whether the server could store more, and still revoke everything. A large change uses some of the
-// room while it runs, so a no only counts once that has ended.
-pub fn has_room() -> Bool {
-  config.has_memory_for_growth(memory_to_keep()) or Queue.large_changes.take_turn(has_room_at_rest)
-}
-
-fn memory_to_keep() -> Int {
-  database.state().memory_to_revoke() + memory_for_connections()
-}
-
-// Leftovers are only estimated, so they may stand in for no more than half of the room for them.
-fn has_room_at_rest() -> Bool {
-  leftovers =
-    min(Leftovers.still_held(memory_in_use()), database.state().memory_for_leftovers() / 2)
-  config.has_memory_for_growth(memory_to_keep() - leftovers)
-}
-
-fn memory_in_use() -> Size { runtime.read(:memory_long_lived) else 0 }
+// ## Writes that a full server refuses
 
 // For a change that adds to what's stored. The store by itself would go on taking those until a
 // large change no longer fit.
-pub fn write_if_room(request: http.Request, caller: any Author, change: Change) -> Response {
-  write_unless_full(request, caller, is_full: not has_room(), change)
+pub fn write_addition(request: Request, caller: any Author, change: Change) -> Response {
+  write_unless_full(request, caller, room.is_full(), change)
 }
 
-// The same, for one that may rewrite as many rows as a revocation.
-pub fn write_many_if_room(request: http.Request, caller: any Author, change: Change) -> Response {
-  Queue.large_changes.take_turn(
-    () => write_unless_full(request, caller, is_full: not has_room_at_rest(), change)
-  )
+// For a new max_length, which may rewrite as many rows as a revocation.
+pub fn write_amendment(request: Request, caller: any Author, change: Change) -> Response {
+  room.run_amendment(is_full => write_unless_full(request, caller, is_full, change))
 }
+
+// Its time limit includes the wait for its turn.
+pub const amendment_options = http.Options { cpu: revocation_options.cpu, time_limit: 10m }
 
 fn write_unless_full(
-  request: http.Request,
+  request: Request,
   caller: any Author,
   is_full: Bool,
   change: Change,
@@ -59,27 +39,33 @@ fn write_unless_full(
   })
 }
 
-// For a change that ends one thing, such as a request or a token.
-pub fn write_even_if_full(request: http.Request, caller: any Author, change: Change) -> Response {
+// ## Writes that a full server accepts
+
+// For an operator's change that ends one thing, such as a pending request or a token.
+pub fn write_ending(request: Request, caller: any Author, change: Change) -> Response {
   database.write(request, caller, (state, tx) => {
     tx.allow_when_full()
     change(edit state, edit tx)
   })
 }
 
-pub fn write_revocation(request: http.Request, caller: any Author, change: Change) -> Response {
-  Queue.large_changes.take_turn(() => {
-    before = memory_in_use()
-    response = write_even_if_full(request, caller, change) catch e {
-      if e.code != rules.many_keys { fail e }
-
-      // The limit stays, since a full server's keys would otherwise take the room for revocations.
-      fail error.with_retry_after(Refusal.too_many.error(), e.wait())
-    }
-
-    Leftovers.record(before, after: memory_in_use())
-    response
+// For an ending that a customer may make too. A full server doesn't keep its reply for repeats, or
+// customers could use up the room with those.
+pub fn write_withdrawal(request: Request, caller: any Author, change: Change) -> Response {
+  is_full = room.is_full()
+  write_ending(request, caller, (state, tx) => {
+    if is_full { tx.mark_response_secret() }
+    change(edit state, edit tx)
   })
+}
+
+pub fn write_revocation(request: Request, caller: any Author, change: Change) -> Response {
+  room.run_revocation(() => write_ending(request, caller, change)) catch e {
+    if e.code != rules.many_keys { fail e }
+
+    // The limit stays, since a full server's keys would otherwise take the room for revocations.
+    fail error.with_retry_after(Refusal.too_many.error(), e.wait())
+  }
 }
 
 // The largest revocation that the quotas allow has to finish even on a slow, busy machine. With
