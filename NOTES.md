@@ -41,8 +41,3 @@ There are none.
 - A loan, a request or an approval is first checked for its holder, its prefix and its terms, including `already_lent` and `already_requested`. Then come `in_use` or `lent_onward`, then `origin_not_permitted`, which is the same whoever else has the origin, and last the quotas.
 - Setting a `max_length` is refused in this order: 403, 400, 507 `server_full`, 404, 409 `revoked`, 422 `bad_max_length`, 409 `longer_in_use`. A full server refuses even the number that it already has.
 - The export gives its 400 before it looks for the customer. A valid origin that nobody uses gives empty lists.
-
-### Quotas
-- A customer may have 10,000 pending requests and 10,000 live loans to others or itself. Past that, it gets 409.
-- A permit may have 50,000 pending and announced requests. Past that, a request gets 409.
-- One grant of the provider's may have 50,000 live delegations, announcements and pending requests in all. Past that, a loan or a request gets 409. Everyone under the grant shares this limit, and an operator can revoke a borrower who fills it.
