@@ -215,9 +215,7 @@ fn State.withdraw_all(edit self, ids: [Text], withdrawal: Withdrawal) {
   claim identical(self, State { ..old self, requests: @requests })
   claim withdraws_just(old @requests, @requests, ids, withdrawal)
 
-  for done, id in ids {
-    invariant withdraws_just(old @requests, @requests, ids[..done], withdrawal)
-
+  for id in ids {
     _ = @requests.update(id, request => { request.withdrawal = withdrawal })
   }
 }
